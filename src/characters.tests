@@ -1,0 +1,24 @@
+test "rare characters and 〇 are Chinese, but punctuation and pinyin aren't" {
+  expect is_chinese(each('人', '學', '〇', '𠮷'))
+  expect not is_chinese(each('。', '，', '、', 'ǎ', 'A', '3', ' '))
+}
+
+test "look-alikes and invisible characters don't change a word's spelling" {
+  expect standard_spelling("大\u{2f08}") == "大人"
+  expect standard_spelling("\u{f967}好") == "不好"
+  expect standard_spelling("Ｔ恤") == "T恤"
+  expect standard_spelling("\u{feff}东\u{200b}西\u{e0100}") == "东西"
+}
+
+test "traditional characters and circled numbers keep their spelling" {
+  expect standard_spelling("東西㊀") == "東西㊀"
+}
+
+test "an invisible character belongs to the glyph before it" {
+  expect glyphs("东\u{200b}a")
+    == [Glyph { start: 0, end: 6, standard: '东' }, Glyph { start: 6, end: 7, standard: 'a' }]
+}
+
+test "the glyphs rejoin into the text" (text: Text) {
+  expect glyphs(text).map(glyph => text[glyph.start..glyph.end]).join("") == text
+}

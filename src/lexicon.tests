@@ -1,0 +1,11 @@
+fn words_at_start(text: Str) -> List<Text> {
+  var lexicon = Lexicon.new()
+  for word in ["研究生", "研", "生命", "研究生", "T恤"] { lexicon.add(word) }
+  lexicon.matches(characters.glyphs(text)).map(found => "{found.word} {found.glyph_count}")
+}
+
+expect words_at_start("研究生命") == ["研 1", "研究生 3"]
+expect words_at_start("研究") == ["研 1"]
+expect words_at_start("Ｔ\u{200b}恤") == ["T恤 2"]
+expect words_at_start("我研究") == []
+expect words_at_start("") == []
