@@ -1,0 +1,77 @@
+import ./model
+
+fn lexicon_of(words: [Text]) -> Lexicon {
+  var lexicon = Lexicon.new()
+  for word in words { lexicon.add(word) }
+  lexicon
+}
+
+// Returns two best divisions of `text`, which differ in each passage that has more than one.
+fn divided(words: Str, text: Str) -> (Text, Text) {
+  found = passages(lexicon_of(words.words().map(word => "{word}")), text)
+  (divided_by(found, :longest_first), divided_by(found, :shortest_first))
+}
+
+fn divided_by(found: [Passage], tie_break: TieBreak) -> Text {
+  found
+    .flat_map(passage => passage.lowest_scoring(tie_break, _ => 0))
+    .map(piece => piece.written)
+    .join("|")
+}
+
+test "a word isn't divided into its characters" {
+  expect divided("东 西 东西 买", "买东西。") == ("买|东西|。", "买|东西|。")
+}
+
+test "the longest first word doesn't always win" {
+  expect divided("有 有意 意见书 见 书", "有意见书") == ("有|意见书", "有|意见书")
+}
+
+test "equally good divisions are both kept" {
+  expect divided("研究 研究生 生命 命 我", "我研究生命") == ("我|研究生|命", "我|研究|生命")
+}
+
+test "a division that leaves an unlisted character loses a tie" {
+  expect divided("研究 研究生 生命", "研究生命") == ("研究|生命", "研究|生命")
+}
+
+test "a word may have Latin letters, look-alikes and invisible characters" {
+  expect divided("T恤 恤", "T恤").0 == "T恤"
+  expect divided("大 人 大人", "大\u{200b}\u{2f08}").0 == "大\u{200b}\u{2f08}"
+}
+
+test "a space keeps two words apart" { expect divided("东 西 东西", "东 西").0 == "东| |西" }
+
+test "any text rejoins" (before: Text, letters: model.Letters, after: Text, tie_break: TieBreak) {
+  text = before + model.spell(letters) + after
+  pieces = passages(lexicon_of(["东西", "西南", "T南"]), text)
+    .flat_map(passage => passage.lowest_scoring(tie_break, _ => 0))
+  expect pieces.map(piece => piece.written).join("") == text
+}
+
+// Returns each run of candidates from byte `start` to the end of the passage.
+fn Passage.runs_from(self, start: Int) -> List<List<Text>> {
+  if start == @written.size { return [[]] }
+
+  var runs = List<List<Text>>()
+  for candidate in @candidates.filter(candidate => candidate.start == start) {
+    for rest in @runs_from(candidate.end()) { runs.push([candidate.piece.word] + rest) }
+  }
+
+  runs
+}
+
+test "the passages hold exactly the model's best divisions" (
+  words: List<model.Word>,
+  letters: model.Letters,
+) {
+  listed = words.map(word => model.spell(word.letters))
+  text = model.spell(letters)
+  found = passages(lexicon_of(listed), text)
+  expect found.map(passage => "{passage.written}") == model.passages(listed, text)
+  for passage in found {
+    divisions = model.best_divisions(listed, passage.written)
+    expect passage.runs_from(0) == divisions
+    expect passage.is_ambiguous() == (divisions.size > 1)
+  }
+}

@@ -1,0 +1,59 @@
+// A slow, obvious version of the rules, for tests to compare the program with. It lists every
+// division of a text, and calls none of the program's code.
+
+// With so few characters, generated words and texts often overlap.
+pub table Letter | text: Str {
+  east           | "东"
+  west           | "西"
+  south          | "南"
+  latin          | "T"
+}
+
+pub type Letters = List<Letter> where it.size <= 9
+
+// Like a real word, it has a Chinese character.
+pub data Word { letters: List<Letter> } where letters.size <= 3, letters.any(it => it is not :latin)
+
+pub fn spell(letters: [Letter]) -> Text { letters.map(letter => letter.text).join("") }
+
+// Returns every way to divide `text` into listed words and single characters.
+fn all_divisions(listed: [Text], text: Str) -> List<List<Text>> {
+  if text.is_empty() { return [[]] }
+
+  var divisions = List<List<Text>>()
+  for size in 1..=text.char_count() {
+    first: Text = text.first_chars(size)
+    if size > 1 and not listed.has(first) { continue }
+    for rest in all_divisions(listed, text[first.size..]) { divisions.push([first] + rest) }
+  }
+
+  divisions
+}
+
+fn cost(listed: [Text], division: [Text]) -> (Int, Int) {
+  (division.size, division.count(piece => piece != "T" and not listed.has(piece)))
+}
+
+pub fn best_divisions(listed: [Text], text: Str) -> List<List<Text>> {
+  divisions = all_divisions(listed, text)
+  divisions.filter(one => divisions.all(other => cost(listed, one) <= cost(listed, other)))
+}
+
+// Returns the byte offsets at which a division's pieces end.
+fn cuts(division: [Text]) -> List<Int> {
+  List.filled_by(division.size, at => division[..=at].sum(piece => piece.size))
+}
+
+// Cuts `text` wherever all of its best divisions do.
+pub fn passages(listed: [Text], text: Str) -> List<Text> {
+  divisions = best_divisions(listed, text)
+  var found = List<Text>(), start = 0
+  for end in 1..=text.size {
+    if divisions.all(division => cuts(division).has(end)) {
+      found.push(text[start..end])
+      start = end
+    }
+  }
+
+  found
+}
