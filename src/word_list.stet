@@ -1,0 +1,43 @@
+// Reads lists of words, as in a dictionary or a week's vocabulary.
+
+import unicode
+import ./characters
+
+fn is_separator(character: Char) -> Bool {
+  character.is_space() or character is ',' | ';' | '、' | '/' | '.' | '…'
+}
+
+// Splits a line at spaces and list punctuation, and puts each field in its standard spelling. A
+// pattern such as 因为…所以… gives one field for each of its words.
+pub fn fields(line: Str) -> List<Text> {
+  unicode
+    .split_where(characters.standard_spelling(line), character => is_separator(character))
+    .filter(field => not field.is_empty())
+    .map(field => "{field}")
+}
+
+// Besides Chinese characters, a word may have the others in T恤, 3D打印 or 卡尔·马克思.
+pub fn is_word(field: Str) -> Bool {
+  characters.has_chinese(field) and field.chars.all(character => {
+    characters.is_chinese(character) or character is 'A'..='Z' | 'a'..='z' | '0'..='9' | '·'
+  })
+}
+
+// A skipped line is one that isn't blank or a comment, but doesn't begin with a word.
+pub data Dictionary { words: Set<Text>, skipped_line_numbers: List<Int> }
+
+// Takes the words that each line begins with, and ignores the rest, such as pinyin, a frequency or
+// a definition. That reads CC-CEDICT's two spellings as well as plain lists.
+pub fn parse_dictionary(text: Str) -> Dictionary {
+  var dictionary = Dictionary { words: Set(), skipped_line_numbers: [] }
+  for index, line in text.lines() {
+    if unicode.trim(line).starts_with("#") { continue }
+
+    found = fields(line)
+    word_count = found.find_where(field => not is_word(field)) else found.size
+    if word_count == 0 and not found.is_empty() { dictionary.skipped_line_numbers.push(index + 1) }
+    dictionary.words.extend(found[..word_count])
+  }
+
+  dictionary
+}

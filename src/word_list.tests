@@ -1,0 +1,28 @@
+test "Chinese and English punctuation both separate words" {
+  expect fields(" 你，好、我; 他\u{3000}她/它") == ["你", "好", "我", "他", "她", "它"]
+  expect fields("因为……所以...") == ["因为", "所以"]
+}
+
+test "a word has a Chinese character, and no pinyin or brackets" {
+  expect is_word(each("好", "T恤", "3D打印", "卡尔·马克思"))
+  expect not is_word(each("", "OK", "好hǎo", "一点(儿)", "好。"))
+}
+
+test "a dictionary may be a plain list, a table or CC-CEDICT" {
+  dictionary = parse_dictionary("""
+    \u{feff}# 词典
+    你好 再见
+
+    东西 1234 n
+    学生,xuésheng,student
+    書 书 [shu1] /book/CL:本[ben3]/ 册
+    本\tběn\tmeasure word for 杂志
+    """)
+  expect dictionary.words == Set.of(["你好", "再见", "东西", "学生", "書", "书", "本"])
+  expect dictionary.skipped_line_numbers == []
+}
+
+test "a dictionary's lines that don't begin with a word are counted" {
+  dictionary = parse_dictionary("word,pinyin\r\n好,hǎo\r\n3 你\r\n")
+  expect dictionary == Dictionary { words: Set.of(["好"]), skipped_line_numbers: [1, 3] }
+}
