@@ -1,0 +1,71 @@
+// Reads plan.txt, which lists the course's weeks in order. A week's number is its position, so
+// moving its lines is all that it takes to rearrange the course.
+
+import unicode
+import ./word_list
+
+// `known` has the words that students have before the first week.
+pub data Plan { known: List<Text> = [], weeks: List<Week> = [] }
+pub data Week { title: Text, words: List<Text> = [], text_names: List<Text> = [] }
+
+pub type Problem = unknown_label | outside_week | no_file_name | no_weeks | not_a_word(Text)
+pub data Mistake { line_number: Int?, problem: Problem }
+
+pub fn Problem.message(self) -> Text {
+  match self {
+    :unknown_label => "expected week:, words:, text: or known:"
+    :outside_week => "words: and text: have to come after a week: line"
+    :no_file_name => "expected a file's name after text:"
+    :no_weeks => "there's no week: line"
+    :not_a_word(field) => "\"{field}\" isn't a Chinese word. Put any pinyin or notes after a #"
+  }
+}
+
+// Anything but words is refused, since the 书 in "本 measure word for 书" mustn't count as taught.
+fn parse_words(text: Str) -> List<Text> {
+  words = word_list.fields(text.cut('#').0)
+  if words.first_where(word => not word_list.is_word(word)) is some(field) {
+    fail Problem.not_a_word(field)
+  }
+
+  words
+}
+
+// A Chinese keyboard types a full-width colon.
+fn split_label(line: Str) -> (Text, Str)? {
+  (label, rest) = unicode.split_prefix_where(line, character => character is not ':' | '：')
+  value = try (rest.strip_prefix(":") else rest.strip_prefix("："))
+  (unicode.trim(label).lower_ascii(), unicode.trim(value))
+}
+
+fn Plan.add_line(edit self, line: Str) {
+  if line.is_empty() or line.starts_with("#") { return }
+
+  (label, value) = split_label(line) else fail Problem.unknown_label
+  match label {
+    "known" => @known.append(parse_words(value))
+    "week" => @weeks.push(Week { title: value })
+    "words" => {
+      edit week = @weeks.last() else fail Problem.outside_week
+      week.words.append(parse_words(value))
+    }
+    "text" => {
+      edit week = @weeks.last() else fail Problem.outside_week
+      if value.is_empty() { fail Problem.no_file_name }
+      week.text_names.push_unique(value)
+    }
+    else => fail Problem.unknown_label
+  }
+}
+
+pub fn parse(text: Str) -> Plan {
+  var plan = Plan {}
+  for index, line in text.lines() {
+    plan.add_line(unicode.trim(line)) catch problem {
+      fail Mistake { line_number: index + 1, problem }
+    }
+  }
+
+  if plan.weeks.is_empty() { fail Mistake { line_number: none, problem: :no_weeks } }
+  plan
+}

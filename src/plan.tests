@@ -1,0 +1,49 @@
+test "a plan lists each week's words and texts" {
+  expect parse("""
+    # Term 1
+    known: 阿米娜
+
+    week: Quiz #1: greetings
+    words: 你，好  # nǐ, hǎo, as in 你们好
+      Words：再见
+    text: readings/first day.txt
+    text: readings/first day.txt
+    week:
+    """)
+    == Plan {
+      known: ["阿米娜"],
+      weeks: [
+        Week {
+          title: "Quiz #1: greetings",
+          words: ["你", "好", "再见"],
+          text_names: ["readings/first day.txt"],
+        },
+        Week { title: "" },
+      ],
+    }
+}
+
+test "a plan may come from Windows" {
+  expect parse("\u{feff}week: 一\r\ntext: a.txt\r\n").weeks
+    == [Week { title: "一", text_names: ["a.txt"] }]
+}
+
+test "a mistake is refused with its line number" {
+  expect parse("week:\n你好") fails Mistake { line_number: 2, problem: :unknown_label }
+  expect parse("week:\nword: 你") fails Mistake { line_number: 2, problem: :unknown_label }
+  expect parse(each("words: 你", "text: a")) fails Mistake {
+    line_number: 1,
+    problem: :outside_week,
+  }
+
+  expect parse("week:\n\ntext: ") fails Mistake { line_number: 3, problem: :no_file_name }
+  expect parse("known: 你") fails Mistake { line_number: none, problem: :no_weeks }
+}
+
+test "a definition isn't taken for vocabulary" {
+  expect parse("week:\nwords: 本 for 书") fails Mistake { problem: :not_a_word("for"), .. }
+}
+
+test "any text is read or refused" (text: Text) {
+  _ = parse("week:\n{text}") catch _ {}
+}
