@@ -13,7 +13,7 @@ pub type Kind =
   | not_chinese  // any other character that's left over, such as punctuation
 
 // `word` is the standard spelling of what's `written`.
-pub data Piece { written: Str, word: Text, kind: Kind }
+pub data Piece { written: Text, word: Text, kind: Kind }
 
 // A piece, and its place in a passage, in bytes.
 pub data Candidate { start: Size, piece: Piece }
@@ -22,7 +22,7 @@ fn Candidate.end(self) -> Int { @start + @piece.written.size }
 
 // `candidates` are sorted by where they start, and then by size. Each is part of a best division,
 // and each run of them that goes from one end of the passage to the other is a best division.
-pub data Passage { written: Str, candidates: List<Candidate> }
+pub data Passage { written: Text, candidates: List<Candidate> }
 
 pub fn Passage.is_ambiguous(self) -> Bool { @candidates.size > 1 }
 

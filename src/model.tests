@@ -57,3 +57,7 @@ pub fn passages(listed: [Text], text: Str) -> List<Text> {
 
   found
 }
+
+pub fn untaught_words(taught: [Text], division: [Text]) -> List<Text> {
+  division.filter(piece => piece != "T" and not taught.has(piece))
+}

@@ -1,0 +1,51 @@
+// Compares a passage's best divisions with what students know.
+
+import ./division { Passage, Piece }
+import ./syllabus { Syllabus, WeekNumber }
+
+pub type Verdict =
+  | known      // every best division has only known words
+  | untaught   // every best division has an untaught word
+  | uncertain  // the best divisions disagree
+
+// `division` is a best division with the fewest untaught words. If there are others, `alternative`
+// is one with the most. `untaught_words` covers all of the best divisions.
+pub data Judgment {
+  verdict: Verdict,
+  division: List<Piece>,
+  alternative: List<Piece>?,
+  untaught_words: Set<Text>,
+}
+
+fn is_untaught(piece: Piece, syllabus: Syllabus, week: WeekNumber) -> Bool {
+  piece.kind is not :not_chinese and not syllabus.knows(piece.word, week)
+}
+
+pub fn judge(passage: Passage, syllabus: Syllabus, week: WeekNumber) -> Judgment {
+  var untaught_words = Set<Text>()
+  for candidate in passage.candidates {
+    if is_untaught(candidate.piece, syllabus, week) { untaught_words.add(candidate.piece.word) }
+  }
+
+  // The two searches break ties in opposite ways, so they never find the same division.
+  easiest = passage.lowest_scoring(:longest_first, piece => {
+    if is_untaught(piece, syllabus, week) { 1 } else { 0 }
+  })
+
+  var hardest: List<Piece>? = none
+  if passage.is_ambiguous() {
+    hardest = passage.lowest_scoring(:shortest_first, piece => {
+      if is_untaught(piece, syllabus, week) { -1 } else { 0 }
+    })
+  }
+
+  verdict: Verdict = if untaught_words.is_empty() {
+    :known
+  } else if easiest.any(piece => is_untaught(piece, syllabus, week)) {
+    :untaught
+  } else {
+    :uncertain
+  }
+
+  Judgment { verdict, division: easiest, alternative: hardest, untaught_words }
+}
