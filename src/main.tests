@@ -1,0 +1,103 @@
+// These tests run the real main on a simulated machine.
+import server/scenarios { CommandResult, run_command, write_file }
+
+const shopping = "week: Shopping\nwords: 东西\ntext: shop.txt\n"
+const directions = "week: Directions\nwords: 东 西\ntext: map.txt\n"
+
+fn with_course(scene: fn()) {
+  files: [(Str, [u8])] = [
+    ("c/dictionary.txt", "东西\n研究生\n命\n"),
+    ("c/plan.txt", "known: 我 买 研究 生命\n{directions}{shopping}"),
+    ("c/map.txt", "东，西。\n"),
+    ("c/shop.txt", "东，西，\n我买东西。\n"),
+  ]
+  scenarios.run(main, autostart: false, files: files, scene)
+}
+
+fn refusal(message: Str) -> CommandResult {
+  CommandResult { exit_code: 2, stderr: "untaught: {message}\n" }
+}
+
+test "a course with nothing to report exits with 0" with scenarios {
+  with_course(() => {
+    expect run_command("c") == CommandResult {
+      stdout: """
+        Week 1: Directions
+          Every word is known.
+
+        Week 2: Shopping
+          Every word is known.
+
+        0 untaught passages, 0 uncertain passages.
+
+        """,
+    }
+  })
+}
+
+test "swapping two weeks makes words early" with scenarios {
+  with_course(() => {
+    write_file("c/plan.txt", "known: 我 买\n{shopping}{directions}")
+    expect run_command("c") == CommandResult {
+      exit_code: 1,
+      stdout: """
+        Week 1: Shopping
+          shop.txt:1: [东]，[西]，
+            东: early, taught in week 2; familiar character, new as a word by itself
+            西: early, taught in week 2; familiar character, new as a word by itself
+
+        Week 2: Directions
+          Every word is known.
+
+        2 untaught passages, 0 uncertain passages.
+
+        """,
+    }
+  })
+}
+
+test "an uncertain passage is a finding, and control characters aren't printed" with scenarios {
+  with_course(() => {
+    write_file("c/map.txt", "\u{feff}东\r\n\u{1b}\t研究生命\r\n")
+    result = run_command("c")
+    expect result.exit_code == 1
+    expect result.stdout.contains("  map.txt:2: \u{fffd}\t[?研究|生命]\n")
+    expect result.stdout.contains("0 untaught passages, 1 uncertain passage.")
+  })
+}
+
+test "a bad plan is refused" with scenarios {
+  with_course(() => {
+    expect run_command("none/") == refusal("none/plan.txt: no such file or folder")
+    write_file("c/plan.txt", "week:\nwords: 好 hǎo")
+    expect run_command("c")
+      == refusal("plan.txt:2: \"hǎo\" isn't a Chinese word. Put any pinyin or notes after a #")
+  })
+}
+
+test "a text that can't be read is refused" with scenarios {
+  with_course(() => {
+    in_gbk: List<u8> = [0xb6, 0xab]
+    write_file("c/map.txt", in_gbk)
+    expect run_command("c")
+      == refusal("c/map.txt: it isn't UTF-8 text. Save it as plain text, in UTF-8")
+    write_file("c/plan.txt", "week:\ntext: gone.txt")
+    expect run_command("c") == refusal("c/gone.txt: no such file or folder")
+    write_file("c/plan.txt", "week:\ntext: ../secret")
+    expect run_command("c") == refusal("../secret: this isn't inside the course's folder")
+  })
+}
+
+test "an empty dictionary is refused, and doubtful files get a warning" with scenarios {
+  with_course(() => {
+    write_file("words.csv", "word,pinyin\n")
+    expect run_command("c -d words.csv")
+      == refusal("no line of the dictionary begins with a Chinese word")
+    write_file("words.csv", "word,pinyin\n东西,dōngxi\n")
+    write_file("c/map.txt", "east")
+    expect run_command("c -d words.csv").stderr.lines() == [
+      "untaught: warning: skipped 1 line of the dictionary with no Chinese word at the start, first at line 1",
+      "untaught: warning: map.txt has no Chinese characters",
+    ]
+  })
+}
