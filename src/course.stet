@@ -1,10 +1,9 @@
 // A whole course, with its files read.
 
-import ./division
+import ./division { Passage }
 import ./lexicon { Lexicon }
 import ./plan { Plan }
 import ./syllabus { Syllabus, WeekNumber }
-import ./verdict { Judgment }
 
 pub data LessonText { week: WeekNumber, name: Text, contents: Text }
 
@@ -24,6 +23,4 @@ pub fn Course.new(take plan: Plan, dictionary: Set<Text>, take texts: List<Lesso
   Course { plan, texts, syllabus, lexicon }
 }
 
-pub fn Course.judge_line(self, line: Str, week: WeekNumber) -> List<Judgment> {
-  division.passages(@lexicon, line).map(passage => verdict.judge(passage, @syllabus, week))
-}
+pub fn Course.passages(self, line: Str) -> List<Passage> { division.passages(@lexicon, line) }

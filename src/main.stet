@@ -9,14 +9,17 @@ import ./plan { Plan }
 import ./report
 import ./word_list
 
-// Finds the words that a Mandarin course uses before it teaches them. COURSE is a folder that has
-// plan.txt and the texts that it names.
+// Finds the words that a Mandarin course uses before it teaches them, and those that it doesn't
+// review. COURSE is a folder that has plan.txt and the texts that it names.
 data Options {
   course: cli.File,
   dictionary: cli.File?,  // use this in place of COURSE/dictionary.txt
+  max_gap: Size = 3,      // how many weeks in a row a taught word may go unused
 }
 
-Options is cli.Cli { course as "COURSE", dictionary as "-d --dictionary FILE" }
+Options is cli.Cli {
+  course as "COURSE", dictionary as "-d --dictionary FILE", max_gap as "--max-gap WEEKS"
+}
 
 const exit_findings: u8 = 1
 const exit_trouble: u8 = 2
@@ -95,7 +98,7 @@ fn main() -> u8 {
     return io.report(exit_trouble, "untaught: {system.unquoted_line(e.message)}")
   }
 
-  checked = report.check(loaded)
+  checked = report.check(loaded, options.max_gap)
   io.write_stdout(checked.text) catch e {
     return io.report(exit_trouble, "untaught: the report is incomplete: {e}")
   }

@@ -28,7 +28,8 @@ test "a course with nothing to report exits with 0" with scenarios {
         Week 2: Shopping
           Every word is known.
 
-        0 untaught passages, 0 uncertain passages.
+        Passages: 0 untaught, 0 uncertain.
+        Taught words: 0 never used again, 0 too long without review.
 
         """,
     }
@@ -49,7 +50,11 @@ test "swapping two weeks makes words early" with scenarios {
         Week 2: Directions
           Every word is known.
 
-        2 untaught passages, 0 uncertain passages.
+        Never used again
+          东西: taught in week 1
+
+        Passages: 2 untaught, 0 uncertain.
+        Taught words: 1 never used again, 0 too long without review.
 
         """,
     }
@@ -62,7 +67,7 @@ test "an uncertain passage is a finding, and control characters aren't printed" 
     result = run_command("c")
     expect result.exit_code == 1
     expect result.stdout.contains("  map.txt:2: \u{fffd}\t[?研究|生命]\n")
-    expect result.stdout.contains("0 untaught passages, 1 uncertain passage.")
+    expect result.stdout.contains("Passages: 0 untaught, 1 uncertain.")
   })
 }
 
@@ -99,5 +104,17 @@ test "an empty dictionary is refused, and doubtful files get a warning" with sce
       "untaught: warning: skipped 1 line of the dictionary with no Chinese word at the start, first at line 1",
       "untaught: warning: map.txt has no Chinese characters",
     ]
+  })
+}
+
+test "a word may go unused for three weeks, or as many as --max-gap says" with scenarios {
+  with_course(() => {
+    write_file("c/plan.txt", "known: 我 买\n{directions}{"week:\n".repeat(3)}{shopping}")
+    expect run_command("c").exit_code == 0
+    expect run_command("c --max-gap 2").exit_code == 1
+    write_file("c/plan.txt", "known: 我 买\n{directions}{"week:\n".repeat(4)}{shopping}")
+    expect run_command("c").exit_code == 1
+    expect run_command("c --max-gap 4").exit_code == 0
+    expect run_command("c --max-gap=-1").exit_code == 2
   })
 }

@@ -3,10 +3,13 @@
 import printf
 import ./course { Course, LessonText }
 import ./marking
+import ./review { Gap, Sightings, Usage }
+import ./syllabus
+import ./verdict
 
 pub data Report { text: Text, has_findings: Bool }
 
-type Draft { text: Text = "", untaught_count: Int = 0, uncertain_count: Int = 0 }
+type Draft { text: Text = "", usage: Usage, untaught_count: Int = 0, uncertain_count: Int = 0 }
 
 // A terminal would act on a lesson's control characters, so all but tabs are replaced.
 fn Draft.add_line(edit self, line: Str) {
@@ -16,7 +19,10 @@ fn Draft.add_line(edit self, line: Str) {
 
 fn Draft.add_text(edit self, course: Course, text: LessonText) {
   for index, line in text.contents.lines() {
-    judgments = course.judge_line(line, text.week)
+    passages = course.passages(line)
+    for passage in passages { @usage.record(passage, text.week) }
+
+    judgments = passages.map(passage => verdict.judge(passage, course.syllabus, text.week))
     @untaught_count += judgments.count(judgment => judgment.verdict is :untaught)
     @uncertain_count += judgments.count(judgment => judgment.verdict is :uncertain)
     if judgments.all(judgment => judgment.verdict is :known) { continue }
@@ -38,12 +44,65 @@ fn Draft.add_week(edit self, course: Course, week: Size, title: Str) {
   @add_line("")
 }
 
-pub fn check(course: Course) -> Report {
-  var draft = Draft {}
+fn describe(gap: Gap) -> Text {
+  if gap.first == gap.last { "week {gap.first}" } else { "weeks {gap.first}-{gap.last}" }
+}
+
+// Points out the weeks in `gaps` that may use the word after all.
+fn possible_uses(sightings: Sightings, gaps: [Gap]) -> Text {
+  weeks = sightings.possible.filter(week => gaps.any(gap => gap.first <= week <= gap.last))
+  if weeks.is_empty() { return "" }
+
+  list = weeks.map(week => "week {week}").join(", ")
+  " (possibly used in {list}, where the text divides more than one way)"
+}
+
+// A line for each word that needs review. No word is in both lists.
+type Neglected { never_again: List<Text> = [], overdue: List<Text> = [] }
+
+fn neglected_words(course: Course, usage: Usage, max_gap: Size) -> Neglected {
+  last_week = course.plan.weeks.size
+  var neglected = Neglected {}
+  for word, taught in course.syllabus.words {
+    if taught == syllabus.before_course { continue }
+
+    sightings = usage.sightings(word)
+    if review.is_never_again(taught, sightings.certain, last_week) {
+      rest = Gap { first: min(taught + 1, last_week), last: last_week }
+      neglected.never_again.push(
+        "{word}: taught in week {taught}{possible_uses(sightings, [rest])}"
+      )
+    } else {
+      gaps = review.long_gaps(taught, sightings.certain, last_week, max_gap)
+      if gaps.is_empty() { continue }
+
+      weeks = gaps.map(gap => describe(gap)).join(", ") + possible_uses(sightings, gaps)
+      neglected.overdue.push("{word}: taught in week {taught}, unused in {weeks}")
+    }
+  }
+
+  neglected
+}
+
+fn Draft.add_section(edit self, heading: Str, lines: [Text]) {
+  if lines.is_empty() { return }
+
+  @add_line(heading)
+  for line in lines { @add_line("  {line}") }
+  @add_line("")
+}
+
+// `max_gap` is how many weeks in a row a taught word may go unused.
+pub fn check(course: Course, max_gap: Size) -> Report {
+  var draft = Draft { usage: Usage.new() }
   for at, week in course.plan.weeks { draft.add_week(course, at + 1, week.title) }
 
-  untaught = draft.untaught_count.with_noun("untaught passage")
-  uncertain = draft.uncertain_count.with_noun("uncertain passage")
-  draft.add_line("{untaught}, {uncertain}.")
-  Report { has_findings: draft.untaught_count + draft.uncertain_count > 0, text: draft.text }
+  Neglected { never_again, overdue } = neglected_words(course, draft.usage, max_gap)
+  draft.add_section("Never used again", never_again)
+  draft.add_section("More than {max_gap.with_noun("week")} without review", overdue)
+
+  counts = [draft.untaught_count, draft.uncertain_count, never_again.size, overdue.size]
+  draft.add_line("Passages: {counts[0]} untaught, {counts[1]} uncertain.")
+  draft.add_line("Taught words: {counts[2]} never used again, {counts[3]} too long without review.")
+  Report { text: draft.text, has_findings: counts.any(count => count > 0) }
 }

@@ -1,6 +1,24 @@
 // Finds taught words that never come up again, or go too long without review.
 
+import ./division { Passage }
 import ./syllabus { WeekNumber }
+
+// The weeks whose texts use a word. A use is only possible if the word is in a passage that divides
+// more than one way, and that isn't counted as review.
+pub data Sightings { certain: Set<WeekNumber> = Set(), possible: Set<WeekNumber> = Set() }
+
+pub type Usage { by_word: Map<Text, Sightings> }
+
+pub fn Usage.new() -> Usage { Usage { by_word: Map() } }
+
+pub fn Usage.record(edit self, passage: Passage, week: WeekNumber) {
+  for candidate in passage.candidates {
+    edit sightings = @by_word.get_or_insert(candidate.piece.word, Sightings {})
+    if passage.is_ambiguous() { sightings.possible.add(week) } else { sightings.certain.add(week) }
+  }
+}
+
+pub fn Usage.sightings(self, word: Str) -> Sightings { @by_word.get(word) else Sightings {} }
 
 // A run of weeks, including both ends, in which no text uses a word.
 pub data Gap { first: Int, last: Int }
