@@ -15,6 +15,7 @@ data Options {
   course: cli.File,
   dictionary: cli.File?,  // use this in place of COURSE/dictionary.txt
   max_gap: Size = 3,      // how many weeks in a row a taught word may go unused
+  all: Bool,              // show how every line is divided, even if its words are all known
 }
 
 Options is cli.Cli {
@@ -98,7 +99,8 @@ fn main() -> u8 {
     return io.report(exit_trouble, "untaught: {system.unquoted_line(e.message)}")
   }
 
-  checked = report.check(loaded, options.max_gap)
+  settings = report.Settings { max_gap: options.max_gap, shows_all_lines: options.all }
+  checked = report.check(loaded, settings)
   io.write_stdout(checked.text) catch e {
     return io.report(exit_trouble, "untaught: the report is incomplete: {e}")
   }

@@ -118,3 +118,13 @@ test "a word may go unused for three weeks, or as many as --max-gap says" with s
     expect run_command("c --max-gap=-1").exit_code == 2
   })
 }
+
+test "--all shows the known lines too, which aren't findings" with scenarios {
+  with_course(() => {
+    result = run_command("c --all")
+    expect result.exit_code == 0
+    expect result.stdout.contains(
+      "Week 2: Shopping\n  shop.txt:1: 东，西，\n  shop.txt:2: 我|买|东西。\n\n"
+    )
+  })
+}

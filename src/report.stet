@@ -7,9 +7,17 @@ import ./review { Gap, Sightings, Usage }
 import ./syllabus
 import ./verdict
 
+// `max_gap` is how many weeks in a row a taught word may go unused.
+pub data Settings { max_gap: Size, shows_all_lines: Bool = false }
 pub data Report { text: Text, has_findings: Bool }
 
-type Draft { text: Text = "", usage: Usage, untaught_count: Int = 0, uncertain_count: Int = 0 }
+type Draft {
+  settings: Settings,
+  text: Text = "",
+  usage: Usage,
+  untaught_count: Int = 0,
+  uncertain_count: Int = 0,
+}
 
 // A terminal would act on a lesson's control characters, so all but tabs are replaced.
 fn Draft.add_line(edit self, line: Str) {
@@ -25,7 +33,8 @@ fn Draft.add_text(edit self, course: Course, text: LessonText) {
     judgments = passages.map(passage => verdict.judge(passage, course.syllabus, text.week))
     @untaught_count += judgments.count(judgment => judgment.verdict is :untaught)
     @uncertain_count += judgments.count(judgment => judgment.verdict is :uncertain)
-    if judgments.all(judgment => judgment.verdict is :known) { continue }
+    is_known = judgments.all(judgment => judgment.verdict is :known)
+    if is_known and not @settings.shows_all_lines { continue }
 
     @add_line("  {text.name}:{index + 1}: {marking.marked_line(judgments)}")
     for note in marking.notes(judgments, course.syllabus, text.week) { @add_line("    {note}") }
@@ -92,14 +101,13 @@ fn Draft.add_section(edit self, heading: Str, lines: [Text]) {
   @add_line("")
 }
 
-// `max_gap` is how many weeks in a row a taught word may go unused.
-pub fn check(course: Course, max_gap: Size) -> Report {
-  var draft = Draft { usage: Usage.new() }
+pub fn check(course: Course, settings: Settings) -> Report {
+  var draft = Draft { settings, usage: Usage.new() }
   for at, week in course.plan.weeks { draft.add_week(course, at + 1, week.title) }
 
-  Neglected { never_again, overdue } = neglected_words(course, draft.usage, max_gap)
+  Neglected { never_again, overdue } = neglected_words(course, draft.usage, settings.max_gap)
   draft.add_section("Never used again", never_again)
-  draft.add_section("More than {max_gap.with_noun("week")} without review", overdue)
+  draft.add_section("More than {settings.max_gap.with_noun("week")} without review", overdue)
 
   counts = [draft.untaught_count, draft.uncertain_count, never_again.size, overdue.size]
   draft.add_line("Passages: {counts[0]} untaught, {counts[1]} uncertain.")
