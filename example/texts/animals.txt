@@ -1,0 +1,2 @@
+我喜欢大象。
+老师研究生命，你研究动物。

@@ -1,0 +1,35 @@
+#!/bin/sh
+# Runs the built program on inputs that are far larger than a real course's.
+set -eu
+
+# Checks that the course in folder $1 has findings, and that its summary is $2.
+expect_summary() {
+  start=$(date +%s)
+  code=0
+  "$PROGRAM" "$1" > report || code=$?
+  echo "$1 took $(( $(date +%s) - start )) s"
+  summary=$(tail -n 2 report | head -n 1)
+  [ "$code $summary" = "1 $2" ] || { echo "$1: exit code $code, $summary"; exit 1; }
+}
+
+# 100 weeks of 10,000 characters, and a dictionary of 400,000 words. Each line has one early word.
+mkdir long
+awk 'BEGIN {
+  split("零 一 二 三 四 五 六 七 八 九", digit, " ")
+  for (n = 0; n < 400000; n++) {
+    word = "第"
+    for (rest = n; rest > 0; rest = int(rest / 10)) word = word digit[rest % 10 + 1]
+    print word, word, "[di4] /a definition/" > "long/dictionary.txt"
+  }
+  for (week = 1; week <= 100; week++) print "week:\nwords: 我 买 东 西\ntext: a.txt" > "long/plan.txt"
+  print "week:\nwords: 东西" > "long/plan.txt"
+  for (line = 0; line < 1000; line++) print "我买东，我买西东西。" > "long/a.txt"
+}'
+expect_summary long "Passages: 100000 untaught, 0 uncertain."
+
+# One line of a million characters, with billions of equally good divisions.
+mkdir tangled
+echo '哈哈' > tangled/dictionary.txt
+printf 'week:\nwords: 哈 哈哈哈\ntext: a.txt\n' > tangled/plan.txt
+awk 'BEGIN { for (n = 0; n < 1000000; n++) printf "哈" }' > tangled/a.txt
+expect_summary tangled "Passages: 0 untaught, 1 uncertain."
