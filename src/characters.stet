@@ -21,9 +21,20 @@ fn standard_form(character: Char) -> Char {
 // An invisible character, such as a zero-width space, isn't a glyph of its own unless it comes
 // first. Otherwise it could split an untaught word into two taught ones without anyone seeing why.
 pub fn glyphs(text: Str) -> List<Glyph> {
-  var found = List<Glyph>()
-  for (start, character) in unicode.char_indices(text) {
-    end = start + character.utf8_size()
+  claim (result.last()?.end else 0) == text.size
+  claim every a in 0..result.size {
+    every b in a..result.size { result[a].end <= result[b].end }
+  }
+
+  var found = List<Glyph>(), end: Size = 0
+  for character in text.chars {
+    invariant end + _rest.size == text.size and (found.last()?.end else 0) == end
+    invariant every a in 0..found.size {
+      every b in a..found.size { found[a].end <= found[b].end }
+    }
+
+    start = end
+    end += character.utf8_size()
     if unicode.is_default_ignorable(character) and not found.is_empty() {
       found[found.size - 1].end = end
     } else {

@@ -22,7 +22,16 @@ fn Candidate.end(self) -> Int { @start + @piece.written.size }
 
 // `candidates` are sorted by where they start, and then by size. Each is part of a best division,
 // and each run of them that goes from one end of the passage to the other is a best division.
-pub data Passage { written: Text, candidates: List<Candidate> }
+pub type Passage { pub readonly written: Text, pub readonly candidates: List<Candidate> }
+  claim every candidate in @candidates { is_written_at(@written, candidate.start, candidate.piece) }
+
+spec fn is_written_at(text: [u8], start: Int, piece: Piece) -> Bool {
+  0 <= start
+    and start + piece.written.size <= text.size
+    and text[start..start + piece.written.size] == piece.written.bytes
+}
+
+pub spec fn rejoined(pieces: [Piece]) -> [u8] { pieces.flat_map(piece => piece.written.bytes) }
 
 pub fn Passage.is_ambiguous(self) -> Bool { @candidates.size > 1 }
 
@@ -36,8 +45,15 @@ fn Cost.with_piece(self, kind: Kind) -> Cost {
 // A piece that could start at some glyph. `next` is the index of the glyph after it.
 type Step { next: Size, word: Text, kind: Kind }
 
-// Returns the steps that could start at glyph `at`, shortest first. There's always at least one.
+// There's always a step, and each moves forward without leaving the text.
+spec fn are_steps_from(steps: [Step], at: Int, glyph_count: Int) -> Bool {
+  steps.size > 0 and every step in steps { at < step.next <= glyph_count }
+}
+
+// Returns the steps that could start at glyph `at`, shortest first.
 fn steps_from(lexicon: Lexicon, glyphs: [Glyph], at: Size) -> List<Step> {
+  claim are_steps_from(result, at, glyphs.size)
+
   var steps = lexicon.matches(glyphs[at..])
     .map(found => Step { next: at + found.glyph_count, word: found.word, kind: :listed })
   if not steps.any(step => step.next == at + 1) {
@@ -51,9 +67,14 @@ fn steps_from(lexicon: Lexicon, glyphs: [Glyph], at: Size) -> List<Step> {
 
 // For each glyph, returns the steps that begin a best division of the text from there on.
 fn best_steps(lexicon: Lexicon, glyphs: [Glyph]) -> List<List<Step>> {
+  claim result.size == glyphs.size
+  claim every at in 0..glyphs.size { are_steps_from(result[at], at, glyphs.size) }
+
   var cost_from = List.filled(glyphs.size + 1, Cost { pieces: 0, unlisted: 0 })
   var best = List.filled(glyphs.size, List<Step>())
   for at in reverse 0..glyphs.size {
+    invariant every done in at..glyphs.size { are_steps_from(best[done], done, glyphs.size) }
+
     var steps = steps_from(lexicon, glyphs, at)
     lowest = steps.map(step => cost_from[step.next].with_piece(step.kind)).min()
       else panic("some step starts at every glyph")
@@ -66,6 +87,8 @@ fn best_steps(lexicon: Lexicon, glyphs: [Glyph]) -> List<List<Step>> {
 }
 
 pub fn passages(lexicon: Lexicon, text: Str) -> List<Passage> {
+  claim result.flat_map(passage => passage.written.bytes) == text.bytes
+
   glyphs = characters.glyphs(text)
   best = best_steps(lexicon, glyphs)
 
@@ -75,6 +98,20 @@ pub fn passages(lexicon: Lexicon, text: Str) -> List<Passage> {
 
   var found = List<Passage>(), passage_start = 0, candidates = List<Candidate>()
   for at, glyph in glyphs {
+    invariant at <= furthest <= glyphs.size and is_reached[furthest]
+    invariant 0 <= passage_start <= text.size
+    invariant found.flat_map(passage => passage.written.bytes) == text.bytes[..passage_start]
+    invariant if furthest == at {
+      passage_start == if at == 0 { 0 } else { glyphs[at - 1].end }
+    }
+
+    invariant every candidate in candidates {
+      furthest > at
+        and is_written_at(text, passage_start + candidate.start, candidate.piece)
+        and passage_start + candidate.start + candidate.piece.written.size
+          <= glyphs[furthest - 1].end
+    }
+
     if is_reached[at] {
       for step in best[at] {
         written = text[glyph.start..glyphs[step.next - 1].end]
@@ -101,10 +138,21 @@ pub type TieBreak = longest_first | shortest_first
 
 // Returns the one of the passage's best divisions whose pieces have the lowest total score.
 pub fn Passage.lowest_scoring(self, tie_break: TieBreak, score: fn(Piece) -> Int) -> List<Piece> {
+  claim rejoined(result) == @written.bytes
+  claim every piece in result {
+    any candidate in @candidates { candidate.piece == piece }
+  }
+
   // For each byte, the lowest score of the rest of the passage, and the candidate that begins it.
   var score_from = List.filled(@written.size + 1, 0)
   var choices = List<Size?>.filled(@written.size, none)
   for index, candidate in reverse @candidates {
+    invariant every start, choice in choices {
+      if choice is some(chosen) {
+        chosen < @candidates.size and @candidates[chosen].start == start
+      }
+    }
+
     total = score(candidate.piece) + score_from[candidate.end()]
     is_better = choices[candidate.start] is none or total < score_from[candidate.start]
     wins_tie = total == score_from[candidate.start] and tie_break is :shortest_first
@@ -116,6 +164,8 @@ pub fn Passage.lowest_scoring(self, tie_break: TieBreak, score: fn(Piece) -> Int
 
   var pieces = List<Piece>(), at = 0
   while at < @written.size {
+    invariant 0 <= at <= @written.size and rejoined(pieces) == @written.bytes[..at]
+
     index = choices[at] else panic("a candidate starts wherever another ends")
     pieces.push(@candidates[index].piece)
     at = @candidates[index].end()

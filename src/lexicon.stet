@@ -27,6 +27,8 @@ pub data Match { word: Str, glyph_count: Size }
 
 // Returns each word that `glyphs` begins with, shortest first.
 pub fn Lexicon.matches(self, glyphs: [Glyph]) -> List<Match> {
+  claim every found in result { 1 <= found.glyph_count <= glyphs.size }
+
   var found = List<Match>(), node: Size = root
   for at, glyph in glyphs {
     node = @children.get((node, glyph.standard)) else break
