@@ -22,6 +22,7 @@ fn standard_form(character: Char) -> Char {
 // first. Otherwise it could split an untaught word into two taught ones without anyone seeing why.
 pub fn glyphs(text: Str) -> List<Glyph> {
   claim (result.last()?.end else 0) == text.size
+  claim every glyph in result { glyph.start < glyph.end }
   claim every a in 0..result.size {
     every b in a..result.size { result[a].end <= result[b].end }
   }

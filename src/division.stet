@@ -27,6 +27,7 @@ pub type Passage { pub readonly written: Text, pub readonly candidates: List<Can
 
 spec fn is_written_at(text: [u8], start: Int, piece: Piece) -> Bool {
   0 <= start
+    and piece.written.size > 0
     and start + piece.written.size <= text.size
     and text[start..start + piece.written.size] == piece.written.bytes
 }

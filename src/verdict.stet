@@ -21,7 +21,29 @@ fn is_untaught(piece: Piece, syllabus: Syllabus, week: WeekNumber) -> Bool {
   piece.kind is not :not_chinese and not syllabus.knows(piece.word, week)
 }
 
+// The claims' own statement of the rule: the whole word has been taught, by this week.
+spec fn needs_no_mark(piece: Piece, syllabus: Syllabus, week: Int) -> Bool {
+  piece.kind is :not_chinese or (syllabus.words.get(piece.word) is some(taught) and taught <= week)
+}
+
 pub fn judge(passage: Passage, syllabus: Syllabus, week: WeekNumber) -> Judgment {
+  // Both of the divisions that are shown rejoin into the passage.
+  claim division.rejoined(result.division) == passage.written.bytes
+  claim if result.alternative is some(other) { division.rejoined(other) == passage.written.bytes }
+
+  // One untaught word in any of the best divisions is enough for a mark, and each is named.
+  claim (result.verdict is :known)
+    == every candidate in passage.candidates { needs_no_mark(candidate.piece, syllabus, week) }
+  claim every candidate in passage.candidates {
+    needs_no_mark(candidate.piece, syllabus, week)
+      or result.untaught_words.has(candidate.piece.word)
+  }
+
+  // An uncertain passage really can be read with known words, and comes with a second division.
+  claim (result.verdict is not :untaught)
+    == every piece in result.division { needs_no_mark(piece, syllabus, week) }
+  claim if result.verdict is :uncertain { result.alternative is not none }
+
   var untaught_words = Set<Text>()
   for candidate in passage.candidates {
     if is_untaught(candidate.piece, syllabus, week) { untaught_words.add(candidate.piece.word) }
