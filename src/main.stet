@@ -29,10 +29,13 @@ type BadInput { message: Text }
 
 // `name` is what messages call the file.
 fn read_text(path: Path, name: Str) -> Text {
-  io.read_text(path) catch e {
+  text = io.read_text(path) catch e {
     advice = if e.reason is :not_utf8 { ". Save it as plain text, in UTF-8" } else { "" }
     fail BadInput { message: "{name}: {e.reason}{advice}" }
   }
+
+  // Some spreadsheets end their lines with a lone CR, which would hide all but the first line.
+  text.replace("\r\n", "\n").replace("\r", "\n")
 }
 
 fn read_in_course(folder: cli.File, name: Str) -> Text {

@@ -128,3 +128,11 @@ test "--all shows the known lines too, which aren't findings" with scenarios {
     )
   })
 }
+
+test "a lone CR ends a line" with scenarios {
+  with_course(() => {
+    write_file("c/dictionary.txt", "命,mìng\r西东,xīdōng\r")
+    write_file("c/map.txt", "东\r西东\r")
+    expect run_command("c").stdout.contains("  map.txt:2: [西东]\n")
+  })
+}
