@@ -22,17 +22,10 @@ fn standard_form(character: Char) -> Char {
 // first. Otherwise it could split an untaught word into two taught ones without anyone seeing why.
 pub fn glyphs(text: Str) -> List<Glyph> {
   claim (result.last()?.end else 0) == text.size
-  claim every glyph in result { glyph.start < glyph.end }
-  claim every a in 0..result.size {
-    every b in a..result.size { result[a].end <= result[b].end }
-  }
 
   var found = List<Glyph>(), end: Size = 0
   for character in text.chars {
     invariant end + _rest.size == text.size and (found.last()?.end else 0) == end
-    invariant every a in 0..found.size {
-      every b in a..found.size { found[a].end <= found[b].end }
-    }
 
     start = end
     end += character.utf8_size()

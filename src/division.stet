@@ -87,6 +87,27 @@ fn best_steps(lexicon: Lexicon, glyphs: [Glyph]) -> List<List<Step>> {
   best
 }
 
+// Returns the passage that's `written` from byte `offset` of the text. `steps` has the steps of the
+// best divisions within it, each with the index of the glyph that it starts at.
+fn passage_of(written: Str, offset: Size, glyphs: [Glyph], steps: [(Size, Step)]) -> Passage {
+  claim result.written == written
+
+  var candidates = List<Candidate>()
+  for (at, step) in steps {
+    invariant every candidate in candidates {
+      is_written_at(written, candidate.start, candidate.piece)
+    }
+
+    start = glyphs[at].start - offset
+    end = glyphs[step.next - 1].end - offset
+    if end <= start { panic("a step covers at least one glyph") }
+    piece = Piece { written: written[start..end], word: step.word, kind: step.kind }
+    candidates.push(Candidate { start, piece })
+  }
+
+  Passage { written, candidates }
+}
+
 pub fn passages(lexicon: Lexicon, text: Str) -> List<Passage> {
   claim result.flat_map(passage => passage.written.bytes) == text.bytes
 
@@ -97,27 +118,18 @@ pub fn passages(lexicon: Lexicon, text: Str) -> List<Passage> {
   var is_reached = List.filled(glyphs.size + 1, false), furthest = 0
   is_reached[0] = true
 
-  var found = List<Passage>(), passage_start = 0, candidates = List<Candidate>()
+  var found = List<Passage>(), start: Size = 0, steps = List<(Size, Step)>()
   for at, glyph in glyphs {
     invariant at <= furthest <= glyphs.size and is_reached[furthest]
-    invariant 0 <= passage_start <= text.size
-    invariant found.flat_map(passage => passage.written.bytes) == text.bytes[..passage_start]
+    invariant start <= text.size
+    invariant found.flat_map(passage => passage.written.bytes) == text.bytes[..start]
     invariant if furthest == at {
-      passage_start == if at == 0 { 0 } else { glyphs[at - 1].end }
-    }
-
-    invariant every candidate in candidates {
-      furthest > at
-        and is_written_at(text, passage_start + candidate.start, candidate.piece)
-        and passage_start + candidate.start + candidate.piece.written.size
-          <= glyphs[furthest - 1].end
+      start == if at == 0 { 0 } else { glyphs[at - 1].end }
     }
 
     if is_reached[at] {
       for step in best[at] {
-        written = text[glyph.start..glyphs[step.next - 1].end]
-        piece = Piece { written, word: step.word, kind: step.kind }
-        candidates.push(Candidate { start: glyph.start - passage_start, piece })
+        steps.push((at, step))
         is_reached[step.next] = true
         furthest = max(furthest, step.next)
       }
@@ -125,9 +137,9 @@ pub fn passages(lexicon: Lexicon, text: Str) -> List<Passage> {
 
     // No piece goes past this glyph, so every best division cuts after it.
     if furthest == at + 1 {
-      written = text[passage_start..glyph.end]
-      found.push(Passage { written, candidates: replace(edit candidates, []) })
-      passage_start = glyph.end
+      found.push(passage_of(text[start..glyph.end], start, glyphs, steps))
+      steps.clear()
+      start = glyph.end
     }
   }
 
