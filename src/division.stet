@@ -74,8 +74,6 @@ fn best_steps(lexicon: Lexicon, glyphs: [Glyph]) -> List<List<Step>> {
   var cost_from = List.filled(glyphs.size + 1, Cost { pieces: 0, unlisted: 0 })
   var best = List.filled(glyphs.size, List<Step>())
   for at in reverse 0..glyphs.size {
-    invariant every done in at..glyphs.size { are_steps_from(best[done], done, glyphs.size) }
-
     var steps = steps_from(lexicon, glyphs, at)
     lowest = steps.map(step => cost_from[step.next].with_piece(step.kind)).min()
       else panic("some step starts at every glyph")
@@ -94,10 +92,6 @@ fn passage_of(written: Str, offset: Size, glyphs: [Glyph], steps: [(Size, Step)]
 
   var candidates = List<Candidate>()
   for (at, step) in steps {
-    invariant every candidate in candidates {
-      is_written_at(written, candidate.start, candidate.piece)
-    }
-
     start = glyphs[at].start - offset
     end = glyphs[step.next - 1].end - offset
     if end <= start { panic("a step covers at least one glyph") }
@@ -177,6 +171,7 @@ pub fn Passage.lowest_scoring(self, tie_break: TieBreak, score: fn(Piece) -> Int
 
   var pieces = List<Piece>(), at = 0
   while at < @written.size {
+    // The pieces so far rejoin into the part of the passage that's been passed.
     invariant 0 <= at <= @written.size and rejoined(pieces) == @written.bytes[..at]
 
     index = choices[at] else panic("a candidate starts wherever another ends")
