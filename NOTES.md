@@ -9,7 +9,21 @@
 ## Rules that must always hold
 1. The divided words rejoin into exactly the text that I wrote.
 2. A word is known only once that very word has been taught. Knowing each of its characters never counts.
-3. What my students know, and the order of my lessons, never change how a text is divided.
+3. Rearranging my lessons never changes which divisions of a text are best.
 4. If equally good divisions disagree about whether a passage is known, it's marked uncertain and I'm shown both.
 5. Every untaught word is marked, and I'm told which of its characters are new, if any.
 6. Every taught word that never comes up again, or goes too long without review, is listed, and no other is.
+
+## Other rules
+- A week's new words count as known in that week's own texts.
+- A word that the plan lists twice is taught in the first of those weeks. Listing it again isn't review, and nor is using a longer word that contains it.
+- A word in a passage that divides more than one way isn't counted as reviewed. The report says that it's possibly used there.
+- A gap in review may run to the end of the course. A word that never comes up again isn't also listed for its gap.
+- A passage is the stretch between two places where all of the best divisions cut. If it has more than two, those with the fewest and the most untaught words are shown, and the notes cover the untaught words of them all.
+- A character is familiar once any word that has it is taught. It's still untaught as a word by itself.
+- A Chinese character that's left over, and is in neither the dictionary nor the plan, is a word that's never taught. Punctuation, digits and Latin letters are never marked, unless they're part of a listed word such as T恤.
+- Simplified and traditional spellings are different words. Kangxi radicals, compatibility characters and full-width letters match their standard forms, and invisible characters are ignored.
+- A `words:` or `known:` line with anything but Chinese words before its `#` is refused. A pattern such as 因为…所以… teaches each of its words.
+- A dictionary's line may begin with several words, and all of them count. Lines that begin with none get a warning, and a dictionary with no words is refused.
+- A text with no Chinese characters gets a warning. One that's outside the course's folder is refused, and one that a week names twice is checked once.
+- The report shows control characters, apart from tabs, as U+FFFD.
