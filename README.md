@@ -62,7 +62,7 @@ text: texts/greetings.txt
 
 `known:` is for names, and for words that students have before the course. They're never listed for review. A week may have any number of `words:` and `text:` lines, or none. Separate words with spaces or commas.
 
-**dictionary.txt** has a word at the start of each line, and whatever follows, such as pinyin, is ignored. CC-CEDICT works as it is. Use a full dictionary: the checker can't tell that 大学 is a word unless the dictionary or the plan lists it, and would read it as 大 and 学. For the same reason, don't break a line of a text in the middle of a word.
+**dictionary.txt** has a word at the start of each line, and whatever follows, such as pinyin, is ignored. CC-CEDICT's format is read too, with both of its spellings. Use a full dictionary: the checker can't tell that 大学 is a word unless the dictionary or the plan lists it, and would read it as 大 and 学. For the same reason, don't break a line of a text in the middle of a word.
 
 ## What's proved, and what's tested
 
@@ -70,7 +70,7 @@ Proved, for every input on which the program doesn't stop with an internal error
 - A line's passages rejoin into exactly that line, and each division that's shown rejoins into exactly its passage.
 - A word counts as known in a week exactly if the plan lists that whole word by then.
 - A passage is judged known exactly if every word that was found in its best divisions is known. An uncertain one has a division of known words, and comes with a second division.
-- Given the weeks that use a word, it's found never to come up again exactly if it doesn't. Each gap that's found is too long and has no use in it, and no such gap is missed.
+- Given the weeks that use a word, it's found never to come up again exactly if no later week uses it (or, for the last week's words, if that week doesn't). Each gap that's found is too long and has no use in it, and no such gap is missed.
 
 Only tested:
 - Finding the best divisions, telling uncertain from untaught, and that an uncertain passage's second division has an untaught word. These are compared with a slow version that lists every division.
