@@ -1,3 +1,4 @@
+import random
 import ./model
 
 fn lexicon_of(words: [Text]) -> Lexicon {
@@ -40,6 +41,12 @@ test "a word may have Latin letters, look-alikes and invisible characters" {
   expect divided("大 人 大人", "大\u{200b}\u{2f08}").0 == "大\u{200b}\u{2f08}"
 }
 
+test "long words compete as short ones do" {
+  expect divided("马 马马 虎虎 马马虎虎", "马马马虎虎") == ("马|马马虎虎", "马|马马虎虎")
+  expect divided("一心一意 意 一心一 意见 见", "一心一意见") == ("一心一意|见", "一心一|意见")
+  expect divided("中华 人民 共和国 中华人民共和国", "中华人民共和国").1 == "中华人民共和国"
+}
+
 test "a space keeps two words apart" { expect divided("东 西 东西", "东 西").0 == "东| |西" }
 
 test "any text rejoins" (before: Text, letters: model.Letters, after: Text, tie_break: TieBreak) {
@@ -61,17 +68,27 @@ fn Passage.runs_from(self, start: Int) -> List<List<Text>> {
   runs
 }
 
-test "the passages hold exactly the model's best divisions" (
-  words: List<model.Word>,
-  letters: model.Letters,
-) {
-  listed = words.map(word => model.spell(word.letters))
-  text = model.spell(letters)
+fn expect_model_agrees(listed: [Text], text: Str) {
   found = passages(lexicon_of(listed), text)
   expect found.map(passage => "{passage.written}") == model.passages(listed, text)
   for passage in found {
     divisions = model.best_divisions(listed, passage.written)
     expect passage.runs_from(0) == divisions
     expect passage.is_ambiguous() == (divisions.size > 1)
+  }
+}
+
+test "the passages hold exactly the model's best divisions" (
+  words: List<model.Word>,
+  letters: model.Letters,
+) {
+  expect_model_agrees(words.map(word => model.spell(word.letters)), model.spell(letters))
+}
+
+test "so they do with long words" (seed: u64) {
+  var rng = random.new(seed)
+  for _ in 0..5 {
+    sample = model.draw_sample(edit rng)
+    expect_model_agrees(sample.words, sample.text)
   }
 }

@@ -1,6 +1,8 @@
 // A slow, obvious version of the rules, for tests to compare the program with. It lists every
 // division of a text, and calls none of the program's code.
 
+import random
+
 // With so few characters, generated words and texts often overlap.
 pub table Letter | text: Str {
   east           | "东"
@@ -15,6 +17,22 @@ pub type Letters = List<Letter> where it.size <= 9
 pub data Word { letters: List<Letter> } where letters.size <= 3, letters.any(it => it is not :latin)
 
 pub fn spell(letters: [Letter]) -> Text { letters.map(letter => letter.text).join("") }
+
+pub data Sample { text: Text, words: List<Text> }
+
+// Draws a text, and words of up to eight characters. They're cut from the text, since a long word
+// that was drawn by itself would hardly ever be found there.
+pub fn draw_sample(edit rng: random.Rng) -> Sample {
+  letters = List.filled_by(4 + rng.below(9), _ => Letter.all[rng.below(Letter.all.size)])
+  longest = 2 + rng.below(7)
+  var words = List<Text>()
+  for _ in 0..rng.below(13) {
+    word = letters[rng.below(letters.size)..].first_items(1 + rng.below(longest))
+    if word.any(letter => letter is not :latin) { words.push_unique(spell(word)) }
+  }
+
+  Sample { text: spell(letters), words }
+}
 
 // Returns every way to divide `text` into listed words and single characters.
 fn all_divisions(listed: [Text], text: Str) -> List<List<Text>> {

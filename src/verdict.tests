@@ -1,3 +1,4 @@
+import random
 import ./lexicon { Lexicon }
 import ./model
 import ./plan { Plan, Week }
@@ -66,6 +67,14 @@ test "verdicts agree with the model" (words: List<(model.Word, Bool)>, letters: 
     words.filter(((_, is_taught)) => is_taught).map(((word, _)) => model.spell(word.letters)),
     model.spell(letters),
   )
+}
+
+test "verdicts agree with the model on long words" (seed: u64) {
+  var rng = random.new(seed)
+  for _ in 0..5 {
+    sample = model.draw_sample(edit rng)
+    expect_model_agrees(sample.words, sample.words.filter(_ => rng.below(3) > 0), sample.text)
+  }
 }
 
 // Generated texts seldom have many ties. These do, and each word is missing, listed or taught.
