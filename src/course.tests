@@ -1,20 +1,39 @@
+import random
+import ./helpers
 import ./model
 import ./plan { Week }
 
-type Slot = Int where 0 <= it <= 2
+// A word is known beforehand, or taught in one of three weeks.
+type Slot = Int where 0 <= it <= 3
 
-// Divides `text` in a course of three weeks, which teaches each word in the given week.
-fn passages_of(words: [(model.Word, Slot)], text: Str) -> List<Text> {
+fn passages_of(words: [(Text, Slot)], text: Str) -> List<Passage> {
   var plan = Plan { weeks: List.filled(3, Week { title: "" }) }
-  for (word, slot) in words { plan.weeks[slot].words.push(model.spell(word.letters)) }
-  Course(plan, Set.of(["东西"]), []).passages(text).map(passage => passage.written)
+  for (word, slot) in words {
+    if slot == 0 { plan.known.push(word) } else { plan.weeks[slot - 1].words.push(word) }
+  }
+
+  Course(plan, Set.of(["东西"]), []).passages(text)
 }
 
-test "when words are taught doesn't change where a text is cut" (
+test "when words are taught doesn't change a text's best divisions" (
   words: List<(model.Word, Slot)>,
   letters: model.Letters,
 ) {
-  listed = words.map(((word, _)) => model.spell(word.letters)) + ["东西"]
+  taught = words.map(((word, slot)) => (model.spell(word.letters), slot))
   text = model.spell(letters)
-  expect passages_of(words, text) == model.passages(listed, text)
+  listed = taught.map(((word, _)) => word) + ["东西"]
+  helpers.expect_best_divisions(passages_of(taught, text), listed, text)
+}
+
+test "rearranging a course changes nothing in its passages" (seed: u64) {
+  var rng = random.new(seed)
+  model.Sample { text, words } = model.draw_sample(edit rng)
+  original = passages_of(words.map(word => (word, Slot(1))), text)
+  helpers.expect_best_divisions(original, words + ["东西"], text)
+
+  for _ in 0..5 {
+    var rearranged = words.map(word => (word, Slot(rng.below(4))))
+    rng.shuffle(edit rearranged)
+    expect passages_of(rearranged, text) == original
+  }
 }

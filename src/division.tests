@@ -1,4 +1,5 @@
 import random
+import ./helpers
 import ./model
 
 fn lexicon_of(words: [Text]) -> Lexicon {
@@ -56,26 +57,8 @@ test "any text rejoins" (before: Text, letters: model.Letters, after: Text, tie_
   expect pieces.map(piece => piece.written).join("") == text
 }
 
-// Returns each run of candidates from byte `start` to the end of the passage.
-fn Passage.runs_from(self, start: Int) -> List<List<Text>> {
-  if start == @written.size { return [[]] }
-
-  var runs = List<List<Text>>()
-  for candidate in @candidates.filter(candidate => candidate.start == start) {
-    for rest in @runs_from(candidate.end()) { runs.push([candidate.piece.word] + rest) }
-  }
-
-  runs
-}
-
 fn expect_model_agrees(listed: [Text], text: Str) {
-  found = passages(lexicon_of(listed), text)
-  expect found.map(passage => "{passage.written}") == model.passages(listed, text)
-  for passage in found {
-    divisions = model.best_divisions(listed, passage.written)
-    expect passage.runs_from(0) == divisions
-    expect passage.is_ambiguous() == (divisions.size > 1)
-  }
+  helpers.expect_best_divisions(passages(lexicon_of(listed), text), listed, text)
 }
 
 test "the passages hold exactly the model's best divisions" (
