@@ -47,11 +47,41 @@ test "so does one that's untaught either way" {
   ]
 }
 
-fn without_marks(text: Str) -> List<Char> {
-  text.char_list().filter(character => character is not '|' | '[' | '?' | ']')
+test "the teacher's own brackets, bars and question marks are kept" {
+  expect marked("[我]买东西?|[?狗]")[0] == "[我]买|[东西]?|[?[狗]]"
+  expect marked("?研究生命?")[0] == "?[?研究|生命]?"
+}
+
+fn is_mark(character: Char) -> Bool { character is '|' | '[' | '?' | ']' }
+
+// The text's own |, [, ? and ] can't be told from marks. So it's first marked with a * in place of
+// each, which shows where the marks belong, and all that's between them has to be the text.
+fn expect_only_marks_added(text: Str) {
+  written = text.char_list()
+  disguised = written.map(character => if is_mark(character) { "*" } else { "{character}" })
+  var expected = "", kept = 0
+  for character in marked(disguised.join(""))[0].chars {
+    if is_mark(character) {
+      expected.push_char(character)
+    } else {
+      expected.push_char(written[kept])
+      kept += 1
+    }
+  }
+
+  expect kept == written.size
+  expect marked(text)[0] == expected
 }
 
 test "marking only adds marks" (before: Text, letters: model.Letters, after: Text) {
-  text = before + model.spell(letters) + after
-  expect without_marks(marked(text)[0]) == without_marks(text)
+  expect_only_marks_added(before + model.spell(letters) + after)
+}
+
+test "marking only adds marks to a text that has some of its own" {
+  parts = ["|", "[", "?", "]", " ", "\u{200b}", "我", "东西", "研究生命"]
+  for first in parts {
+    for second in parts {
+      for third in parts { expect_only_marks_added("{first}{second}{third}") }
+    }
+  }
 }
