@@ -1,5 +1,7 @@
 // These tests run the real main on a simulated machine.
+import random
 import server/scenarios { CommandResult, run_command, write_file }
+import ./course_model
 
 const shopping = "week: Shopping\nwords: 东西\ntext: shop.txt\n"
 const directions = "week: Directions\nwords: 东 西\ntext: map.txt\n"
@@ -134,5 +136,47 @@ test "a lone CR ends a line" with scenarios {
     write_file("c/dictionary.txt", "命,mìng\r西东,xīdōng\r")
     write_file("c/map.txt", "东\r西东\r")
     expect run_command("c").stdout.contains("  map.txt:2: [西东]\n")
+  })
+}
+
+// Runs the command on a drawn course, and returns what the model counted in it.
+fn expect_model_agrees(seed: u64) -> course_model.Counts {
+  var rng = random.new(seed)
+  drawn = course_model.draw(edit rng)
+  for (name, contents) in drawn.files() { write_file("c/{name}", contents) }
+
+  expected = drawn.outcome()
+  all = if drawn.shows_all_lines { " --all" } else { "" }
+  expect run_command("c --max-gap {drawn.max_gap}{all}") == CommandResult {
+    exit_code: expected.exit_code,
+    stdout: expected.report,
+    stderr: expected.warnings,
+  }
+
+  expected.counts
+}
+
+test "a drawn course gets the model's report and exit code" (seed: u64) with scenarios {
+  with_course(() => { _ = expect_model_agrees(seed) })
+}
+
+// The exit code only shows that a kind of finding counts if a course has no other kind.
+test "so do courses with no findings, and with each kind by itself" with scenarios {
+  with_course(() => {
+    var kinds_seen = Set<(Bool, Bool, Bool, Bool)>()
+    for seed in 0..300 {
+      found = expect_model_agrees(u64(seed))
+      kinds_seen.add(
+        (found.untaught > 0, found.uncertain > 0, found.never_again > 0, found.overdue > 0)
+      )
+    }
+
+    expect kinds_seen.has_all(Set.of([
+      (false, false, false, false),
+      (true, false, false, false),
+      (false, true, false, false),
+      (false, false, true, false),
+      (false, false, false, true),
+    ]))
   })
 }

@@ -18,6 +18,8 @@ pub data Word { letters: List<Letter> } where letters.size <= 3, letters.any(it 
 
 pub fn spell(letters: [Letter]) -> Text { letters.map(letter => letter.text).join("") }
 
+pub fn has_chinese(text: Str) -> Bool { text.chars.any(it => it is '东' | '西' | '南') }
+
 pub data Sample { text: Text, words: List<Text> }
 
 // Draws a text, and words of up to eight characters. They're cut from the text, since a long word
@@ -49,7 +51,7 @@ fn all_divisions(listed: [Text], text: Str) -> List<List<Text>> {
 }
 
 fn cost(listed: [Text], division: [Text]) -> (Int, Int) {
-  (division.size, division.count(piece => piece != "T" and not listed.has(piece)))
+  (division.size, division.count(piece => has_chinese(piece) and not listed.has(piece)))
 }
 
 pub fn best_divisions(listed: [Text], text: Str) -> List<List<Text>> {
@@ -58,7 +60,7 @@ pub fn best_divisions(listed: [Text], text: Str) -> List<List<Text>> {
 }
 
 // Returns the byte offsets at which a division's pieces end.
-fn cuts(division: [Text]) -> List<Int> {
+pub fn cuts(division: [Text]) -> List<Int> {
   List.filled_by(division.size, at => division[..=at].sum(piece => piece.size))
 }
 
@@ -77,5 +79,5 @@ pub fn passages(listed: [Text], text: Str) -> List<Text> {
 }
 
 pub fn untaught_words(taught: [Text], division: [Text]) -> List<Text> {
-  division.filter(piece => piece != "T" and not taught.has(piece))
+  division.filter(piece => has_chinese(piece) and not taught.has(piece))
 }

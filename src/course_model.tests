@@ -1,0 +1,243 @@
+// A slow, obvious version of the whole command, from a course's plan and texts to its report and
+// exit code. It calls none of the program's code.
+
+import random
+import ./model
+
+// Each of `texts` is a file's lines.
+pub data Week { words: List<Text> = [], texts: List<List<Text>> = [] }
+
+pub data Course {
+  dictionary: List<Text>,
+  known: List<Text> = [],
+  weeks: List<Week>,
+  max_gap: Int,
+  shows_all_lines: Bool,
+}
+
+// Draws a line from whole phrases, stretches of the sample's text, and punctuation.
+fn draw_line(edit rng: random.Rng, sample: model.Sample, phrases: [Text]) -> Text {
+  var line = ""
+  for _ in 0..rng.below(4) {
+    if rng.below(4) == 0 {
+      start = sample.text.first_chars(rng.below(sample.text.char_count())).size
+      line.add(sample.text[start..].first_chars(5))
+    } else {
+      line.add(phrases[rng.below(phrases.size)])
+    }
+
+    line.add(["", "，", "，", " ", "?", "[", "]", "|"][rng.below(8)])
+  }
+
+  line
+}
+
+// In some courses nearly every word is known beforehand, so they have few findings or none.
+pub fn draw(edit rng: random.Rng) -> Course {
+  sample = model.draw_sample(edit rng)
+  var words: List<Text> = sample.words + ["东", "西", "南"]
+  var phrases = copy words, dictionary: List<Text> = ["北京"]
+
+  // Drawn words seldom tie, so half of the courses get two that do.
+  if rng.below(2) == 0 {
+    words.push("东西")
+    dictionary.push("西南")
+    phrases.append(["东西", "东西南", "东西南"])
+  }
+
+  var course = Course {
+    dictionary,
+    weeks: List.filled(1 + rng.below(8), Week {}),
+    max_gap: rng.below(5),
+    shows_all_lines: rng.below(3) == 0,
+  }
+
+  // A word may be in several lists, or in none.
+  known_in_ten = rng.below(11)
+  for word in words {
+    if rng.below(2) == 0 { course.dictionary.push(word) }
+    if rng.below(10) < known_in_ten { course.known.push(word) }
+    for _ in 0..rng.below(3) { course.weeks[rng.below(course.weeks.size)].words.push(word) }
+  }
+
+  for edit week in course.weeks {
+    for _ in 0..rng.below(3) {
+      week.texts.push(List.filled_by(1 + rng.below(3), _ => draw_line(edit rng, sample, phrases)))
+    }
+  }
+
+  course
+}
+
+fn file_name(week: Int, index: Int) -> Text { "text-{week}-{index}.txt" }
+
+// Returns the name and the contents of each file in the course's folder.
+pub fn Course.files(self) -> List<(Text, Text)> {
+  var files = List<(Text, Text)>(), plan = "known: {@known.join(" ")}\n"
+  for at, week in @weeks {
+    plan.add("week:\nwords: {week.words.join(" ")}\n")
+    for index, lines in week.texts {
+      plan.add("text: {file_name(at + 1, index)}\n")
+      files.push((file_name(at + 1, index), lines.join("\n") + "\n"))
+    }
+  }
+
+  files.push(("plan.txt", plan))
+  files.push(("dictionary.txt", @dictionary.join("\n")))
+  files
+}
+
+fn Course.taught_by(self, week: Int) -> List<Text> {
+  @known + @weeks[..week].flat_map(lesson => lesson.words)
+}
+
+fn Course.first_week(self, word: Str) -> Int? {
+  List.filled_by(@weeks.size + 1, week => week).find_where(week => @taught_by(week).has(word))
+}
+
+// Returns the best divisions of each of a line's passages, those with shorter words first.
+fn Course.divide(self, line: Str) -> List<List<List<Text>>> {
+  listed = @dictionary + @taught_by(@weeks.size)
+  model.passages(listed, line).map(passage => model.best_divisions(listed, passage))
+}
+
+fn Course.word_note(self, word: Str, week: Int) -> Text {
+  familiar = @taught_by(week).join("")
+  characters = Set.of(word.char_list().map(character => "{character}")).keys()
+  new = characters.filter(it => model.has_chinese(it) and not familiar.contains(it))
+  timing = @first_week(word).map(first => "early, taught in week {first}") else "never taught"
+  if not new.is_empty() {
+    return "{word}: {timing}; unfamiliar character{if new.size > 1 { "s" } else { "" }} {new.join(" ")}"
+  }
+
+  if word.char_count() == 1 {
+    return "{word}: {timing}; familiar character, new as a word by itself"
+  }
+
+  "{word}: {timing}; new combination of familiar characters"
+}
+
+// Returns the words that any of the divisions has, by where they start and then by size.
+fn words_in_order(divisions: [List<Text>]) -> List<Text> {
+  var placed = List<(Int, Text)>()
+  for division in divisions {
+    for at, end in model.cuts(division) { placed.push((end - division[at].size, division[at])) }
+  }
+
+  Set.of(placed.sorted().map(((_, word)) => word)).keys()
+}
+
+pub data Counts { untaught: Int = 0, uncertain: Int = 0, never_again: Int = 0, overdue: Int = 0 }
+
+// Returns the marked line, and the notes below it.
+fn Course.mark(self, line: Str, week: Int, edit counts: Counts) -> (Text, List<Text>) {
+  taught = @taught_by(week)
+  var marked = "", notes = List<List<Text>>(), previous = ""
+  for divisions in @divide(line) {
+    scores = divisions.map(division => model.untaught_words(taught, division).size)
+    (fewest, most) = (scores.min() else never, scores.max() else never)
+    easiest = divisions[scores.find_last_where(score => score == fewest) else never]
+    (one, other) = (easiest.join("|"), divisions[scores.find(most) else never].join("|"))
+    if model.has_chinese(previous) and model.has_chinese(easiest[0]) { marked.add("|") }
+    previous = easiest[easiest.size - 1]
+
+    words = model.untaught_words(taught, words_in_order(divisions)).map(it => @word_note(it, week))
+    indented = words.map(note => "  {note}")
+    if most == 0 {
+      marked.add(one)
+    } else if fewest == 0 {
+      counts.uncertain += 1
+      marked.add("[?{one}]")
+      notes.push_unique(["uncertain: known as {one}, but not as {other}"] + indented)
+    } else {
+      counts.untaught += 1
+      marked.add("[{one}]")
+      heading = "not known however it's divided: {one} or {other}"
+      notes.push_unique(if divisions.size == 1 { words } else { [heading] + indented })
+    }
+  }
+
+  (marked, notes.flat_map(lines => lines))
+}
+
+fn Course.week_section(self, week: Int, edit counts: Counts) -> Text {
+  var body = ""
+  for index, lines in @weeks[week - 1].texts {
+    for at, line in lines {
+      (marked, notes) = @mark(line, week, edit counts)
+      if notes.is_empty() and not @shows_all_lines { continue }
+      body.add("  {file_name(week, index)}:{at + 1}: {marked}\n")
+      for note in notes { body.add("    {note}\n") }
+    }
+  }
+
+  if @weeks[week - 1].texts.is_empty() { body = "  No texts.\n" }
+  "Week {week}\n{if body.is_empty() { "  Every word is known.\n" } else { body }}\n"
+}
+
+// The words of a week's passages that divide one way, and of those that divide more than one way.
+data Uses { certain: List<Text> = [], possible: List<Text> = [] }
+
+fn Course.uses(self, week: Week) -> Uses {
+  var uses = Uses {}
+  for divisions in week.texts.flat_map(lines => lines).flat_map(line => @divide(line)) {
+    words = words_in_order(divisions)
+    if divisions.size == 1 { uses.certain.append(words) } else { uses.possible.append(words) }
+  }
+
+  uses
+}
+
+fn possible_uses(uses: [Uses], word: Str, unused: [Int]) -> Text {
+  weeks = unused.filter(week => uses[week - 1].possible.has(word)).map(week => "week {week}")
+  if weeks.is_empty() { return "" }
+  " (possibly used in {weeks.join(", ")}, where the text divides more than one way)"
+}
+
+fn describe(run: [Int]) -> Text {
+  if run.size == 1 { "week {run[0]}" } else { "weeks {run[0]}-{run[run.size - 1]}" }
+}
+
+fn Course.review_sections(self, edit counts: Counts) -> Text {
+  uses = @weeks.map(week => @uses(week))
+  var never_again = "", overdue = ""
+  for word in Set.of(@taught_by(@weeks.size)).keys().filter(word => not @known.has(word)) {
+    taught = @first_week(word) else never
+    later = List.filled_by(@weeks.size - taught, index => taught + 1 + index)
+    chances: List<Int> = if later.is_empty() { [taught] } else { later }
+    gaps =
+      later.split_where(week => uses[week - 1].certain.has(word)).filter(run => run.size > @max_gap)
+    if not chances.any(week => uses[week - 1].certain.has(word)) {
+      counts.never_again += 1
+      never_again.add("  {word}: taught in week {taught}{possible_uses(uses, word, chances)}\n")
+    } else if not gaps.is_empty() {
+      counts.overdue += 1
+      possible = possible_uses(uses, word, gaps.flat_map(run => copy run))
+      weeks = gaps.map(run => describe(run)).join(", ")
+      overdue.add("  {word}: taught in week {taught}, unused in {weeks}{possible}\n")
+    }
+  }
+
+  limit = if @max_gap == 1 { "1 week" } else { "{@max_gap} weeks" }
+  (if never_again.is_empty() { "" } else { "Never used again\n{never_again}\n" })
+    + if overdue.is_empty() { "" } else { "More than {limit} without review\n{overdue}\n" }
+}
+
+pub data Outcome { report: Text, warnings: Text, counts: Counts, exit_code: u8 }
+
+pub fn Course.outcome(self) -> Outcome {
+  var report = "", warnings = "", counts = Counts {}
+  for at, week in @weeks {
+    report.add(@week_section(at + 1, edit counts))
+    for index, lines in week.texts {
+      if lines.any(line => model.has_chinese(line)) { continue }
+      warnings.add("untaught: warning: {file_name(at + 1, index)} has no Chinese characters\n")
+    }
+  }
+
+  report.add(@review_sections(edit counts))
+  report.add("Passages: {counts.untaught} untaught, {counts.uncertain} uncertain.\n")
+  report.add("Taught words: {counts.never_again} never used again, ")
+  report.add("{counts.overdue} too long without review.\n")
+  Outcome { report, warnings, counts, exit_code: if counts == Counts {} { 0 } else { 1 } }
+}
