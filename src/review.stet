@@ -9,16 +9,41 @@ pub data Sightings { certain: Set<WeekNumber> = Set(), possible: Set<WeekNumber>
 
 pub type Usage { by_word: Map<Text, Sightings> }
 
-pub fn Usage.new() -> Usage { Usage { by_word: Map() } }
+pub spec fn Usage.is_certain(self, word: Str, week: WeekNumber) -> Bool {
+  @by_word.get(word) is some(sightings) and sightings.certain.has(week)
+}
+
+pub fn Usage.new() -> Usage {
+  claim every word: Text, week: WeekNumber { not result.is_certain(word, week) }
+
+  Usage { by_word: Map() }
+}
 
 pub fn Usage.record(edit self, passage: Passage, week: WeekNumber) {
-  for candidate in passage.candidates {
+  // Only a passage that's one whole word counts as a use, of that word in that week. None is lost.
+  claim every word: Text, used: WeekNumber {
+    @is_certain(word, used)
+      == ((old self).is_certain(word, used)
+        or (used == week and passage.candidates is [only] and only.piece.word == word))
+  }
+
+  for at, candidate in passage.candidates {
+    invariant every word: Text, used: WeekNumber {
+      @is_certain(word, used)
+        == ((old self).is_certain(word, used)
+          or (at > 0 and used == week and passage.candidates is [only] and only.piece.word == word))
+    }
+
     edit sightings = @by_word.get_or_insert(candidate.piece.word, Sightings {})
     if passage.is_ambiguous() { sightings.possible.add(week) } else { sightings.certain.add(week) }
   }
 }
 
-pub fn Usage.sightings(self, word: Str) -> Sightings { @by_word.get(word) else Sightings {} }
+pub fn Usage.sightings(self, word: Str) -> Sightings {
+  claim every week: WeekNumber { result.certain.has(week) == @is_certain(word, week) }
+
+  @by_word.get(word) else Sightings {}
+}
 
 // A run of weeks, including both ends, in which no text uses a word.
 pub data Gap { first: Int, last: Int }
@@ -60,6 +85,17 @@ pub fn long_gaps(
       (any week in used { first <= week <= last })
         or any gap in result { gap.first <= first and last <= gap.last }
     }
+  }
+
+  // They're in order, with a week between any two, so none is given twice and no two overlap.
+  claim every later in 0..result.size {
+    every earlier in 0..later { result[earlier].last + 1 < result[later].first }
+  }
+
+  // Each is the whole of its run.
+  claim every gap in result {
+    (gap.first == taught + 1 or any week in used { week == gap.first - 1 })
+      and (gap.last == last_week or any week in used { week == gap.last + 1 })
   }
 
   var gaps = List<Gap>(), last_seen: Int = taught
