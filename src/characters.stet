@@ -8,7 +8,11 @@ pub data Glyph { start: Size, end: Size, standard: Char }
 
 pub fn is_chinese(character: Char) -> Bool { unicode.script(character) is :han }
 
-pub fn has_chinese(text: Str) -> Bool { text.chars.any(character => is_chinese(character)) }
+pub fn has_chinese(text: Str) -> Bool {
+  claim result == any character in text.chars { is_chinese(character) }
+
+  text.chars.any(character => is_chinese(character))
+}
 
 // Text that's copied from a PDF often has a look-alike in place of a character, such as the radical
 // ⼈ (U+2F08) for 人. Those, and full-width letters, are compared in their standard forms.

@@ -6,14 +6,7 @@
 
 import ./characters { Glyph }
 import ./lexicon { Lexicon }
-
-pub type Kind =
-  | listed       // a word in the lexicon
-  | unlisted     // a Chinese character that's left over, and isn't a word in the lexicon
-  | not_chinese  // any other character that's left over, such as punctuation
-
-// `word` is the standard spelling of what's `written`.
-pub data Piece { written: Text, word: Text, kind: Kind }
+import ./piece { Piece }
 
 // A piece, and its place in a passage, in bytes.
 pub data Candidate { start: Size, piece: Piece }
@@ -39,12 +32,13 @@ pub fn Passage.is_ambiguous(self) -> Bool { @candidates.size > 1 }
 type Cost { pieces: Int, unlisted: Int }
 Cost is Ordered
 
-fn Cost.with_piece(self, kind: Kind) -> Cost {
-  Cost { pieces: @pieces + 1, unlisted: @unlisted + if kind is :unlisted { 1 } else { 0 } }
+fn Cost.with_piece(self, is_unlisted: Bool) -> Cost {
+  Cost { pieces: @pieces + 1, unlisted: @unlisted + if is_unlisted { 1 } else { 0 } }
 }
 
-// A piece that could start at some glyph. `next` is the index of the glyph after it.
-type Step { next: Size, word: Text, kind: Kind }
+// A piece that could start at some glyph. `next` is the index of the glyph after it. It's unlisted
+// if it's a Chinese character that's left over, and isn't a word in the lexicon.
+type Step { next: Size, is_unlisted: Bool }
 
 // There's always a step, and each moves forward without leaving the text.
 spec fn are_steps_from(steps: [Step], at: Int, glyph_count: Int) -> Bool {
@@ -55,12 +49,10 @@ spec fn are_steps_from(steps: [Step], at: Int, glyph_count: Int) -> Bool {
 fn steps_from(lexicon: Lexicon, glyphs: [Glyph], at: Size) -> List<Step> {
   claim are_steps_from(result, at, glyphs.size)
 
-  var steps = lexicon.matches(glyphs[at..])
-    .map(found => Step { next: at + found.glyph_count, word: found.word, kind: :listed })
+  var steps =
+    lexicon.word_sizes(glyphs[at..]).map(size => Step { next: at + size, is_unlisted: false })
   if not steps.any(step => step.next == at + 1) {
-    character = glyphs[at].standard
-    kind: Kind = if characters.is_chinese(character) { :unlisted } else { :not_chinese }
-    steps.insert(0, Step { next: at + 1, word: "{character}", kind })
+    steps.insert(0, Step { next: at + 1, is_unlisted: characters.is_chinese(glyphs[at].standard) })
   }
 
   steps
@@ -75,9 +67,9 @@ fn best_steps(lexicon: Lexicon, glyphs: [Glyph]) -> List<List<Step>> {
   var best = List.filled(glyphs.size, List<Step>())
   for at in reverse 0..glyphs.size {
     var steps = steps_from(lexicon, glyphs, at)
-    lowest = steps.map(step => cost_from[step.next].with_piece(step.kind)).min()
+    lowest = steps.map(step => cost_from[step.next].with_piece(step.is_unlisted)).min()
       else panic("some step starts at every glyph")
-    steps.retain(step => cost_from[step.next].with_piece(step.kind) == lowest)
+    steps.retain(step => cost_from[step.next].with_piece(step.is_unlisted) == lowest)
     cost_from[at] = lowest
     best[at] = steps
   }
@@ -95,8 +87,7 @@ fn passage_of(written: Str, offset: Size, glyphs: [Glyph], steps: [(Size, Step)]
     start = glyphs[at].start - offset
     end = glyphs[step.next - 1].end - offset
     if end <= start { panic("a step covers at least one glyph") }
-    piece = Piece { written: written[start..end], word: step.word, kind: step.kind }
-    candidates.push(Candidate { start, piece })
+    candidates.push(Candidate { start, piece: Piece(written[start..end]) })
   }
 
   Passage { written, candidates }

@@ -3,12 +3,12 @@
 
 import ./characters { Glyph }
 
-// A trie, whose nodes are numbered. `words` has the word that ends at each node, if any does.
-pub type Lexicon { children: Map<(Size, Char), Size>, words: List<Text?> }
+// A trie, whose nodes are numbered. `ends_word` says whether a word ends at each node.
+pub type Lexicon { children: Map<(Size, Char), Size>, ends_word: List<Bool> }
 
 const root = 0
 
-pub fn Lexicon.new() -> Lexicon { Lexicon { children: Map(), words: [none] } }
+pub fn Lexicon.new() -> Lexicon { Lexicon { children: Map(), ends_word: [false] } }
 
 // `word` has to be in its standard spelling.
 pub fn Lexicon.add(edit self, word: Str) {
@@ -16,24 +16,22 @@ pub fn Lexicon.add(edit self, word: Str) {
 
   var node: Size = root
   for character in word.chars {
-    node = @children.get_or_insert((node, character), @words.size)
-    if node == @words.size { @words.push(none) }
+    node = @children.get_or_insert((node, character), @ends_word.size)
+    if node == @ends_word.size { @ends_word.push(false) }
   }
 
-  @words[node] = word
+  @ends_word[node] = true
 }
 
-pub data Match { word: Str, glyph_count: Size }
+// Returns how many glyphs are in each word that `glyphs` begins with, shortest first.
+pub fn Lexicon.word_sizes(self, glyphs: [Glyph]) -> List<Size> {
+  claim every size in result { 1 <= size <= glyphs.size }
 
-// Returns each word that `glyphs` begins with, shortest first.
-pub fn Lexicon.matches(self, glyphs: [Glyph]) -> List<Match> {
-  claim every found in result { 1 <= found.glyph_count <= glyphs.size }
-
-  var found = List<Match>(), node: Size = root
+  var sizes = List<Size>(), node: Size = root
   for at, glyph in glyphs {
     node = @children.get((node, glyph.standard)) else break
-    if @words[node] is some(word) { found.push(Match { word, glyph_count: at + 1 }) }
+    if @ends_word[node] { sizes.push(at + 1) }
   }
 
-  found
+  sizes
 }

@@ -1,7 +1,10 @@
 fn words_at_start(text: Str) -> List<Text> {
   var lexicon = Lexicon.new()
   for word in ["研究生", "研", "生命", "研究生", "T恤"] { lexicon.add(word) }
-  lexicon.matches(characters.glyphs(text)).map(found => "{found.word} {found.glyph_count}")
+  glyphs = characters.glyphs(text)
+  lexicon.word_sizes(glyphs).map(size => {
+    "{characters.standard_spelling(text[..glyphs[size - 1].end])} {size}"
+  })
 }
 
 expect words_at_start("研究生命") == ["研 1", "研究生 3"]

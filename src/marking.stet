@@ -1,6 +1,6 @@
 // Shows a line divided into words, with marks on the passages that aren't known and notes on why.
 
-import ./division { Piece }
+import ./piece { Piece }
 import ./syllabus { Syllabus, WeekNumber }
 import ./verdict { Judgment }
 
@@ -8,7 +8,7 @@ import ./verdict { Judgment }
 fn separator(before: Piece, after: Piece) -> Str {
   from constants
 
-  if before.kind is :not_chinese or after.kind is :not_chinese { "" } else { "|" }
+  if before.has_chinese and after.has_chinese { "|" } else { "" }
 }
 
 fn divided(pieces: [Piece]) -> Text { pieces.map(piece => piece.written).join("|") }

@@ -1,3 +1,4 @@
+import ./division
 import ./lexicon { Lexicon }
 import ./model
 import ./plan

@@ -1,6 +1,7 @@
 // Compares a passage's best divisions with what students know.
 
-import ./division { Passage, Piece }
+import ./division { Passage }
+import ./piece { Piece }
 import ./syllabus { Syllabus, WeekNumber }
 
 pub type Verdict =
@@ -18,12 +19,12 @@ pub data Judgment {
 }
 
 fn is_untaught(piece: Piece, syllabus: Syllabus, week: WeekNumber) -> Bool {
-  piece.kind is not :not_chinese and not syllabus.knows(piece.word, week)
+  piece.has_chinese and not syllabus.knows(piece.word, week)
 }
 
 // The claims' own statement of the rule: the whole word has been taught, by this week.
 spec fn needs_no_mark(piece: Piece, syllabus: Syllabus, week: Int) -> Bool {
-  piece.kind is :not_chinese or (syllabus.words.get(piece.word) is some(taught) and taught <= week)
+  not piece.has_chinese or (syllabus.words.get(piece.word) is some(taught) and taught <= week)
 }
 
 pub fn judge(passage: Passage, syllabus: Syllabus, week: WeekNumber) -> Judgment {
