@@ -6,6 +6,13 @@ import unicode
 // invisible characters that follow it.
 pub data Glyph { start: Size, end: Size, standard: Char }
 
+// None is empty, and each starts where the one before it ends.
+pub spec fn are_in_a_row(glyphs: [Glyph]) -> Bool {
+  every at, glyph in glyphs {
+    glyph.start < glyph.end and glyph.start == if at == 0 { 0 } else { glyphs[at - 1].end }
+  }
+}
+
 pub fn is_chinese(character: Char) -> Bool { unicode.script(character) is :han }
 
 pub fn has_chinese(text: Str) -> Bool {
@@ -17,24 +24,69 @@ pub fn has_chinese(text: Str) -> Bool {
 // Text that's copied from a PDF often has a look-alike in place of a character, such as the radical
 // ⼈ (U+2F08) for 人. Those, and full-width letters, are compared in their standard forms.
 fn standard_form(character: Char) -> Char {
+  claim if character is '\u{4e00}'..='\u{9fff}' { result == character }
+
   if character is '\u{4e00}'..='\u{9fff}' { return character }
   if not is_chinese(character) and character is not '\u{ff01}'..='\u{ff5e}' { return character }
   if unicode.nfkc("{character}").char_list() is [standard] { standard } else { character }
 }
 
+// What's written there is the glyph's character, and then nothing visible.
+spec fn is_read_from(text: Str, glyph: Glyph) -> Bool {
+  if not (glyph.start < glyph.end <= text.size
+      and text.is_boundary(glyph.start)
+      and text.is_boundary(glyph.end)) {
+    return false
+  }
+
+  written = text[glyph.start..glyph.end].chars.remaining()
+  written.size > 0
+    and glyph.standard == standard_form(written[0])
+    and visible(written[1..]).is_empty()
+    and (glyph.start == 0 or not unicode.is_default_ignorable(written[0]))
+}
+
+proof fn chars_of_both_parts(text: Str, at: Int) {
+  require text.is_boundary(at)
+  decreases at
+  claim text.chars.remaining() == text[..at].chars.remaining() + text[at..].chars.remaining()
+
+  if at > 0 {
+    utf8_rest(text)
+    width = utf8_width(text[0])
+    prove width <= at and text.is_boundary(width)
+    chars_of_both_parts(text[width..], at - width)
+    prove text[..at][width..] == text[width..][..at - width]
+    prove text.chars.remaining() == [text.chars.remaining()[0]] + text[width..].chars.remaining()
+    prove text[..at].chars.remaining()
+      == [text.chars.remaining()[0]] + text[..at][width..].chars.remaining()
+  }
+}
+
 // An invisible character, such as a zero-width space, isn't a glyph of its own unless it comes
 // first. Otherwise it could split an untaught word into two taught ones without anyone seeing why.
 pub fn glyphs(text: Str) -> List<Glyph> {
-  claim (result.last()?.end else 0) == text.size
+  claim are_in_a_row(result) and (result.last()?.end else 0) == text.size
+  claim every glyph in result { is_read_from(text, glyph) }
 
   var found = List<Glyph>(), end: Size = 0
   for character in text.chars {
     invariant end + _rest.size == text.size and (found.last()?.end else 0) == end
+    invariant _rest.bytes == text.bytes[end..] and text.is_boundary(end)
+    invariant are_in_a_row(found) and every glyph in found { is_read_from(text, glyph) }
 
     start = end
     end += character.utf8_size()
     if unicode.is_default_ignorable(character) and not found.is_empty() {
+      spec last = found[found.size - 1]
+      proof chars_of_both_parts(text[last.start..end], start - last.start)
+      prove text[start..end].chars.remaining() == [character]
+      prove text[last.start..end].chars.remaining()
+        == text[last.start..start].chars.remaining() + [character]
+      prove text[last.start..end].chars.remaining()[1..]
+        == text[last.start..start].chars.remaining()[1..] + [character]
       found[found.size - 1].end = end
+      prove is_read_from(text, found[found.size - 1])
     } else {
       found.push(Glyph { start, end, standard: standard_form(character) })
     }
@@ -43,10 +95,23 @@ pub fn glyphs(text: Str) -> List<Glyph> {
   found
 }
 
+spec fn visible(characters: [Char]) -> [Char] {
+  characters.filter(character => not unicode.is_default_ignorable(character))
+}
+
 // Returns the spelling by which words are compared.
 pub fn standard_spelling(text: Str) -> Text {
+  // No character that a reader sees is dropped, added or moved, and the common ones aren't changed.
+  claim result.chars.remaining() == visible(text.chars.remaining()).map(it => standard_form(it))
+
   var spelling = ""
+  spec written = text.chars.remaining()
+  spec var done = 0
   for character in text.chars {
+    invariant 0 <= done <= written.size and _rest.chars.remaining() == written[done..]
+    invariant spelling.chars.remaining() == visible(written[..done]).map(it => standard_form(it))
+
+    spec done += 1
     if not unicode.is_default_ignorable(character) { spelling.push_char(standard_form(character)) }
   }
 

@@ -22,3 +22,25 @@ test "an invisible character belongs to the glyph before it" {
 test "the glyphs rejoin into the text" (text: Text) {
   expect glyphs(text).map(glyph => text[glyph.start..glyph.end]).join("") == text
 }
+
+test "every unified ideograph is Chinese, and no two are taken for each other" {
+  for (first, last) in [(0x3400, 0x4dbf), (0x4e00, 0x9fff), (0x20000, 0x2a6df)] {
+    for code in first..=last {
+      character = Char.of(u32(code)) else never
+      expect is_chinese(character) and standard_spelling("{character}") == "{character}"
+    }
+  }
+}
+
+// The plan's words are checked in their standard spelling, and a text's as they're written. Unicode
+// has assigned nothing between these two ranges.
+test "a standard form is its own, and is Chinese just if the character is" {
+  for (first, last) in [(0, 0x3_ffff), (0xe_0000, 0xe_0fff)] {
+    for code in first..=last {
+      character = Char.of(u32(code)) else continue
+      spelling = standard_spelling("{character}")
+      expect has_chinese(spelling) == is_chinese(character)
+      expect standard_spelling(spelling) == spelling
+    }
+  }
+}

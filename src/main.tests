@@ -139,6 +139,23 @@ test "a lone CR ends a line" with scenarios {
   })
 }
 
+test "a look-alike matches its character, whichever file it's in" with scenarios {
+  with_course(() => {
+    (listed, written) = (each("人", "\u{2f08}"), each("人", "\u{200b}\u{2f08}"))
+    write_file("c/dictionary.txt", "大{listed}\n")
+    write_file("c/plan.txt", "known: 大\nweek:\nwords: {listed}\ntext: map.txt\n")
+    write_file("c/map.txt", "大{written}，{written}\n")
+    expect run_command("c").stdout.lines() == [
+      "Week 1",
+      "  map.txt:1: [大{written}]，{written}",
+      "    大人: never taught; new combination of familiar characters",
+      "",
+      "Passages: 1 untaught, 0 uncertain.",
+      "Taught words: 0 never used again, 0 too long without review.",
+    ]
+  })
+}
+
 // Runs the command on a drawn course, and returns what the model counted in it.
 fn expect_model_agrees(seed: u64) -> course_model.Counts {
   var rng = random.new(seed)
