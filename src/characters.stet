@@ -6,6 +6,8 @@ import unicode
 // invisible characters that follow it.
 pub data Glyph { start: Size, end: Size, standard: Char }
 
+pub spec fn spelled(glyphs: [Glyph]) -> [Char] { glyphs.map(glyph => glyph.standard) }
+
 // None is empty, and each starts where the one before it ends.
 pub spec fn are_in_a_row(glyphs: [Glyph]) -> Bool {
   every at, glyph in glyphs {

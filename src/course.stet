@@ -3,7 +3,7 @@
 import ./division { Passage }
 import ./lexicon { Lexicon }
 import ./plan { Plan }
-import ./syllabus { Syllabus, WeekNumber }
+import ./syllabus { Syllabus, WeekNumber, is_taught_by }
 
 pub data LessonText { week: WeekNumber, name: Text, contents: Text }
 
@@ -16,10 +16,44 @@ pub type Course {
 
 // Every week's vocabulary joins the dictionary, so a text is divided the same way in any week.
 pub fn Course.new(take plan: Plan, dictionary: Set<Text>, take texts: List<LessonText>) -> Course {
+  // Texts are divided by the dictionary's words and the plan's, whichever week they're in.
+  claim every spelling: List<Char> {
+    result.lexicon.has(spelling) == any word: Text {
+      word.chars.remaining() == spelling
+        and (dictionary.has(word) or is_taught_by(result.plan, word, result.plan.weeks.size))
+    }
+  }
+
   syllabus = Syllabus(plan)
   var lexicon = Lexicon.new()
-  for word in dictionary { lexicon.add(word) }
-  for word, _ in syllabus.words { lexicon.add(word) }
+  prove every word: Text {
+    syllabus.words.has(word) == is_taught_by(plan, word, plan.weeks.size)
+  } by {
+    prove syllabus.knows(word, plan.weeks.size) == is_taught_by(plan, word, plan.weeks.size)
+    if syllabus.words.get(word) is some(week) { prove syllabus.knows(word, week) }
+  }
+
+  for word in dictionary {
+    invariant every spelling: List<Char> {
+      lexicon.has(spelling)
+        == any added in dictionary { not _rest.has(added) and added.chars.remaining() == spelling }
+    }
+
+    lexicon.add(word)
+  }
+
+  for word, _ in syllabus.words {
+    invariant every spelling: List<Char> {
+      lexicon.has(spelling)
+        == ((any added in dictionary { added.chars.remaining() == spelling })
+          or any added, _ in syllabus.words {
+            not _rest.has(added) and added.chars.remaining() == spelling
+          })
+    }
+
+    lexicon.add(word)
+  }
+
   Course { plan, texts, syllabus, lexicon }
 }
 

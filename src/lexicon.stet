@@ -1,37 +1,152 @@
 // The words that a text can be divided into. It doesn't record which of them have been taught, so
 // a division can't depend on that.
 
-import ./characters { Glyph }
+import ./characters { Glyph, spelled }
 
-// A trie, whose nodes are numbered. `ends_word` says whether a word ends at each node.
-pub type Lexicon { children: Map<(Size, Char), Size>, ends_word: List<Bool> }
+// A trie, whose nodes are numbered. `ends_word` says whether a word ends at each node. For proofs,
+// `paths` has the characters that lead to each node, and `spellings` has the words that were added.
+pub type Lexicon {
+  children: Map<(Size, Char), Size>,
+  ends_word: List<Bool>,
+  paths: ProofOnly<List<List<Char>>>,
+  spellings: ProofOnly<List<List<Char>>>,
+}
+  claim @paths.size == @ends_word.size and is_trie(@children, @paths)
+
+  // The trie has the words that were added, and no others.
+  claim every spelling in @spellings {
+    node_at(@children, spelling) is some(node) and @ends_word.get(node) == true
+  }
+
+  claim every node, path in @paths {
+    if @ends_word.get(node) == true { @spellings.has(path) }
+  }
 
 const root = 0
 
-pub fn Lexicon.new() -> Lexicon { Lexicon { children: Map(), ends_word: [false] } }
+spec fn is_trie(children: Map<(Size, Char), Size>, paths: [List<Char>]) -> Bool {
+  paths.size > 0 and paths[root].is_empty() and every edge, child in children {
+    edge.0 < paths.size and child < paths.size and paths[child] == paths[edge.0] + [edge.1]
+  }
+}
+
+spec fn node_at(children: Map<(Size, Char), Size>, spelling: [Char]) -> Size? {
+  last = spelling.last() else return some(root)
+  parent = node_at(children, spelling[..spelling.size - 1]) else return none
+  children.get((parent, last))
+}
+
+pub spec fn Lexicon.has(self, spelling: [Char]) -> Bool { @spellings.has(spelling) }
+
+pub fn Lexicon.new() -> Lexicon {
+  claim every spelling: List<Char> { not result.has(spelling) }
+
+  Lexicon {
+    children: Map(),
+    ends_word: [false],
+    paths: proof_only([[]]),
+    spellings: proof_only([]),
+  }
+}
 
 // `word` has to be in its standard spelling.
 pub fn Lexicon.add(edit self, word: Str) {
   require not word.is_empty()
+  claim every spelling: List<Char> {
+    @has(spelling) == ((old self).has(spelling) or spelling == word.chars.remaining())
+  }
 
   var node: Size = root
+  spec written = word.chars.remaining()
+  spec var done = 0
   for character in word.chars {
+    invariant 0 <= done <= written.size and _rest.chars.remaining() == written[done..]
+    invariant @paths.size == @ends_word.size and is_trie(@children, @paths)
+    invariant node < @paths.size and @paths[node] == written[..done]
+    invariant node_at(@children, written[..done]) == node
+    invariant every spelling in @spellings {
+      node_at(@children, spelling) is some(end) and @ends_word.get(end) == true
+    }
+
+    invariant every end, path in @paths {
+      if @ends_word.get(end) == true { @spellings.has(path) }
+    }
+
+    spec done += 1
+    spec before = @children
     node = @children.get_or_insert((node, character), @ends_word.size)
-    if node == @ends_word.size { @ends_word.push(false) }
+    if node == @ends_word.size {
+      @ends_word.push(false)
+      @paths = proof_only(@paths + [written[..done]])
+    }
+
+    prove every spelling in @spellings {
+      node_at(@children, spelling) == node_at(before, spelling)
+    } by {
+      nodes_stay(before, @children, spelling)
+    }
+
+    proof nodes_stay(before, @children, written[..done - 1])
+    prove written[..done][..done - 1] == written[..done - 1]
   }
 
   @ends_word[node] = true
+  @spellings = proof_only(@spellings + [written])
 }
 
 // Returns how many glyphs are in each word that `glyphs` begins with, shortest first.
 pub fn Lexicon.word_sizes(self, glyphs: [Glyph]) -> List<Size> {
-  claim every size in result { 1 <= size <= glyphs.size }
+  claim every size in result { 1 <= size <= glyphs.size and @has(spelled(glyphs[..size])) }
+  claim every size in 1..=glyphs.size {
+    if @has(spelled(glyphs[..size])) { result.has(size) }
+  }
 
   var sizes = List<Size>(), node: Size = root
   for at, glyph in glyphs {
-    node = @children.get((node, glyph.standard)) else break
+    invariant node < @paths.size and @paths[node] == spelled(glyphs[..at])
+    invariant node_at(@children, spelled(glyphs[..at])) == node
+    invariant every size in sizes { 1 <= size <= at and @has(spelled(glyphs[..size])) }
+    invariant every size in 1..=at {
+      if @has(spelled(glyphs[..size])) { sizes.has(size) }
+    }
+
+    prove spelled(glyphs[..at + 1]) == spelled(glyphs[..at]) + [glyph.standard]
+    prove spelled(glyphs[..at + 1])[..at] == spelled(glyphs[..at])
+    prove node_at(@children, spelled(glyphs[..at + 1])) == @children.get((node, glyph.standard))
+    node = @children.get((node, glyph.standard)) else {
+      prove every size in at + 1..=glyphs.size { not @has(spelled(glyphs[..size])) } by {
+        prove spelled(glyphs[..size])[..at + 1] == spelled(glyphs[..at + 1])
+        prefix_has_node(@children, spelled(glyphs[..size]), at + 1)
+      }
+
+      break
+    }
+
     if @ends_word[node] { sizes.push(at + 1) }
   }
 
   sizes
+}
+
+proof fn nodes_stay(
+  before: Map<(Size, Char), Size>,
+  after: Map<(Size, Char), Size>,
+  spelling: [Char],
+) {
+  require every edge, child in before { after.get(edge) == child }
+  claim if node_at(before, spelling) is some(node) { node_at(after, spelling) == node }
+
+  if spelling.size > 0 { nodes_stay(before, after, spelling[..spelling.size - 1]) }
+}
+
+proof fn prefix_has_node(children: Map<(Size, Char), Size>, spelling: [Char], size: Int) {
+  require 0 <= size <= spelling.size
+  claim if node_at(children, spelling) is not none {
+    node_at(children, spelling[..size]) is not none
+  }
+
+  if size < spelling.size {
+    prefix_has_node(children, spelling[..spelling.size - 1], size)
+    prove spelling[..spelling.size - 1][..size] == spelling[..size]
+  }
 }
