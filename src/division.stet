@@ -4,7 +4,10 @@
 // There can be exponentially many, so they're never listed. The text is cut wherever they all cut
 // it, and each passage between two cuts keeps the pieces that any of them uses.
 
-import ./characters { Glyph }
+part proofs/division
+
+import ./best_division { Division, divides, is_best, is_unlisted, may_be_piece, unlisted_count }
+import ./characters { Glyph, spelled }
 import ./lexicon { Lexicon }
 import ./piece { Piece }
 
@@ -32,8 +35,8 @@ pub fn Passage.is_ambiguous(self) -> Bool { @candidates.size > 1 }
 type Cost { pieces: Int, unlisted: Int }
 Cost is Ordered
 
-fn Cost.with_piece(self, is_unlisted: Bool) -> Cost {
-  Cost { pieces: @pieces + 1, unlisted: @unlisted + if is_unlisted { 1 } else { 0 } }
+fn Cost.with_piece(self, step: Step) -> Cost {
+  Cost { pieces: @pieces + 1, unlisted: @unlisted + if step.is_unlisted { 1 } else { 0 } }
 }
 
 // A piece that could start at some glyph. `next` is the index of the glyph after it. It's unlisted
@@ -45,12 +48,39 @@ spec fn are_steps_from(steps: [Step], at: Int, glyph_count: Int) -> Bool {
   steps.size > 0 and every step in steps { at < step.next <= glyph_count }
 }
 
+spec fn leads_to(steps: [Step], next: Int) -> Bool {
+  any step in steps { step.next == next }
+}
+
+// `ends` goes from glyph `at` to the end of the text, by the steps that `best` has for each glyph.
+spec fn follows(best: [List<Step>], at: Int, ends: [Int]) -> Bool {
+  next = ends.first() else return at == best.size
+  0 <= at < best.size and leads_to(best[at], next) and follows(best, next, ends[1..])
+}
+
 // Returns the steps that could start at glyph `at`, shortest first.
 fn steps_from(lexicon: Lexicon, glyphs: [Glyph], at: Size) -> List<Step> {
   claim are_steps_from(result, at, glyphs.size)
+  claim every next: Int {
+    leads_to(result, next) == may_be_piece(lexicon, spelled(glyphs), at, next)
+  }
 
-  var steps =
-    lexicon.word_sizes(glyphs[at..]).map(size => Step { next: at + size, is_unlisted: false })
+  claim every step in result {
+    step.is_unlisted == is_unlisted(lexicon, spelled(glyphs), at, step.next)
+  }
+
+  prove every next in at + 1..=glyphs.size {
+    spelled(glyphs[at..][..next - at]) == spelled(glyphs)[at..next]
+  }
+
+  sizes = lexicon.word_sizes(glyphs[at..])
+  var steps = sizes.map(size => Step { next: at + size, is_unlisted: false })
+  prove every next in at + 1..=glyphs.size {
+    leads_to(steps, next) == lexicon.has(spelled(glyphs)[at..next])
+  } by {
+    prove sizes.has(next - at) == lexicon.has(spelled(glyphs)[at..next])
+  }
+
   if not steps.any(step => step.next == at + 1) {
     steps.insert(0, Step { next: at + 1, is_unlisted: characters.is_chinese(glyphs[at].standard) })
   }
@@ -62,16 +92,36 @@ fn steps_from(lexicon: Lexicon, glyphs: [Glyph], at: Size) -> List<Step> {
 fn best_steps(lexicon: Lexicon, glyphs: [Glyph]) -> List<List<Step>> {
   claim result.size == glyphs.size
   claim every at in 0..glyphs.size { are_steps_from(result[at], at, glyphs.size) }
+  claim every division: Division {
+    follows(result, 0, division.ends) == is_best(lexicon, spelled(glyphs), division.ends)
+  }
 
   var cost_from = List.filled(glyphs.size + 1, Cost { pieces: 0, unlisted: 0 })
   var best = List.filled(glyphs.size, List<Step>())
   for at in reverse 0..glyphs.size {
+    invariant are_settled(lexicon, spelled(glyphs), cost_from, best, at)
+    invariant every from in at..glyphs.size { are_steps_from(best[from], from, glyphs.size) }
+
+    spec before = cost_from
     var steps = steps_from(lexicon, glyphs, at)
-    lowest = steps.map(step => cost_from[step.next].with_piece(step.is_unlisted)).min()
+    lowest = steps.map(step => cost_from[step.next].with_piece(step)).min()
       else panic("some step starts at every glyph")
-    steps.retain(step => cost_from[step.next].with_piece(step.is_unlisted) == lowest)
+    steps.retain(step => cost_from[step.next].with_piece(step) == lowest)
     cost_from[at] = lowest
+    prove is_settled(lexicon, spelled(glyphs), cost_from, steps, at)
+    prove every later in at + 1..glyphs.size {
+      is_settled(lexicon, spelled(glyphs), cost_from, best[later], later)
+    } by {
+      prove is_settled(lexicon, spelled(glyphs), before, best[later], later)
+    }
+
     best[at] = steps
+  }
+
+  prove every division: Division {
+    follows(best, 0, division.ends) == is_best(lexicon, spelled(glyphs), division.ends)
+  } by {
+    settled_steps_are_best(lexicon, spelled(glyphs), cost_from, best, division.ends)
   }
 
   best
