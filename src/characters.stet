@@ -8,10 +8,12 @@ pub data Glyph { start: Size, end: Size, standard: Char }
 
 pub spec fn spelled(glyphs: [Glyph]) -> [Char] { glyphs.map(glyph => glyph.standard) }
 
-// None is empty, and each starts where the one before it ends.
-pub spec fn are_in_a_row(glyphs: [Glyph]) -> Bool {
-  every at, glyph in glyphs {
-    glyph.start < glyph.end and glyph.start == if at == 0 { 0 } else { glyphs[at - 1].end }
+// The glyphs fill `size` bytes, in order. None is empty, and each starts where the one before ends.
+pub spec fn fill(glyphs: [Glyph], size: Int) -> Bool {
+  (glyphs.last()?.end else 0) == size and every at, glyph in glyphs {
+    glyph.start < glyph.end <= size
+      and glyph.start == (if at == 0 { 0 } else { glyphs[at - 1].end })
+      and every earlier in 0..at { glyphs[earlier].end <= glyph.start }
   }
 }
 
@@ -68,14 +70,14 @@ proof fn chars_of_both_parts(text: Str, at: Int) {
 // An invisible character, such as a zero-width space, isn't a glyph of its own unless it comes
 // first. Otherwise it could split an untaught word into two taught ones without anyone seeing why.
 pub fn glyphs(text: Str) -> List<Glyph> {
-  claim are_in_a_row(result) and (result.last()?.end else 0) == text.size
+  claim fill(result, text.size)
   claim every glyph in result { is_read_from(text, glyph) }
 
   var found = List<Glyph>(), end: Size = 0
   for character in text.chars {
-    invariant end + _rest.size == text.size and (found.last()?.end else 0) == end
+    invariant end + _rest.size == text.size and fill(found, end)
     invariant _rest.bytes == text.bytes[end..] and text.is_boundary(end)
-    invariant are_in_a_row(found) and every glyph in found { is_read_from(text, glyph) }
+    invariant every glyph in found { is_read_from(text, glyph) }
 
     start = end
     end += character.utf8_size()

@@ -28,6 +28,16 @@ spec fn is_written_at(text: [u8], start: Int, piece: Piece) -> Bool {
     and text[start..start + piece.written.size] == piece.written.bytes
 }
 
+spec fn has_candidate(candidates: [Candidate], start: Int, end: Int) -> Bool {
+  any candidate in candidates {
+    candidate.start == start and candidate.start + candidate.piece.written.size == end
+  }
+}
+
+spec fn Passage.has_piece(self, start: Int, end: Int) -> Bool {
+  has_candidate(@candidates, start, end)
+}
+
 pub spec fn rejoined(pieces: [Piece]) -> [u8] { pieces.flat_map(piece => piece.written.bytes) }
 
 pub fn Passage.is_ambiguous(self) -> Bool { @candidates.size > 1 }
@@ -127,55 +137,197 @@ fn best_steps(lexicon: Lexicon, glyphs: [Glyph]) -> List<List<Step>> {
   best
 }
 
-// Returns the passage that's `written` from byte `offset` of the text. `steps` has the steps of the
-// best divisions within it, each with the index of the glyph that it starts at.
-fn passage_of(written: Str, offset: Size, glyphs: [Glyph], steps: [(Size, Step)]) -> Passage {
-  claim result.written == written
-
-  var candidates = List<Candidate>()
-  for (at, step) in steps {
-    start = glyphs[at].start - offset
-    end = glyphs[step.next - 1].end - offset
-    if end <= start { panic("a step covers at least one glyph") }
-    candidates.push(Candidate { start, piece: Piece(written[start..end]) })
+// Drops the steps from each glyph that no best division of the whole text has a piece start at.
+fn drop_unreached(edit best: List<List<Step>>) {
+  proved require every at in 0..best.size { are_steps_from(best[at], at, best.size) }
+  claim best.size == old best.size and are_connected(best)
+  claim every division: Division {
+    follows(best, 0, division.ends) == follows(old best, 0, division.ends)
   }
 
-  Passage { written, candidates }
+  var is_reached = List.filled(best.size + 1, false)
+  is_reached[0] = true
+  for at in 0..best.size {
+    invariant best.size == old best.size and is_reached.size == best.size + 1
+    invariant every from in 0..best.size {
+      if from >= at or is_reached[from] {
+        best[from] == (old best)[from]
+      } else {
+        best[from].is_empty()
+      }
+    }
+
+    invariant every to in 0..=best.size {
+      is_reached[to] == (to == 0 or any from in 0..at { leads_to(best[from], to) })
+    }
+
+    if not is_reached[at] { best[at].clear() }
+    spec before = is_reached
+    for index, step in best[at] {
+      invariant is_reached.size == best.size + 1
+      invariant every to in 0..=best.size {
+        is_reached[to] == (before[to] or leads_to(best[at][..index], to))
+      }
+
+      is_reached[step.next] = true
+    }
+  }
+
+  prove are_connected(best)
+  prove every division: Division {
+    follows(best, 0, division.ends) == follows(old best, 0, division.ends)
+  } by {
+    same_from_reached(old best, best, 0, division.ends)
+  }
+}
+
+// Returns the passage that has the steps from glyphs `first..end`.
+fn passage_of(text: Str, glyphs: [Glyph], best: [List<Step>], first: Size, end: Size) -> Passage {
+  proved require first < end <= glyphs.size
+    and best.size == glyphs.size
+    and characters.fill(glyphs, text.size)
+  proved require are_connected(best) and is_cut(best, first) and is_cut(best, end)
+  claim result.written.bytes == text.bytes[glyphs[first].start..glyphs[end - 1].end]
+  claim every from: Int, to: Int {
+    result.has_piece(from - glyphs[first].start, to - glyphs[first].start)
+      == has_step(glyphs, best, first, end, from, to)
+  }
+
+  offset = glyphs[first].start
+  var candidates = List<Candidate>()
+  for at in first..end {
+    invariant every candidate in candidates {
+      is_written_at(text.bytes[offset..glyphs[end - 1].end], candidate.start, candidate.piece)
+    }
+
+    invariant every from: Int, to: Int {
+      has_candidate(candidates, from - offset, to - offset)
+        == has_step(glyphs, best, first, at, from, to)
+    }
+
+    start = glyphs[at].start
+    spec before = candidates
+    for index, step in best[at] {
+      invariant every candidate in candidates {
+        is_written_at(text.bytes[offset..glyphs[end - 1].end], candidate.start, candidate.piece)
+      }
+
+      invariant every from: Int, to: Int {
+        has_candidate(candidates, from - offset, to - offset)
+          == (has_candidate(before, from - offset, to - offset)
+            or (from == start
+              and any done in best[at][..index] { glyphs[done.next - 1].end == to }))
+      }
+
+      piece = Piece(text[start..glyphs[step.next - 1].end])
+      candidates.push(Candidate { start: start - offset, piece })
+    }
+  }
+
+  Passage { written: text[offset..glyphs[end - 1].end], candidates }
+}
+
+// Cuts the text wherever all of its best divisions do.
+fn cut(text: Str, glyphs: [Glyph], best: [List<Step>]) -> List<Passage> {
+  proved require best.size == glyphs.size and are_connected(best)
+  proved require characters.fill(glyphs, text.size)
+  claim result.flat_map(passage => passage.written.bytes) == text.bytes
+  claim every from: Int, to: Int {
+    has_piece(result, from, to) == has_step(glyphs, best, 0, glyphs.size, from, to)
+  }
+
+  var found = List<Passage>(), first: Size = 0, furthest = 0
+  for at, steps in best {
+    invariant first <= at <= furthest <= best.size and is_cut(best, first)
+    invariant furthest == best.size or not best[furthest].is_empty()
+    invariant every from in 0..at {
+      every step in best[from] { step.next <= furthest }
+    }
+
+    invariant if furthest == at { first == at }
+    invariant found.flat_map(passage => passage.written.bytes)
+      == text.bytes[..if first == 0 { 0 } else { glyphs[first - 1].end }]
+    invariant found.sum(passage => passage.written.size)
+      == if first == 0 { 0 } else { glyphs[first - 1].end }
+    invariant every from: Int, to: Int {
+      has_piece(found, from, to) == has_step(glyphs, best, 0, first, from, to)
+    }
+
+    for step in steps { furthest = max(furthest, step.next) }
+
+    // No piece goes past this glyph, so every best division cuts after it.
+    if furthest == at + 1 {
+      spec before = found
+      found.push(passage_of(text, glyphs, best, first, at + 1))
+      prove found[..found.size - 1] == before
+      first = at + 1
+    }
+  }
+
+  found
+}
+
+// One of the passages has a candidate that's written at bytes `start..end` of their text.
+pub spec fn has_piece(passages: [Passage], start: Int, end: Int) -> Bool {
+  last = passages.last() else return false
+  earlier = passages[..passages.size - 1]
+  offset = earlier.sum(passage => passage.written.size)
+  has_piece(earlier, start, end) or last.has_piece(start - offset, end - offset)
+}
+
+// The passages' candidates divide the text at `ends`, from glyph `at` on.
+pub spec fn is_offered(passages: [Passage], glyphs: [Glyph], at: Int, ends: [Int]) -> Bool {
+  next = ends.first() else return at == glyphs.size
+  0 <= at < next <= glyphs.size
+    and has_piece(passages, glyphs[at].start, glyphs[next - 1].end)
+    and is_offered(passages, glyphs, next, ends[1..])
+}
+
+// The division at `ends`, from glyph `at` on, has a piece that's written at bytes `start..end`.
+pub spec fn uses_piece(glyphs: [Glyph], at: Int, ends: [Int], start: Int, end: Int) -> Bool {
+  next = ends.first() else return false
+  0 <= at < next <= glyphs.size
+    and ((glyphs[at].start == start and glyphs[next - 1].end == end)
+      or uses_piece(glyphs, next, ends[1..], start, end))
 }
 
 pub fn passages(lexicon: Lexicon, text: Str) -> List<Passage> {
   claim result.flat_map(passage => passage.written.bytes) == text.bytes
 
-  glyphs = characters.glyphs(text)
-  best = best_steps(lexicon, glyphs)
+  // The divisions that can be made from the candidates are exactly the best ones.
+  claim every division: Division {
+    is_offered(result, characters.glyphs(text), 0, division.ends)
+      == is_best(lexicon, spelled(characters.glyphs(text)), division.ends)
+  }
 
-  // A glyph is reached if a best division of the whole text has a piece that starts there.
-  var is_reached = List.filled(glyphs.size + 1, false), furthest = 0
-  is_reached[0] = true
-
-  var found = List<Passage>(), start: Size = 0, steps = List<(Size, Step)>()
-  for at, glyph in glyphs {
-    invariant at <= furthest <= glyphs.size and is_reached[furthest]
-    invariant start <= text.size
-    invariant found.flat_map(passage => passage.written.bytes) == text.bytes[..start]
-    invariant if furthest == at {
-      start == if at == 0 { 0 } else { glyphs[at - 1].end }
-    }
-
-    if is_reached[at] {
-      for step in best[at] {
-        steps.push((at, step))
-        is_reached[step.next] = true
-        furthest = max(furthest, step.next)
+  // Every candidate is in one of them.
+  claim every start: Int, end: Int {
+    if has_piece(result, start, end) {
+      any division: Division {
+        is_best(lexicon, spelled(characters.glyphs(text)), division.ends)
+          and uses_piece(characters.glyphs(text), 0, division.ends, start, end)
       }
     }
+  }
 
-    // No piece goes past this glyph, so every best division cuts after it.
-    if furthest == at + 1 {
-      found.push(passage_of(text[start..glyph.end], start, glyphs, steps))
-      steps.clear()
-      start = glyph.end
+  glyphs = characters.glyphs(text)
+  var best = best_steps(lexicon, glyphs)
+  drop_unreached(edit best)
+  found = cut(text, glyphs, best)
+  prove every division: Division {
+    is_offered(found, glyphs, 0, division.ends) == follows(best, 0, division.ends)
+  } by {
+    offered_divisions_follow_steps(found, glyphs, best, 0, division.ends)
+  }
+
+  prove every start: Int, end: Int {
+    if has_piece(found, start, end) {
+      any division: Division {
+        follows(best, 0, division.ends) and uses_piece(glyphs, 0, division.ends, start, end)
+      }
     }
+  } by {
+    step_is_in_a_division(glyphs, best, start, end)
   }
 
   found

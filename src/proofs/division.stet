@@ -75,6 +75,15 @@ proof fn cost_is_lowest(
   }
 }
 
+// Each step moves forward, to the end of the text or to a glyph that has steps.
+spec fn have_no_dead_end(best: [List<Step>]) -> Bool {
+  every at, steps in best {
+    every step in steps {
+      at < step.next <= best.size and (step.next == best.size or not best[step.next].is_empty())
+    }
+  }
+}
+
 // Follows the first step from each place.
 spec fn first_steps(best: [List<Step>], at: Int) -> [Int] {
   decreases best.size - at
@@ -87,8 +96,7 @@ spec fn first_steps(best: [List<Step>], at: Int) -> [Int] {
 }
 
 proof fn first_steps_reach_the_end(best: [List<Step>], at: Int) {
-  require every from in 0..best.size { are_steps_from(best[from], from, best.size) }
-  require 0 <= at <= best.size
+  require have_no_dead_end(best), 0 <= at <= best.size, at == best.size or not best[at].is_empty()
   claim follows(best, at, first_steps(best, at))
   decreases best.size - at
 
@@ -122,4 +130,125 @@ proof fn settled_steps_are_best(
   first_steps_reach_the_end(best, 0)
   cost_is_lowest(lexicon, text, cost_from, best, 0, cheapest.ends)
   prove divides(lexicon, text, 0, cheapest.ends)
+}
+
+// Each step is on the way from the start of the text to its end.
+spec fn are_connected(best: [List<Step>]) -> Bool {
+  have_no_dead_end(best)
+    and (best.is_empty() or not best[0].is_empty())
+    and every at in 1..best.size {
+      best[at].is_empty() or any from in 0..at { leads_to(best[from], at) }
+    }
+}
+
+// No step goes past the place before glyph `at`.
+spec fn is_cut(best: [List<Step>], at: Int) -> Bool {
+  0 <= at <= best.size and every from in 0..at {
+    every step in best[from] { step.next <= at }
+  }
+}
+
+// A step from one of the glyphs `first..end` covers bytes `from..to`.
+spec fn has_step(
+  glyphs: [Glyph],
+  best: [List<Step>],
+  first: Int,
+  end: Int,
+  from: Int,
+  to: Int,
+) -> Bool {
+  any at in first..end {
+    0 <= at < min(glyphs.size, best.size) and glyphs[at].start == from and any step in best[at] {
+      0 < step.next <= glyphs.size and glyphs[step.next - 1].end == to
+    }
+  }
+}
+
+proof fn same_from_reached(all: [List<Step>], kept: [List<Step>], at: Int, ends: [Int]) {
+  require all.size == kept.size, have_no_dead_end(kept)
+  require every from, steps in kept { steps.is_empty() or steps == all[from] }
+  require 0 <= at <= kept.size, at == kept.size or not kept[at].is_empty()
+  claim follows(kept, at, ends) == follows(all, at, ends)
+  decreases ends.size
+
+  if ends.size > 0 and at < kept.size and leads_to(kept[at], ends[0]) {
+    same_from_reached(all, kept, ends[0], ends[1..])
+  }
+}
+
+proof fn offered_divisions_follow_steps(
+  found: [Passage],
+  glyphs: [Glyph],
+  best: [List<Step>],
+  at: Int,
+  ends: [Int],
+) {
+  require best.size == glyphs.size,
+    have_no_dead_end(best),
+    characters.fill(glyphs, glyphs.last()?.end else 0)
+  require every from: Int, to: Int {
+    has_piece(found, from, to) == has_step(glyphs, best, 0, glyphs.size, from, to)
+  }
+
+  claim is_offered(found, glyphs, at, ends) == follows(best, at, ends)
+  decreases ends.size
+
+  if ends.first() is some(next) and 0 <= at < next <= glyphs.size {
+    prove has_step(glyphs, best, 0, glyphs.size, glyphs[at].start, glyphs[next - 1].end)
+      == leads_to(best[at], next)
+    offered_divisions_follow_steps(found, glyphs, best, next, ends[1..])
+  }
+}
+
+// Extends a division of the text from glyph `at` on, back to the start.
+proof fn extend_to_start(
+  glyphs: [Glyph],
+  best: [List<Step>],
+  at: Int,
+  ends: [Int],
+  start: Int,
+  end: Int,
+) {
+  require best.size == glyphs.size, are_connected(best), 0 <= at < best.size
+  require follows(best, at, ends), uses_piece(glyphs, at, ends, start, end)
+  claim any division: Division {
+    follows(best, 0, division.ends) and uses_piece(glyphs, 0, division.ends, start, end)
+  }
+
+  decreases at
+
+  if at == 0 {
+    whole = Division { ends }
+    prove follows(best, 0, whole.ends) and uses_piece(glyphs, 0, whole.ends, start, end)
+  } else {
+    prove not best[at].is_empty()
+    prove any from in 0..at { leads_to(best[from], at) }
+    if best[..at].find_where(steps => leads_to(steps, at)) is some(from) {
+      prove ([at] + ends)[1..] == ends
+      extend_to_start(glyphs, best, from, [at] + ends, start, end)
+    }
+  }
+}
+
+proof fn step_is_in_a_division(glyphs: [Glyph], best: [List<Step>], start: Int, end: Int) {
+  require best.size == glyphs.size, are_connected(best)
+  require has_step(glyphs, best, 0, glyphs.size, start, end)
+  claim any division: Division {
+    follows(best, 0, division.ends) and uses_piece(glyphs, 0, division.ends, start, end)
+  }
+
+  prove every at in 0..best.size {
+    every step in best[at] {
+      if glyphs[at].start == start and glyphs[step.next - 1].end == end {
+        any division: Division {
+          follows(best, 0, division.ends) and uses_piece(glyphs, 0, division.ends, start, end)
+        }
+      }
+    }
+  } by {
+    first_steps_reach_the_end(best, step.next)
+    ends = [Int(step.next)] + first_steps(best, step.next)
+    prove ends[1..] == first_steps(best, step.next)
+    extend_to_start(glyphs, best, at, ends, start, end)
+  }
 }
