@@ -4,7 +4,7 @@
 // There can be exponentially many, so they're never listed. The text is cut wherever they all cut
 // it, and each passage between two cuts keeps the pieces that any of them uses.
 
-part proofs/division
+part proofs/division, proofs/passage
 
 import ./best_division { Division, divides, is_best, is_unlisted, may_be_piece, unlisted_count }
 import ./characters { Glyph, spelled }
@@ -20,6 +20,7 @@ fn Candidate.end(self) -> Int { @start + @piece.written.size }
 // and each run of them that goes from one end of the passage to the other is a best division.
 pub type Passage { pub readonly written: Text, pub readonly candidates: List<Candidate> }
   claim every candidate in @candidates { is_written_at(@written, candidate.start, candidate.piece) }
+  claim are_sorted(@candidates) and are_linked(@candidates, @written.size)
 
 spec fn is_written_at(text: [u8], start: Int, piece: Piece) -> Bool {
   0 <= start
@@ -38,7 +39,38 @@ spec fn Passage.has_piece(self, start: Int, end: Int) -> Bool {
   has_candidate(@candidates, start, end)
 }
 
+// Each piece is a candidate, and they follow one another from byte `start` to byte `end`.
+spec fn is_run(candidates: [Candidate], start: Int, end: Int, pieces: [Piece]) -> Bool {
+  first = pieces.first() else return start == end
+  (any candidate in candidates { candidate.start == start and candidate.piece == first })
+    and is_run(candidates, start + first.written.size, end, pieces[1..])
+}
+
+// Any list of pieces, for claims about all of a passage's divisions.
+pub spec data Reading { pieces: List<Piece> }
+
+// `pieces` is one of the passage's best divisions.
+pub spec fn Passage.divides_into(self, pieces: [Piece]) -> Bool {
+  is_run(@candidates, 0, @written.size, pieces)
+}
+
 pub spec fn rejoined(pieces: [Piece]) -> [u8] { pieces.flat_map(piece => piece.written.bytes) }
+
+pub proof fn candidate_is_in_a_division(passage: Passage, candidate: Candidate) {
+  require passage.candidates.has(candidate)
+  claim any reading: Reading {
+    passage.divides_into(reading.pieces) and reading.pieces.has(candidate.piece)
+  }
+
+  (start, end) = (candidate.start, candidate.start + candidate.piece.written.size)
+  run_to_is_a_run(passage, start)
+  run_from_is_a_run(passage, end)
+  so_far = run_to(passage, start) + [candidate.piece]
+  runs_join(passage.candidates, 0, start, end, run_to(passage, start), [candidate.piece])
+  runs_join(passage.candidates, 0, end, passage.written.size, so_far, run_from(passage, end))
+  whole = Reading { pieces: so_far + run_from(passage, end) }
+  prove passage.divides_into(whole.pieces) and whole.pieces.has(candidate.piece)
+}
 
 pub fn Passage.is_ambiguous(self) -> Bool { @candidates.size > 1 }
 
@@ -205,6 +237,10 @@ fn passage_of(text: Str, glyphs: [Glyph], best: [List<Step>], first: Size, end: 
         == has_step(glyphs, best, first, at, from, to)
     }
 
+    invariant are_sorted(candidates) and every candidate in candidates {
+      at > first and candidate.start <= glyphs[at - 1].start - offset
+    }
+
     start = glyphs[at].start
     spec before = candidates
     for index, step in best[at] {
@@ -219,11 +255,15 @@ fn passage_of(text: Str, glyphs: [Glyph], best: [List<Step>], first: Size, end: 
               and any done in best[at][..index] { glyphs[done.next - 1].end == to }))
       }
 
+      invariant are_sorted(candidates)
+        and every candidate in candidates { candidate.start <= start - offset }
+
       piece = Piece(text[start..glyphs[step.next - 1].end])
       candidates.push(Candidate { start: start - offset, piece })
     }
   }
 
+  proof steps_are_linked(glyphs, best, first, end, candidates)
   Passage { written: text[offset..glyphs[end - 1].end], candidates }
 }
 
@@ -343,14 +383,29 @@ pub fn Passage.lowest_scoring(self, tie_break: TieBreak, score: fn(Piece) -> Int
     any candidate in @candidates { candidate.piece == piece }
   }
 
+  claim @divides_into(result)
+  claim every other: Reading {
+    if @divides_into(other.pieces) { result.sum(score) <= other.pieces.sum(score) }
+  }
+
   // For each byte, the lowest score of the rest of the passage, and the candidate that begins it.
   var score_from = List.filled(@written.size + 1, 0)
   var choices = List<Size?>.filled(@written.size, none)
   for index, candidate in reverse @candidates {
     invariant every start, choice in choices {
       if choice is some(chosen) {
-        chosen < @candidates.size and @candidates[chosen].start == start
+        index <= chosen < @candidates.size
+          and @candidates[chosen].start == start
+          and score_from[start]
+            == score(@candidates[chosen].piece) + score_from[@candidates[chosen].end()]
       }
+    }
+
+    invariant score_from[@written.size] == 0
+    invariant every done in index..@candidates.size {
+      choices[@candidates[done].start] is not none
+        and score_from[@candidates[done].start]
+          <= score(@candidates[done].piece) + score_from[@candidates[done].end()]
     }
 
     total = score(candidate.piece) + score_from[candidate.end()]
@@ -362,12 +417,23 @@ pub fn Passage.lowest_scoring(self, tie_break: TieBreak, score: fn(Piece) -> Int
     }
   }
 
+  prove every other: Reading {
+    if @divides_into(other.pieces) { score_from[0] <= other.pieces.sum(score) }
+  } by {
+    score_is_lowest(self, score, score_from, 0, other.pieces)
+  }
+
   var pieces = List<Piece>(), at = 0
   while at < @written.size {
     // The pieces so far rejoin into the part of the passage that's been passed.
     invariant 0 <= at <= @written.size and rejoined(pieces) == @written.bytes[..at]
+    invariant is_run(@candidates, 0, at, pieces)
+      and pieces.sum(score) + score_from[at] == score_from[0]
 
     index = choices[at] else panic("a candidate starts wherever another ends")
+    proof runs_join(@candidates, 0, at, @candidates[index].end(), pieces, [
+      @candidates[index].piece,
+    ])
     pieces.push(@candidates[index].piece)
     at = @candidates[index].end()
   }
