@@ -56,22 +56,6 @@ pub spec fn Passage.divides_into(self, pieces: [Piece]) -> Bool {
 
 pub spec fn rejoined(pieces: [Piece]) -> [u8] { pieces.flat_map(piece => piece.written.bytes) }
 
-pub proof fn candidate_is_in_a_division(passage: Passage, candidate: Candidate) {
-  require passage.candidates.has(candidate)
-  claim any reading: Reading {
-    passage.divides_into(reading.pieces) and reading.pieces.has(candidate.piece)
-  }
-
-  (start, end) = (candidate.start, candidate.start + candidate.piece.written.size)
-  run_to_is_a_run(passage, start)
-  run_from_is_a_run(passage, end)
-  so_far = run_to(passage, start) + [candidate.piece]
-  runs_join(passage.candidates, 0, start, end, run_to(passage, start), [candidate.piece])
-  runs_join(passage.candidates, 0, end, passage.written.size, so_far, run_from(passage, end))
-  whole = Reading { pieces: so_far + run_from(passage, end) }
-  prove passage.divides_into(whole.pieces) and whole.pieces.has(candidate.piece)
-}
-
 pub fn Passage.is_ambiguous(self) -> Bool { @candidates.size > 1 }
 
 type Cost { pieces: Int, unlisted: Int }

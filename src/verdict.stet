@@ -1,6 +1,6 @@
 // Compares a passage's best divisions with what students know.
 
-import ./division { Passage }
+import ./division { Passage, Reading }
 import ./piece { Piece }
 import ./syllabus { Syllabus, WeekNumber }
 
@@ -27,6 +27,61 @@ spec fn needs_no_mark(piece: Piece, syllabus: Syllabus, week: Int) -> Bool {
   not piece.has_chinese or (syllabus.words.get(piece.word) is some(taught) and taught <= week)
 }
 
+spec fn are_known(pieces: [Piece], syllabus: Syllabus, week: Int) -> Bool {
+  every piece in pieces { needs_no_mark(piece, syllabus, week) }
+}
+
+spec fn can_be_known(passage: Passage, syllabus: Syllabus, week: Int) -> Bool {
+  any reading: Reading {
+    passage.divides_into(reading.pieces) and are_known(reading.pieces, syllabus, week)
+  }
+}
+
+spec fn can_be_untaught(passage: Passage, syllabus: Syllabus, week: Int) -> Bool {
+  any reading: Reading {
+    passage.divides_into(reading.pieces) and not are_known(reading.pieces, syllabus, week)
+  }
+}
+
+proof fn untaught_candidate_is_in_a_division(passage: Passage, syllabus: Syllabus, week: Int) {
+  claim can_be_untaught(passage, syllabus, week)
+    == any candidate in passage.candidates { not needs_no_mark(candidate.piece, syllabus, week) }
+
+  if passage.candidates.first_where(it => not needs_no_mark(it.piece, syllabus, week))
+      is some(untaught) {
+    division.candidate_is_in_a_division(passage, untaught)
+  } else {
+    prove every reading: Reading {
+      if passage.divides_into(reading.pieces) { are_known(reading.pieces, syllabus, week) }
+    } by {
+      division.run_has_only_candidates(passage.candidates, 0, passage.written.size, reading.pieces)
+    }
+  }
+}
+
+// Returns a best division with the fewest untaught words.
+fn easiest_division(passage: Passage, syllabus: Syllabus, week: WeekNumber) -> List<Piece> {
+  claim are_known(result, syllabus, week) == can_be_known(passage, syllabus, week)
+
+  easiest = passage.lowest_scoring(:longest_first, piece => {
+    if is_untaught(piece, syllabus, week) { 1 } else { 0 }
+  })
+
+  spec found = Reading { pieces: easiest }
+  prove passage.divides_into(found.pieces)
+  easiest
+}
+
+// Returns a best division with the most untaught words. It breaks ties in the opposite way from
+// `easiest_division`, so they only find the same division if there's no other.
+fn hardest_division(passage: Passage, syllabus: Syllabus, week: WeekNumber) -> List<Piece> {
+  claim if can_be_untaught(passage, syllabus, week) { not are_known(result, syllabus, week) }
+
+  passage.lowest_scoring(:shortest_first, piece => {
+    if is_untaught(piece, syllabus, week) { -1 } else { 0 }
+  })
+}
+
 pub fn judge(passage: Passage, syllabus: Syllabus, week: WeekNumber) -> Judgment {
   // Both of the divisions that are shown rejoin into the passage.
   claim division.rejoined(result.division) == passage.written.bytes
@@ -40,27 +95,37 @@ pub fn judge(passage: Passage, syllabus: Syllabus, week: WeekNumber) -> Judgment
       or result.untaught_words.has(candidate.piece.word)
   }
 
-  // An uncertain passage really can be read with known words, and comes with a second division.
+  // No other word is named.
+  claim every word in result.untaught_words {
+    any candidate in passage.candidates {
+      candidate.piece.word == word and not needs_no_mark(candidate.piece, syllabus, week)
+    }
+  }
+
+  // A passage is uncertain exactly if its best divisions disagree.
+  claim (result.verdict is :known) == not can_be_untaught(passage, syllabus, week)
+  claim (result.verdict is :untaught) == not can_be_known(passage, syllabus, week)
+
+  // What's shown are best divisions. If they disagree, the first is known and the second isn't.
+  claim passage.divides_into(result.division)
+  claim if result.alternative is some(other) { passage.divides_into(other) }
   claim (result.verdict is not :untaught)
     == every piece in result.division { needs_no_mark(piece, syllabus, week) }
-  claim if result.verdict is :uncertain { result.alternative is not none }
+  claim if result.verdict is :uncertain {
+    result.alternative is some(other)
+      and not are_known(other, syllabus, week)
+      and other != result.division
+  }
 
   var untaught_words = Set<Text>()
   for candidate in passage.candidates {
     if is_untaught(candidate.piece, syllabus, week) { untaught_words.add(candidate.piece.word) }
   }
 
-  // The two searches break ties in opposite ways, so they never find the same division.
-  easiest = passage.lowest_scoring(:longest_first, piece => {
-    if is_untaught(piece, syllabus, week) { 1 } else { 0 }
-  })
-
+  proof untaught_candidate_is_in_a_division(passage, syllabus, week)
+  easiest = easiest_division(passage, syllabus, week)
   var hardest: List<Piece>? = none
-  if passage.is_ambiguous() {
-    hardest = passage.lowest_scoring(:shortest_first, piece => {
-      if is_untaught(piece, syllabus, week) { -1 } else { 0 }
-    })
-  }
+  if passage.is_ambiguous() { hardest = hardest_division(passage, syllabus, week) }
 
   verdict: Verdict = if untaught_words.is_empty() {
     :known

@@ -163,3 +163,38 @@ proof fn run_from_is_a_run(passage: Passage, at: Int) {
     )
   }
 }
+
+pub proof fn candidate_is_in_a_division(passage: Passage, candidate: Candidate) {
+  require passage.candidates.has(candidate)
+  claim any reading: Reading {
+    passage.divides_into(reading.pieces) and reading.pieces.has(candidate.piece)
+  }
+
+  (start, end) = (candidate.start, candidate.start + candidate.piece.written.size)
+  run_to_is_a_run(passage, start)
+  run_from_is_a_run(passage, end)
+  so_far = run_to(passage, start) + [candidate.piece]
+  runs_join(passage.candidates, 0, start, end, run_to(passage, start), [candidate.piece])
+  runs_join(passage.candidates, 0, end, passage.written.size, so_far, run_from(passage, end))
+  whole = Reading { pieces: so_far + run_from(passage, end) }
+  prove passage.divides_into(whole.pieces) and whole.pieces.has(candidate.piece)
+}
+
+pub proof fn run_has_only_candidates(
+  candidates: [Candidate],
+  start: Int,
+  end: Int,
+  pieces: [Piece],
+) {
+  require is_run(candidates, start, end, pieces)
+  claim every piece in pieces {
+    any candidate in candidates { candidate.piece == piece }
+  }
+
+  decreases pieces.size
+
+  if pieces.size > 0 {
+    run_has_only_candidates(candidates, start + pieces[0].written.size, end, pieces[1..])
+    prove pieces == [pieces[0]] + pieces[1..]
+  }
+}
