@@ -56,14 +56,8 @@ proof fn chars_of_both_parts(text: Str, at: Int) {
   claim text.chars.remaining() == text[..at].chars.remaining() + text[at..].chars.remaining()
 
   if at > 0 {
-    utf8_rest(text)
     width = utf8_width(text[0])
-    prove width <= at and text.is_boundary(width)
     chars_of_both_parts(text[width..], at - width)
-    prove text[..at][width..] == text[width..][..at - width]
-    prove text.chars.remaining() == [text.chars.remaining()[0]] + text[width..].chars.remaining()
-    prove text[..at].chars.remaining()
-      == [text.chars.remaining()[0]] + text[..at][width..].chars.remaining()
   }
 }
 
@@ -113,6 +107,8 @@ pub fn standard_spelling(text: Str) -> Text {
   spec var done = 0
   for character in text.chars {
     invariant 0 <= done <= written.size and _rest.chars.remaining() == written[done..]
+
+    // The spelling so far is that of the characters that have been passed.
     invariant spelling.chars.remaining() == visible(written[..done]).map(it => standard_form(it))
 
     spec done += 1

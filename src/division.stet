@@ -95,10 +95,6 @@ fn steps_from(lexicon: Lexicon, glyphs: [Glyph], at: Size) -> List<Step> {
     step.is_unlisted == is_unlisted(lexicon, spelled(glyphs), at, step.next)
   }
 
-  prove every next in at + 1..=glyphs.size {
-    spelled(glyphs[at..][..next - at]) == spelled(glyphs)[at..next]
-  }
-
   sizes = lexicon.word_sizes(glyphs[at..])
   var steps = sizes.map(size => Step { next: at + size, is_unlisted: false })
   prove every next in at + 1..=glyphs.size {
@@ -126,7 +122,6 @@ fn best_steps(lexicon: Lexicon, glyphs: [Glyph]) -> List<List<Step>> {
   var best = List.filled(glyphs.size, List<Step>())
   for at in reverse 0..glyphs.size {
     invariant are_settled(lexicon, spelled(glyphs), cost_from, best, at)
-    invariant every from in at..glyphs.size { are_steps_from(best[from], from, glyphs.size) }
 
     spec before = cost_from
     var steps = steps_from(lexicon, glyphs, at)
@@ -164,6 +159,7 @@ fn drop_unreached(edit best: List<List<Step>>) {
   var is_reached = List.filled(best.size + 1, false)
   is_reached[0] = true
   for at in 0..best.size {
+    // A glyph loses its steps only if it's been passed without being reached.
     invariant best.size == old best.size and is_reached.size == best.size + 1
     invariant every from in 0..best.size {
       if from >= at or is_reached[from] {
@@ -180,7 +176,6 @@ fn drop_unreached(edit best: List<List<Step>>) {
     if not is_reached[at] { best[at].clear() }
     spec before = is_reached
     for index, step in best[at] {
-      invariant is_reached.size == best.size + 1
       invariant every to in 0..=best.size {
         is_reached[to] == (before[to] or leads_to(best[at][..index], to))
       }
@@ -212,10 +207,7 @@ fn passage_of(text: Str, glyphs: [Glyph], best: [List<Step>], first: Size, end: 
   offset = glyphs[first].start
   var candidates = List<Candidate>()
   for at in first..end {
-    invariant every candidate in candidates {
-      is_written_at(text.bytes[offset..glyphs[end - 1].end], candidate.start, candidate.piece)
-    }
-
+    // The candidates so far are just the steps from the glyphs that have been passed.
     invariant every from: Int, to: Int {
       has_candidate(candidates, from - offset, to - offset)
         == has_step(glyphs, best, first, at, from, to)
@@ -268,7 +260,6 @@ fn cut(text: Str, glyphs: [Glyph], best: [List<Step>]) -> List<Passage> {
       every step in best[from] { step.next <= furthest }
     }
 
-    invariant if furthest == at { first == at }
     invariant found.flat_map(passage => passage.written.bytes)
       == text.bytes[..if first == 0 { 0 } else { glyphs[first - 1].end }]
     invariant found.sum(passage => passage.written.size)
@@ -281,9 +272,7 @@ fn cut(text: Str, glyphs: [Glyph], best: [List<Step>]) -> List<Passage> {
 
     // No piece goes past this glyph, so every best division cuts after it.
     if furthest == at + 1 {
-      spec before = found
       found.push(passage_of(text, glyphs, best, first, at + 1))
-      prove found[..found.size - 1] == before
       first = at + 1
     }
   }
@@ -385,7 +374,6 @@ pub fn Passage.lowest_scoring(self, tie_break: TieBreak, score: fn(Piece) -> Int
       }
     }
 
-    invariant score_from[@written.size] == 0
     invariant every done in index..@candidates.size {
       choices[@candidates[done].start] is not none
         and score_from[@candidates[done].start]

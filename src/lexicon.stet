@@ -105,14 +105,8 @@ pub fn Lexicon.word_sizes(self, glyphs: [Glyph]) -> List<Size> {
   for at, glyph in glyphs {
     invariant node < @paths.size and @paths[node] == spelled(glyphs[..at])
     invariant node_at(@children, spelled(glyphs[..at])) == node
-    invariant every size in sizes { 1 <= size <= at and @has(spelled(glyphs[..size])) }
-    invariant every size in 1..=at {
-      if @has(spelled(glyphs[..size])) { sizes.has(size) }
-    }
 
-    prove spelled(glyphs[..at + 1]) == spelled(glyphs[..at]) + [glyph.standard]
     prove spelled(glyphs[..at + 1])[..at] == spelled(glyphs[..at])
-    prove node_at(@children, spelled(glyphs[..at + 1])) == @children.get((node, glyph.standard))
     node = @children.get((node, glyph.standard)) else {
       prove every size in at + 1..=glyphs.size { not @has(spelled(glyphs[..size])) } by {
         prove spelled(glyphs[..size])[..at + 1] == spelled(glyphs[..at + 1])
@@ -147,6 +141,5 @@ proof fn prefix_has_node(children: Map<(Size, Char), Size>, spelling: [Char], si
 
   if size < spelling.size {
     prefix_has_node(children, spelling[..spelling.size - 1], size)
-    prove spelling[..spelling.size - 1][..size] == spelling[..size]
   }
 }

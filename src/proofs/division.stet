@@ -66,12 +66,8 @@ proof fn cost_is_lowest(
       and cost_from[at].unlisted == unlisted_count(lexicon, text, at, ends))
   decreases ends.size
 
-  if ends.size > 0 and at < text.size {
-    prove is_settled(lexicon, text, cost_from, best[at], at)
-    unfold is_settled(lexicon, text, cost_from, best[at], at)
-    if at < ends[0] <= text.size {
-      cost_is_lowest(lexicon, text, cost_from, best, ends[0], ends[1..])
-    }
+  if ends.size > 0 and at < ends[0] <= text.size {
+    cost_is_lowest(lexicon, text, cost_from, best, ends[0], ends[1..])
   }
 }
 
@@ -100,10 +96,7 @@ proof fn first_steps_reach_the_end(best: [List<Step>], at: Int) {
   claim follows(best, at, first_steps(best, at))
   decreases best.size - at
 
-  if at < best.size {
-    first_steps_reach_the_end(best, best[at][0].next)
-    prove first_steps(best, at)[1..] == first_steps(best, best[at][0].next)
-  }
+  if at < best.size { first_steps_reach_the_end(best, best[at][0].next) }
 }
 
 proof fn settled_steps_are_best(
@@ -129,7 +122,6 @@ proof fn settled_steps_are_best(
   cheapest = Division { ends: first_steps(best, 0) }
   first_steps_reach_the_end(best, 0)
   cost_is_lowest(lexicon, text, cost_from, best, 0, cheapest.ends)
-  prove divides(lexicon, text, 0, cheapest.ends)
 }
 
 // Each step is on the way from the start of the text to its end.
@@ -217,16 +209,8 @@ proof fn extend_to_start(
 
   decreases at
 
-  if at == 0 {
-    whole = Division { ends }
-    prove follows(best, 0, whole.ends) and uses_piece(glyphs, 0, whole.ends, start, end)
-  } else {
-    prove not best[at].is_empty()
-    prove any from in 0..at { leads_to(best[from], at) }
-    if best[..at].find_where(steps => leads_to(steps, at)) is some(from) {
-      prove ([at] + ends)[1..] == ends
-      extend_to_start(glyphs, best, from, [at] + ends, start, end)
-    }
+  if best[..at].find_where(steps => leads_to(steps, at)) is some(from) {
+    extend_to_start(glyphs, best, from, [at] + ends, start, end)
   }
 }
 
@@ -248,7 +232,6 @@ proof fn step_is_in_a_division(glyphs: [Glyph], best: [List<Step>], start: Int, 
   } by {
     first_steps_reach_the_end(best, step.next)
     ends = [Int(step.next)] + first_steps(best, step.next)
-    prove ends[1..] == first_steps(best, step.next)
     extend_to_start(glyphs, best, at, ends, start, end)
   }
 }

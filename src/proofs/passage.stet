@@ -69,8 +69,6 @@ proof fn steps_are_linked(
       candidate.start + offset,
       candidate.start + candidate.piece.written.size + offset,
     )
-  } by {
-    prove has_candidate(candidates, candidate.start, candidate.start + candidate.piece.written.size)
   }
 }
 
@@ -88,7 +86,6 @@ proof fn runs_join(
 
   if left.size > 0 {
     runs_join(candidates, start + left[0].written.size, middle, end, left[1..], right)
-    prove (left + right)[1..] == left[1..] + right
   }
 }
 
@@ -114,7 +111,6 @@ proof fn score_is_lowest(
 
   if pieces.size > 0 and is_run(passage.candidates, at, passage.written.size, pieces) {
     score_is_lowest(passage, score, score_from, at + pieces[0].written.size, pieces[1..])
-    prove pieces == [pieces[0]] + pieces[1..]
   }
 }
 
@@ -153,14 +149,6 @@ proof fn run_from_is_a_run(passage: Passage, at: Int) {
   if passage.candidates.first_where(it => it.start == at) is some(first) {
     next = at + first.piece.written.size
     run_from_is_a_run(passage, next)
-    runs_join(
-      passage.candidates,
-      at,
-      next,
-      passage.written.size,
-      [first.piece],
-      run_from(passage, next),
-    )
   }
 }
 
@@ -176,6 +164,8 @@ pub proof fn candidate_is_in_a_division(passage: Passage, candidate: Candidate) 
   so_far = run_to(passage, start) + [candidate.piece]
   runs_join(passage.candidates, 0, start, end, run_to(passage, start), [candidate.piece])
   runs_join(passage.candidates, 0, end, passage.written.size, so_far, run_from(passage, end))
+
+  // The division is a run up to the candidate, the candidate, and a run on from it.
   whole = Reading { pieces: so_far + run_from(passage, end) }
   prove passage.divides_into(whole.pieces) and whole.pieces.has(candidate.piece)
 }
@@ -195,6 +185,5 @@ pub proof fn run_has_only_candidates(
 
   if pieces.size > 0 {
     run_has_only_candidates(candidates, start + pieces[0].written.size, end, pieces[1..])
-    prove pieces == [pieces[0]] + pieces[1..]
   }
 }
