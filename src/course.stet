@@ -3,7 +3,7 @@
 import ./division { Passage }
 import ./lexicon { Lexicon }
 import ./plan { Plan }
-import ./syllabus { Syllabus, WeekNumber, is_taught_by }
+import ./syllabus { Syllabus, WeekNumber, is_seen_by, is_taught_by }
 
 pub data LessonText { week: WeekNumber, name: Text, contents: Text }
 
@@ -16,6 +16,17 @@ pub type Course {
 
 // Every week's vocabulary joins the dictionary, so a text is divided the same way in any week.
 pub fn Course.new(take plan: Plan, dictionary: Set<Text>, take texts: List<LessonText>) -> Course {
+  claim result.plan == old plan and result.texts == old texts
+
+  // What students know in each week is what this plan has taught by then.
+  claim every word: Text, week: WeekNumber {
+    result.syllabus.knows(word, week) == is_taught_by(result.plan, word, week)
+  }
+
+  claim every character: Char, week: WeekNumber {
+    result.syllabus.is_familiar(character, week) == is_seen_by(result.plan, character, week)
+  }
+
   // Texts are divided by the dictionary's words and the plan's, whichever week they're in.
   claim every spelling: List<Char> {
     result.lexicon.has(spelling) == any word: Text {
