@@ -131,6 +131,14 @@ test "--all shows the known lines too, which aren't findings" with scenarios {
   })
 }
 
+test "a line keeps the spaces at both of its ends" with scenarios {
+  with_course(() => {
+    space = each("  ", "\t", "\u{3000}\u{3000}")
+    write_file("c/map.txt", "{space}我买东西{space}\n")
+    expect run_command("c").stdout.lines()[1] == "  map.txt:1: {space}我|买|[东西]{space}"
+  })
+}
+
 test "a lone CR ends a line" with scenarios {
   with_course(() => {
     write_file("c/dictionary.txt", "命,mìng\r西东,xīdōng\r")

@@ -23,6 +23,11 @@ test "a plan lists each week's words and texts" {
     }
 }
 
+test "every known: line counts, wherever it is" {
+  expect parse("known: 我\nweek:\nknown: 你")
+    == Plan { known: ["我", "你"], weeks: [Week { title: "" }] }
+}
+
 test "a plan may come from Windows" {
   expect parse("\u{feff}week: 一\r\ntext: a.txt\r\n").weeks
     == [Week { title: "一", text_names: ["a.txt"] }]

@@ -4,7 +4,7 @@ test "Chinese and English punctuation both separate words" {
 }
 
 test "a word has a Chinese character, and no pinyin or brackets" {
-  expect is_word(each("好", "T恤", "3D打印", "卡尔·马克思"))
+  expect is_word(each("好", "T恤", "pH值", "3D打印", "卡尔·马克思"))
   expect not is_word(each("", "OK", "好hǎo", "一点(儿)", "好。"))
 }
 
