@@ -66,16 +66,19 @@ text: texts/greetings.txt
 
 ## What's proved, and what's tested
 
-Proved, for every input on which the program doesn't stop with an internal error:
-- A line's passages rejoin into exactly that line, and each division that's shown rejoins into exactly its passage.
-- A word counts as known in a week exactly if the plan lists that whole word by then.
-- A passage is judged known exactly if every word that was found in its best divisions is known. An uncertain one has a division of known words, and comes with a second division.
-- Given the weeks that use a word, it's found never to come up again exactly if no later week uses it (or, for the last week's words, if that week doesn't). Each gap that's found is too long and has no use in it, and no such gap is missed.
+Proved, for every input on which the program doesn't stop with an internal error. The numbers are those of the rules in NOTES.md.
+1. **Rejoining.** A line's passages rejoin into exactly that line, and each division that's chosen to be shown rejoins into exactly its passage. No piece is empty.
+2. **Known words.** A word counts as known in a week exactly if the plan lists that whole word by then. The word that's looked up is what's written, with its characters in their standard forms and invisible ones left out. Only a piece with no Chinese character passes without being taught.
+3. **Best divisions.** The divisions that are found for a line are exactly its best ones, as src/best_division.stet defines them. They depend on which words the dictionary and the plan list, and not on when any is taught.
+4. **Uncertain passages.** A passage is judged known if all of its divisions have only known words, untaught if none does, and otherwise uncertain. An uncertain one comes with two of its divisions: one that's known, and one that isn't.
+5. **Untaught words.** The words that are picked out in a passage are exactly the untaught words of its divisions. A word's unfamiliar characters are exactly its Chinese characters that aren't in any word taught by then, once each.
+6. **Review.** A passage counts as a use of a word exactly if it's that one whole word. Given the weeks that use a word, it's found never to come up again exactly if no later week uses it (or, for the last week's words, if that week doesn't). Its gaps are exactly the whole runs of later weeks that have no use and are too long, in order and once each.
 
-Only tested:
-- Finding the best divisions, telling uncertain from untaught, and that an uncertain passage's second division has an untaught word. These are compared with a slow version that lists every division.
-- Which characters are Chinese, and which are unfamiliar.
-- Reading the files, collecting the weeks that use a word, and writing the report with its marks.
-- Speed: a million characters with a 400,000-word dictionary take a second or two.
+The proofs stop short of the files and the report. These are only tested:
+- Reading the plan, the dictionary and the texts.
+- Which characters are Chinese or invisible, and which are look-alikes of others.
+- That a passage ends at every place where all of the best divisions cut, and that an untaught passage with several divisions shows two different ones. So is showing those with the fewest and the most untaught words. All are compared with a slow version that lists every division, on words of up to eight characters.
+- Putting it all together: checking each line in its own week, writing the marks and notes without changing the text, the two review lists with their possible uses, the counts and the exit code. The whole command is compared with a slow version on drawn courses.
+- Speed: a million characters with a 400,000-word dictionary take a second or two. A script runs that size, but sets no time limit.
 
-That no piece of a division is empty is checked at run time.
+Checked at run time: that no listed word is empty, and the indexes and sums that aren't proved to be in range. If one of those checks fails, the program stops with an internal error.
