@@ -77,8 +77,8 @@ Proved, for every input on which the program doesn't stop with an internal error
 The proofs stop short of the files and the report. These are only tested:
 - Reading the plan, the dictionary and the texts.
 - Which characters are Chinese or invisible, and which are look-alikes of others.
-- That a passage ends at every place where all of the best divisions cut, and that an untaught passage with several divisions shows two different ones. So is showing those with the fewest and the most untaught words. All are compared with a slow version that lists every division, on words of up to eight characters.
-- Putting it all together: checking each line in its own week, writing the marks and notes without changing the text, the two review lists with their possible uses, the counts and the exit code. The whole command is compared with a slow version on drawn courses.
+- That a passage ends at every place where all of the best divisions cut, that the divisions shown have the fewest and the most untaught words, and that an untaught passage's two differ. These are compared with a slow version that lists every division, on words of up to eight characters.
+- Putting it all together: dividing each line by the course's words and judging it in its own week, writing the marks and notes without changing the text, the two review lists with their possible uses, the counts and the exit code. The whole command is compared with a slow version on drawn courses.
 - Speed: a million characters with a 400,000-word dictionary take a second or two. A script runs that size, but sets no time limit.
 
-Checked at run time: that no listed word is empty, and the indexes and sums that aren't proved to be in range. If one of those checks fails, the program stops with an internal error.
+Checked at run time: that no listed word is empty, that choosing a division never comes to a dead end, and the indexes and sums that aren't proved to be in range. If one of those checks fails, the program stops with an internal error.
