@@ -164,6 +164,18 @@ test "a look-alike matches its character, whichever file it's in" with scenarios
   })
 }
 
+test "emphasis dots or a stray backspace don't hide a word" with scenarios {
+  with_course(() => {
+    (written, shown) =
+      each(("东\u{323}西\u{323}", "东\u{323}西\u{323}"), ("东\u{8}西", "东\u{fffd}西"))
+    write_file("c/map.txt", written)
+    expect run_command("c").stdout.lines()[1..3] == [
+      "  map.txt:1: [{shown}]",
+      "    东西: early, taught in week 2; new combination of familiar characters",
+    ]
+  })
+}
+
 // Runs the command on a drawn course, and returns what the model counted in it.
 fn expect_model_agrees(seed: u64) -> course_model.Counts {
   var rng = random.new(seed)
