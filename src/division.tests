@@ -1,4 +1,5 @@
 import random
+import unicode
 import ./helpers
 import ./model
 
@@ -49,6 +50,26 @@ test "long words compete as short ones do" {
 }
 
 test "a space keeps two words apart" { expect divided("东 西 东西", "东 西").0 == "东| |西" }
+
+// A reader sees a word unless something stands between its characters. Unicode has assigned nothing
+// between these two ranges.
+test "only a space, or a character that takes up room, keeps two words apart" {
+  lexicon = lexicon_of(["东", "西", "东西"])
+  var misjudged = List<Char>()
+  for (first, last) in [(0, 0x3_ffff), (0xe_0000, 0xe_0fff)] {
+    for code in first..=last {
+      between = Char.of(u32(code)) else continue
+      is_hangul_ending = between is '\u{1160}'..='\u{11ff}' | '\u{d7b0}'..='\u{d7ff}'
+      takes_no_room = unicode.is_default_ignorable(between)
+        or unicode.category(between) is :control | :format | :nonspacing_mark | :enclosing_mark
+        or (is_hangul_ending and unicode.is_letter(between))
+      is_whole = passages(lexicon, "东{between}西").size == 1
+      if is_whole != (takes_no_room and not between.is_space()) { misjudged.push(between) }
+    }
+  }
+
+  expect misjudged == []
+}
 
 test "any text rejoins" (before: Text, letters: model.Letters, after: Text, tie_break: TieBreak) {
   text = before + model.spell(letters) + after
