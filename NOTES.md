@@ -22,7 +22,7 @@
 - A passage is the stretch between two places where all of the best divisions cut. If it has more than two, those with the fewest and the most untaught words are shown, and the notes cover the untaught words of them all.
 - A character is familiar once any word that has it is taught. It's still untaught as a word by itself.
 - A Chinese character that's left over, and is in neither the dictionary nor the plan, is a word that's never taught. Punctuation, digits and Latin letters are never marked, unless they're part of a listed word such as T恤.
-- Simplified and traditional spellings are different words. Kangxi radicals, compatibility characters and full-width letters match their standard forms, and invisible characters are ignored.
+- Simplified and traditional spellings are different words. Kangxi radicals, compatibility characters and full-width letters match their standard forms, and characters that take up no room are ignored: invisible ones, control characters, and marks such as emphasis dots.
 - A `words:` or `known:` line with anything but Chinese words before its `#` is refused. A pattern such as 因为…所以… teaches each of its words.
 - A dictionary's line may begin with several words, and all of them count. Lines that begin with none get a warning, and a dictionary with no words is refused.
 - A text with no Chinese characters gets a warning. One that's outside the course's folder is refused, and one that a week names twice is checked once.

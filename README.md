@@ -68,7 +68,7 @@ text: texts/greetings.txt
 
 Proved, for every input on which the program doesn't stop with an internal error. The numbers are those of the rules in NOTES.md.
 1. **Rejoining.** A line's passages rejoin into exactly that line, and each division that's chosen to be shown rejoins into exactly its passage. No piece is empty.
-2. **Known words.** A word counts as known in a week exactly if the plan lists that whole word by then. The word that's looked up is what's written, with its characters in their standard forms and invisible ones left out. Only a piece with no Chinese character passes without being taught.
+2. **Known words.** A word counts as known in a week exactly if the plan lists that whole word by then. The word that's looked up is what's written, with its characters in their standard forms and those that take up no room left out. Only a piece with no Chinese character passes without being taught.
 3. **Best divisions.** The divisions that are found for a line are exactly its best ones, as src/best_division.stet defines them. They depend on which words the dictionary and the plan list, and not on when any is taught.
 4. **Uncertain passages.** A passage is judged known if all of its divisions have only known words, untaught if none does, and otherwise uncertain. An uncertain one comes with two of its divisions: one that's known, and one that isn't.
 5. **Untaught words.** The words that are picked out in a passage are exactly the untaught words of its divisions. A word's unfamiliar characters are exactly its Chinese characters that aren't in any word taught by then, once each.
@@ -76,7 +76,7 @@ Proved, for every input on which the program doesn't stop with an internal error
 
 The proofs stop short of the files and the report. These are only tested:
 - Reading the plan, the dictionary and the texts.
-- Which characters are Chinese or invisible, and which are look-alikes of others.
+- Which characters are Chinese or take up no room, and which are look-alikes of others.
 - That a passage ends at every place where all of the best divisions cut, that the divisions shown have the fewest and the most untaught words, and that an untaught passage's two differ. These are compared with a slow version that lists every division, on words of up to eight characters.
 - Putting it all together: dividing each line by the course's words and judging it in its own week, writing the marks and notes without changing the text, the two review lists with their possible uses, the counts and the exit code. The whole command is compared with a slow version on drawn courses.
 - Speed: a million characters with a 400,000-word dictionary take a second or two. A script runs that size, but sets no time limit.

@@ -3,7 +3,7 @@
 import unicode
 
 // One character that a reader sees. `start..end` is where it's written, in bytes, along with any
-// invisible characters that follow it.
+// ignored characters that follow it.
 pub data Glyph { start: Size, end: Size, standard: Char }
 
 pub spec fn spelled(glyphs: [Glyph]) -> [Char] { glyphs.map(glyph => glyph.standard) }
@@ -25,6 +25,13 @@ pub fn has_chinese(text: Str) -> Bool {
   text.chars.any(character => is_chinese(character))
 }
 
+// A character that takes up no room, such as a zero-width space, a control character or an emphasis
+// dot, plays no part in a word's spelling. Tabs and line breaks do take up room.
+fn is_ignored(character: Char) -> Bool {
+  unicode.is_default_ignorable(character)
+    or (unicode.char_width(character) == 0 and not character.is_space())
+}
+
 // Text that's copied from a PDF often has a look-alike in place of a character, such as the radical
 // ⼈ (U+2F08) for 人. Those, and full-width letters, are compared in their standard forms.
 fn standard_form(character: Char) -> Char {
@@ -35,7 +42,7 @@ fn standard_form(character: Char) -> Char {
   if unicode.nfkc("{character}").char_list() is [standard] { standard } else { character }
 }
 
-// What's written there is the glyph's character, and then nothing visible.
+// What's written there is the glyph's character, and then only ignored ones.
 spec fn is_read_from(text: Str, glyph: Glyph) -> Bool {
   if not (glyph.start < glyph.end <= text.size
       and text.is_boundary(glyph.start)
@@ -46,8 +53,8 @@ spec fn is_read_from(text: Str, glyph: Glyph) -> Bool {
   written = text[glyph.start..glyph.end].chars.remaining()
   written.size > 0
     and glyph.standard == standard_form(written[0])
-    and visible(written[1..]).is_empty()
-    and (glyph.start == 0 or not unicode.is_default_ignorable(written[0]))
+    and not_ignored(written[1..]).is_empty()
+    and (glyph.start == 0 or not is_ignored(written[0]))
 }
 
 proof fn chars_of_both_parts(text: Str, at: Int) {
@@ -61,8 +68,8 @@ proof fn chars_of_both_parts(text: Str, at: Int) {
   }
 }
 
-// An invisible character, such as a zero-width space, isn't a glyph of its own unless it comes
-// first. Otherwise it could split an untaught word into two taught ones without anyone seeing why.
+// An ignored character isn't a glyph of its own unless it comes first. Otherwise it could split an
+// untaught word into two taught ones without anyone seeing why.
 pub fn glyphs(text: Str) -> List<Glyph> {
   claim fill(result, text.size)
   claim every glyph in result { is_read_from(text, glyph) }
@@ -75,7 +82,7 @@ pub fn glyphs(text: Str) -> List<Glyph> {
 
     start = end
     end += character.utf8_size()
-    if unicode.is_default_ignorable(character) and not found.is_empty() {
+    if is_ignored(character) and not found.is_empty() {
       spec last = found[found.size - 1]
       proof chars_of_both_parts(text[last.start..end], start - last.start)
       prove text[start..end].chars.remaining() == [character]
@@ -93,14 +100,14 @@ pub fn glyphs(text: Str) -> List<Glyph> {
   found
 }
 
-spec fn visible(characters: [Char]) -> [Char] {
-  characters.filter(character => not unicode.is_default_ignorable(character))
+spec fn not_ignored(characters: [Char]) -> [Char] {
+  characters.filter(character => not is_ignored(character))
 }
 
 // Returns the spelling by which words are compared.
 pub fn standard_spelling(text: Str) -> Text {
-  // No character that a reader sees is dropped, added or moved, and the common ones aren't changed.
-  claim result.chars.remaining() == visible(text.chars.remaining()).map(it => standard_form(it))
+  // Only ignored characters are dropped, none is added or moved, and common ones aren't changed.
+  claim result.chars.remaining() == not_ignored(text.chars.remaining()).map(it => standard_form(it))
 
   var spelling = ""
   spec written = text.chars.remaining()
@@ -109,10 +116,11 @@ pub fn standard_spelling(text: Str) -> Text {
     invariant 0 <= done <= written.size and _rest.chars.remaining() == written[done..]
 
     // The spelling so far is that of the characters that have been passed.
-    invariant spelling.chars.remaining() == visible(written[..done]).map(it => standard_form(it))
+    invariant spelling.chars.remaining()
+      == not_ignored(written[..done]).map(it => standard_form(it))
 
     spec done += 1
-    if not unicode.is_default_ignorable(character) { spelling.push_char(standard_form(character)) }
+    if not is_ignored(character) { spelling.push_char(standard_form(character)) }
   }
 
   spelling

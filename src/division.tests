@@ -62,7 +62,7 @@ test "only a space, or a character that takes up room, keeps two words apart" {
       is_hangul_ending = between is '\u{1160}'..='\u{11ff}' | '\u{d7b0}'..='\u{d7ff}'
       takes_no_room = unicode.is_default_ignorable(between)
         or unicode.category(between) is :control | :format | :nonspacing_mark | :enclosing_mark
-        or (is_hangul_ending and unicode.is_letter(between))
+        or is_hangul_ending
       is_whole = passages(lexicon, "东{between}西").size == 1
       if is_whole != (takes_no_room and not between.is_space()) { misjudged.push(between) }
     }

@@ -23,7 +23,8 @@ pub fn Problem.message(self) -> Text {
 
 // Anything but words is refused, since the 书 in "本 measure word for 书" mustn't count as taught.
 fn parse_words(text: Str) -> List<Text> {
-  words = word_list.fields(text.cut('#').0)
+  // A tone mark that's typed apart from its letter would be ignored, and let pinyin through.
+  words = word_list.fields(unicode.nfc(text.cut('#').0))
   if words.first_where(word => not word_list.is_word(word)) is some(field) {
     fail Problem.not_a_word(field)
   }

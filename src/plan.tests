@@ -49,6 +49,13 @@ test "a definition isn't taken for vocabulary" {
   expect parse("week:\nwords: 本 for 书") fails Mistake { problem: :not_a_word("for"), .. }
 }
 
+test "pinyin is refused, even if its tone mark is a character of its own" {
+  expect parse("week:\nwords: 好{each("hǎo", "ha\u{30c}o")}") fails Mistake {
+    problem: :not_a_word("好hǎo"),
+    ..,
+  }
+}
+
 test "any text is read or refused" (text: Text) {
   _ = parse("week:\n{text}") catch _ {}
 }
