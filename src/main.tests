@@ -147,6 +147,15 @@ test "a lone CR ends a line" with scenarios {
   })
 }
 
+test "a line separator doesn't hide the rest of the plan or the dictionary" with scenarios {
+  with_course(() => {
+    write_file("c/dictionary.txt", "命,mìng\u{2028}西东,xīdōng")
+    write_file("c/plan.txt", "known: 东 西\nweek:\n# The quiz\u{2028}text: map.txt")
+    write_file("c/map.txt", "西东")
+    expect run_command("c").stdout.lines()[1] == "  map.txt:1: [西东]"
+  })
+}
+
 test "a look-alike matches its character, whichever file it's in" with scenarios {
   with_course(() => {
     (listed, written) = (each("人", "\u{2f08}"), each("人", "\u{200b}\u{2f08}"))
