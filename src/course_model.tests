@@ -71,19 +71,49 @@ pub fn draw(edit rng: random.Rng) -> Course {
 
 fn file_name(week: Int, index: Int) -> Text { "text-{week}-{index}.txt" }
 
-// Returns the name and the contents of each file in the course's folder.
-pub fn Course.files(self) -> List<(Text, Text)> {
-  var files = List<(Text, Text)>(), plan = "known: {@known.join(" ")}\n"
+// All that Unicode says must end a line.
+const line_breaks: List<Text> = [
+  "\n",
+  "\r\n",
+  "\r",
+  "\u{b}",
+  "\u{c}",
+  "\u{85}",
+  "\u{2028}",
+  "\u{2029}",
+]
+
+fn with_drawn_breaks(edit rng: random.Rng, lines: [Text]) -> Text {
+  var text = ""
+  for line in lines { text.add(line + line_breaks[rng.below(line_breaks.size)]) }
+  text
+}
+
+// What may follow a word in a dictionary.
+const dictionary_notes: List<Text> = ["", " dōng east", ",12,n"]
+
+// Returns the name and the contents of each file in the course's folder. How the plan and the
+// dictionary are laid out is drawn, and mustn't change the outcome.
+pub fn Course.files(self, edit rng: random.Rng) -> List<(Text, Text)> {
+  var files = List<(Text, Text)>(), plan: List<Text> = ["known: {@known.join(" ")}"]
   for at, week in @weeks {
-    plan.add("week:\nwords: {week.words.join(" ")}\n")
+    plan.append([
+      "week:",
+      "words: {week.words.join(" ")}{if rng.below(2) == 0 { " # 北" } else { "" }}",
+    ])
     for index, lines in week.texts {
-      plan.add("text: {file_name(at + 1, index)}\n")
+      plan.push("text: {file_name(at + 1, index)}")
       files.push((file_name(at + 1, index), lines.join("\n") + "\n"))
     }
   }
 
-  files.push(("plan.txt", plan))
-  files.push(("dictionary.txt", @dictionary.join("\n")))
+  var entries = List<Text>()
+  for word in @dictionary {
+    entries.push(word + dictionary_notes[rng.below(dictionary_notes.size)])
+  }
+
+  files.push(("plan.txt", with_drawn_breaks(edit rng, plan)))
+  files.push(("dictionary.txt", with_drawn_breaks(edit rng, entries)))
   files
 }
 

@@ -189,7 +189,7 @@ test "emphasis dots or a stray backspace don't hide a word" with scenarios {
 fn expect_model_agrees(seed: u64) -> course_model.Counts {
   var rng = random.new(seed)
   drawn = course_model.draw(edit rng)
-  for (name, contents) in drawn.files() { write_file("c/{name}", contents) }
+  for (name, contents) in drawn.files(edit rng) { write_file("c/{name}", contents) }
 
   expected = drawn.outcome()
   all = if drawn.shows_all_lines { " --all" } else { "" }
