@@ -23,6 +23,7 @@
 - A character is familiar once any word that has it is taught. It's still untaught as a word by itself.
 - A Chinese character that's left over, and is in neither the dictionary nor the plan, is a word that's never taught. Punctuation, digits and Latin letters are never marked, unless they're part of a listed word such as T恤.
 - Simplified and traditional spellings are different words. Kangxi radicals, compatibility characters and full-width letters match their standard forms, and characters that take up no room are ignored: invisible ones, control characters, and marks such as emphasis dots.
+- Any of Unicode's line breaks ends a line of the plan or the dictionary. A text's lines are numbered by LF, CR and CR LF alone.
 - A `words:` or `known:` line with anything but Chinese words before its `#` is refused. A pattern such as 因为…所以… teaches each of its words.
 - A dictionary's line may begin with several words, and all of them count. Lines that begin with none get a warning, and a dictionary with no words is refused.
 - A text with no Chinese characters gets a warning. One that's outside the course's folder is refused, and one that a week names twice is checked once.

@@ -61,7 +61,7 @@ fn Plan.add_line(edit self, line: Str) {
 
 pub fn parse(text: Str) -> Plan {
   var plan = Plan {}
-  for index, line in text.lines() {
+  for index, line in word_list.lines(text) {
     plan.add_line(unicode.trim(line)) catch problem {
       fail Mistake { line_number: index + 1, problem }
     }

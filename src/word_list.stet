@@ -3,6 +3,16 @@
 import unicode
 import ./characters
 
+// Some editors end a line with one of Unicode's rarer breaks. If that were missed, the next line
+// would be taken for part of a comment or a definition.
+pub fn lines(text: Str) -> List<Str> {
+  text.lines().flat_map(line => unicode.split_where(line, character => is_line_break(character)))
+}
+
+fn is_line_break(character: Char) -> Bool {
+  character is '\n'..='\r' | '\u{85}' | '\u{2028}' | '\u{2029}'
+}
+
 fn is_separator(character: Char) -> Bool {
   character.is_space() or character is ',' | ';' | '、' | '/' | '.' | '…'
 }
@@ -30,7 +40,7 @@ pub data Dictionary { words: Set<Text>, skipped_line_numbers: List<Int> }
 // a definition. That reads CC-CEDICT's two spellings as well as plain lists.
 pub fn parse_dictionary(text: Str) -> Dictionary {
   var dictionary = Dictionary { words: Set(), skipped_line_numbers: [] }
-  for index, line in text.lines() {
+  for index, line in lines(text) {
     if unicode.trim(line).starts_with("#") { continue }
 
     found = fields(line)
