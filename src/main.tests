@@ -156,6 +156,15 @@ test "a line separator doesn't hide the rest of the plan or the dictionary" with
   })
 }
 
+test "a dictionary's word counts even if its pinyin follows with no space" with scenarios {
+  with_course(() => {
+    write_file("c/dictionary.txt", each("西东xi1dong1", "西東 西东[xi1 dong1]"))
+    write_file("c/map.txt", "西东")
+    result = run_command("c")
+    expect (result.stdout.lines()[1], result.stderr) == ("  map.txt:1: [西东]", "")
+  })
+}
+
 test "a look-alike matches its character, whichever file it's in" with scenarios {
   with_course(() => {
     (listed, written) = (each("人", "\u{2f08}"), each("人", "\u{200b}\u{2f08}"))
