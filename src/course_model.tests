@@ -89,8 +89,16 @@ fn with_drawn_breaks(edit rng: random.Rng, lines: [Text]) -> Text {
   text
 }
 
-// What may follow a word in a dictionary.
-const dictionary_notes: List<Text> = ["", " dōng east", ",12,n"]
+// Returns a dictionary's line for `word`, which may come after its spelling in another script.
+fn draw_entry(edit rng: random.Rng, word: Str) -> Text {
+  notes = ["", "dong1xi1", "dōngxi", "Dongxi", "12", "(dōng)", "[dong1 xi1] /east/", "：east", "-n"]
+  note = notes[rng.below(notes.size)]
+
+  // Nobody could tell where a word's own Latin letters end, if more followed at once.
+  needs_space = word.ends_with("T") and note.bytes.first() is some('0'..='9' | 'D' | 'd')
+  gap = if needs_space { " " } else { ["", "", " ", "\t", ","][rng.below(5)] }
+  "{if rng.below(2) == 0 { "東 " } else { "" }}{word}{gap}{note}"
+}
 
 // Returns the name and the contents of each file in the course's folder. How the plan and the
 // dictionary are laid out is drawn, and mustn't change the outcome.
@@ -107,11 +115,7 @@ pub fn Course.files(self, edit rng: random.Rng) -> List<(Text, Text)> {
     }
   }
 
-  var entries = List<Text>()
-  for word in @dictionary {
-    entries.push(word + dictionary_notes[rng.below(dictionary_notes.size)])
-  }
-
+  entries = @dictionary.map(word => draw_entry(edit rng, word))
   files.push(("plan.txt", with_drawn_breaks(edit rng, plan)))
   files.push(("dictionary.txt", with_drawn_breaks(edit rng, entries)))
   files
