@@ -26,5 +26,6 @@
 - Any of Unicode's line breaks ends a line of the plan or the dictionary. A text's lines are numbered by LF, CR and CR LF alone.
 - A `words:` or `known:` line with anything but Chinese words before its `#` is refused. A pattern such as 因为…所以… teaches each of its words.
 - A dictionary's line may begin with several words, and all of them count. Lines that begin with none get a warning, and a dictionary with no words is refused.
+- In the dictionary, a note with no Chinese may follow a word with no space, as in 大学(dàxué). Capitals are part of the word, as in 卡拉OK. Other letters or digits list it both with and without them, so 打call lists 打 too.
 - A text with no Chinese characters gets a warning. One that's outside the course's folder is refused, and one that a week names twice is checked once.
 - The report shows control characters, apart from tabs, as U+FFFD.

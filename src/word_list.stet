@@ -33,6 +33,24 @@ pub fn is_word(field: Str) -> Bool {
   })
 }
 
+// Returns the words that a dictionary's field lists, where a note may follow with no space, as in
+// 大学(dàxué). Capitals are part of a word, as in 卡拉OK. Other letters and digits may be, as in
+// 打call, or may be pinyin, as in 大学daxue, so such a field lists the word with and without them.
+fn listed_words(field: Str) -> List<Text> {
+  (stem, rest) = unicode.split_suffix_where(field, it => not characters.is_chinese(it))
+  is_sentence = rest.first_chars(1) is "。" | "!" | "?"
+  if is_sentence or not is_word(stem) { return [] }
+
+  (ending, _) = unicode.split_prefix_where(rest, it => unicode.is_letter(it) or it.is_digit())
+  if ending.is_empty() { return [stem] }
+
+  whole = stem + ending
+  if not is_word(whole) { return [stem] }
+
+  is_in_capitals = ending[0] is 'A'..='Z' and not ending.chars.any(it => unicode.is_lower(it))
+  if is_in_capitals { [whole] } else { [stem, whole] }
+}
+
 // A skipped line is one that isn't blank or a comment, but doesn't begin with a word.
 pub data Dictionary { words: Set<Text>, skipped_line_numbers: List<Int> }
 
@@ -43,10 +61,12 @@ pub fn parse_dictionary(text: Str) -> Dictionary {
   for index, line in lines(text) {
     if unicode.trim(line).starts_with("#") { continue }
 
-    found = fields(line)
-    word_count = found.find_where(field => not is_word(field)) else found.size
-    if word_count == 0 and not found.is_empty() { dictionary.skipped_line_numbers.push(index + 1) }
-    dictionary.words.extend(found[..word_count])
+    for at, field in fields(line) {
+      words = listed_words(field)
+      if at == 0 and words.is_empty() { dictionary.skipped_line_numbers.push(index + 1) }
+      dictionary.words.extend(words)
+      if not is_word(field) { break }
+    }
   }
 
   dictionary

@@ -26,3 +26,14 @@ test "a dictionary's lines that don't begin with a word are counted" {
   dictionary = parse_dictionary("word,pinyin\r\n好,hǎo\r\n3 你\r\n")
   expect dictionary == Dictionary { words: Set.of(["好"]), skipped_line_numbers: [1, 3] }
 }
+
+test "a word's own letters are kept, and those that may be pinyin are left off too" {
+  expect listed_words(each("卡拉OK", "卡拉OK(kǎlā)")) == ["卡拉OK"]
+  expect listed_words("打call") == ["打", "打call"]
+  expect listed_words("北京Běijīng") == ["北京"]
+}
+
+test "an example sentence isn't a word, and nor is part of a field that has more Chinese" {
+  dictionary = parse_dictionary("学生 我是学生。\n好 你好吗？\n书(shū) 杂志\n一点(儿)")
+  expect dictionary == Dictionary { words: Set.of(["学生", "好", "书"]), skipped_line_numbers: [4] }
+}
