@@ -44,3 +44,11 @@ test "a word in an ambiguous passage is only possibly reviewed" {
     "  生命: taught in week 1, unused in week 2 (possibly used in week 2, where the text divides more than one way)",
   ]
 }
+
+test "a word that's in every division of a passage is reviewed" {
+  expect review_lines([("要", ""), ("要不 不要", "要不，不要"), ("", "要不要")], 3) == [
+    "Never used again",
+    "  要不: taught in week 2 (possibly used in week 3, where the text divides more than one way)",
+    "  不要: taught in week 2 (possibly used in week 3, where the text divides more than one way)",
+  ]
+}
