@@ -209,14 +209,16 @@ fn Course.week_section(self, week: Int, edit counts: Counts) -> Text {
   "Week {week}\n{if body.is_empty() { "  Every word is known.\n" } else { body }}\n"
 }
 
-// The words of a week's passages that divide one way, and of those that divide more than one way.
+// The words that every division of one of a week's passages has, and those that only some have.
 data Uses { certain: List<Text> = [], possible: List<Text> = [] }
 
 fn Course.uses(self, week: Week) -> Uses {
   var uses = Uses {}
   for divisions in week.texts.flat_map(lines => lines).flat_map(line => @divide(line)) {
-    words = words_in_order(divisions)
-    if divisions.size == 1 { uses.certain.append(words) } else { uses.possible.append(words) }
+    for word in words_in_order(divisions) {
+      is_in_all = divisions.all(division => division.has(word))
+      if is_in_all { uses.certain.push(word) } else { uses.possible.push(word) }
+    }
   }
 
   uses

@@ -54,6 +54,15 @@ pub spec fn Passage.divides_into(self, pieces: [Piece]) -> Bool {
   is_run(@candidates, 0, @written.size, pieces)
 }
 
+// Every one of the passage's best divisions has `word` as a whole piece.
+pub spec fn Passage.always_has(self, word: Str) -> Bool {
+  every reading: Reading {
+    if @divides_into(reading.pieces) {
+      any piece in reading.pieces { piece.word == word }
+    }
+  }
+}
+
 pub spec fn rejoined(pieces: [Piece]) -> [u8] { pieces.flat_map(piece => piece.written.bytes) }
 
 pub fn Passage.is_ambiguous(self) -> Bool { @candidates.size > 1 }

@@ -20,11 +20,10 @@ pub fn Usage.new() -> Usage {
 }
 
 pub fn Usage.record(edit self, passage: Passage, week: WeekNumber) {
-  // Only a passage that's one whole word counts as a use, of that word in that week. None is lost.
+  // A passage is a use of the words that it has however it's divided, and no others. None is lost.
   claim every word: Text, used: WeekNumber {
     @is_certain(word, used)
-      == ((old self).is_certain(word, used)
-        or (used == week and passage.candidates is [only] and only.piece.word == word))
+      == ((old self).is_certain(word, used) or (used == week and passage.always_has(word)))
   }
 
   for at, candidate in passage.candidates {
