@@ -17,7 +17,7 @@
 ## Other rules
 - A week's new words count as known in that week's own texts.
 - A word that the plan lists twice is taught in the first of those weeks. Listing it again isn't review, and nor is using a longer word that contains it.
-- A word in a passage that divides more than one way isn't counted as reviewed. The report says that it's possibly used there.
+- A passage reviews a word only if every one of its best divisions has that word. If just some do, the report says that it's possibly used there.
 - A gap in review may run to the end of the course. A word that never comes up again isn't also listed for its gap.
 - A passage is the stretch between two places where all of the best divisions cut. If it has more than two, those with the fewest and the most untaught words are shown, and the notes cover the untaught words of them all.
 - A character is familiar once any word that has it is taught. It's still untaught as a word by itself.

@@ -421,3 +421,40 @@ pub fn Passage.lowest_scoring(self, tie_break: TieBreak, score: fn(Piece) -> Int
 
   pieces
 }
+
+fn Passage.words_of_division(self, tie_break: TieBreak) -> Set<Text> {
+  claim every word: Text {
+    if @always_has(word) { result.has(word) }
+  }
+
+  pieces = @lowest_scoring(tie_break, _ => 0)
+  spec found = Reading { pieces }
+  prove @divides_into(found.pieces)
+  Set.of(pieces.map(piece => piece.word))
+}
+
+fn Passage.cannot_avoid(self, word: Str) -> Bool {
+  claim result == @always_has(word)
+
+  fewest = @lowest_scoring(:longest_first, piece => if piece.word == word { 1 } else { 0 })
+  fewest.any(piece => piece.word == word)
+}
+
+// Returns the words that the passage has however it's divided, as 要不|要 and 要|不要 both have 要.
+pub fn Passage.certain_words(self) -> Set<Text> {
+  claim every word: Text { result.has(word) == @always_has(word) }
+
+  if @candidates is [only] {
+    prove every word: Text { @always_has(word) == (only.piece.word == word) } by {
+      only_candidate_is_certain(self, word)
+    }
+
+    return Set.of([only.piece.word])
+  }
+
+  // Each word takes a search, so those that one of two opposite divisions lacks are left out first.
+  var words = @words_of_division(:longest_first)
+  other = @words_of_division(:shortest_first)
+  words.retain(word => other.has(word) and @cannot_avoid(word))
+  words
+}

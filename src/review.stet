@@ -3,8 +3,8 @@
 import ./division { Passage }
 import ./syllabus { WeekNumber }
 
-// The weeks whose texts use a word. A use is only possible if the word is in a passage that divides
-// more than one way, and that isn't counted as review.
+// The weeks whose texts use a word. A use is only possible if some of a passage's divisions have
+// the word and others don't, and that isn't counted as review.
 pub data Sightings { certain: Set<WeekNumber> = Set(), possible: Set<WeekNumber> = Set() }
 
 pub type Usage { by_word: Map<Text, Sightings> }
@@ -26,15 +26,20 @@ pub fn Usage.record(edit self, passage: Passage, week: WeekNumber) {
       == ((old self).is_certain(word, used) or (used == week and passage.always_has(word)))
   }
 
-  for at, candidate in passage.candidates {
-    invariant every word: Text, used: WeekNumber {
-      @is_certain(word, used)
-        == ((old self).is_certain(word, used)
-          or (at > 0 and used == week and passage.candidates is [only] and only.piece.word == word))
+  certain = passage.certain_words()
+  for word in certain {
+    invariant every other: Text, used: WeekNumber {
+      @is_certain(other, used)
+        == ((old self).is_certain(other, used)
+          or (used == week and certain.has(other) and not _rest.has(other)))
     }
 
-    edit sightings = @by_word.get_or_insert(candidate.piece.word, Sightings {})
-    if passage.is_ambiguous() { sightings.possible.add(week) } else { sightings.certain.add(week) }
+    @by_word.get_or_insert(word, Sightings {}).certain.add(week)
+  }
+
+  for candidate in passage.candidates {
+    if certain.has(candidate.piece.word) { continue }
+    @by_word.get_or_insert(candidate.piece.word, Sightings {}).possible.add(week)
   }
 }
 

@@ -187,3 +187,18 @@ pub proof fn run_has_only_candidates(
     run_has_only_candidates(candidates, start + pieces[0].written.size, end, pieces[1..])
   }
 }
+
+proof fn only_candidate_is_certain(passage: Passage, word: Str) {
+  require passage.candidates.size == 1
+  claim passage.always_has(word) == (passage.candidates[0].piece.word == word)
+
+  candidate_is_in_a_division(passage, passage.candidates[0])
+  prove every reading: Reading {
+    if passage.divides_into(reading.pieces) {
+      reading.pieces.size > 0
+        and every piece in reading.pieces { piece == passage.candidates[0].piece }
+    }
+  } by {
+    run_has_only_candidates(passage.candidates, 0, passage.written.size, reading.pieces)
+  }
+}
