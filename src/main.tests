@@ -95,6 +95,17 @@ test "a text that can't be read is refused" with scenarios {
   })
 }
 
+test "a week checks a text once, however its name is spelled" with scenarios {
+  with_course(() => {
+    write_file("c/plan.txt", "week:\ntext: map.txt\nweek:\ntext: map.txt\n")
+    once = run_command("c")
+    expect once.stdout.count("  map.txt:1: ") == 2
+    again = each("map.txt", "./map.txt", ".//map.txt")
+    write_file("c/plan.txt", "week:\ntext: map.txt\ntext: {again}\nweek:\ntext: map.txt\n")
+    expect run_command("c") == once
+  })
+}
+
 test "an empty dictionary is refused, and doubtful files get a warning" with scenarios {
   with_course(() => {
     write_file("words.csv", "word,pinyin\n")
