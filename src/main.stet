@@ -38,12 +38,19 @@ fn read_text(path: Path, name: Str) -> Text {
   text.replace("\r\n", "\n").replace("\r", "\n")
 }
 
-fn read_in_course(folder: cli.File, name: Str) -> Text {
-  path = folder.path().resolve_inside(name) catch _ {
+fn path_in_course(folder: cli.File, name: Str) -> Path {
+  folder.path().resolve_inside(name) catch _ {
     fail BadInput { message: "{name}: this isn't inside the course's folder" }
   }
+}
 
-  read_text(path, "{folder.text().trim_suffix("/")}/{name}")
+fn read_in_course(folder: cli.File, name: Str) -> Text {
+  read_text(path_in_course(folder, name), "{folder.text().trim_suffix("/")}/{name}")
+}
+
+fn is_same_text(folder: cli.File, name: Str, other: Str) -> Bool {
+  (path, other_path) = (path_in_course(folder, name), path_in_course(folder, other))
+  io.is_same_file(path, other_path) catch e { fail BadInput { message: "{e.unquoted()}" } }
 }
 
 fn warn(message: Str) {
@@ -84,8 +91,11 @@ fn read_course(options: Options) -> Course {
   dictionary = read_dictionary(options)
   var texts = List<LessonText>()
   for at, week in course_plan.weeks {
-    for name in week.text_names {
+    for index, name in week.text_names {
       contents = read_in_course(options.course, name)
+      if week.text_names[..index].any(earlier => is_same_text(options.course, name, earlier)) {
+        continue
+      }
 
       // Rich text, for one, spells Chinese in ASCII, and would seem to have nothing untaught.
       if not characters.has_chinese(contents) { warn("{name} has no Chinese characters") }
