@@ -79,6 +79,6 @@ The proofs stop short of the files and the report. These are only tested:
 - Which characters are Chinese or take up no room, and which are look-alikes of others.
 - That a passage ends at every place where all of the best divisions cut, that the divisions shown have the fewest and the most untaught words, and that an untaught passage's two differ. These are compared with a slow version that lists every division, on words of up to eight characters.
 - Putting it all together: dividing each line by the course's words and judging it in its own week, writing the marks and notes without changing the text, the two review lists with their possible uses, the counts and the exit code. The whole command is compared with a slow version on drawn courses.
-- Speed: a million characters with a 400,000-word dictionary take a second or two. A script runs that size, but sets no time limit.
+- Speed: a million characters with a 400,000-word dictionary take a second or two. A script runs that size, and fails if it takes over 25 seconds.
 
 Checked at run time: that no listed word is empty, that choosing a division never comes to a dead end, and the indexes and sums that aren't proved to be in range. If one of those checks fails, the program stops with an internal error.

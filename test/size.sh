@@ -2,12 +2,17 @@
 # Runs the built program on inputs that are far larger than a real course's.
 set -eu
 
-# Checks that the course in folder $1 has findings, and that its summary is $2.
+# Each run takes a second or two. Work that grew faster than the input would take far longer.
+max_seconds=25
+
+# Checks that the course in folder $1 has findings, that its summary is $2, and that it's quick.
 expect_summary() {
   start=$(date +%s)
   code=0
   "$PROGRAM" "$1" > report || code=$?
-  echo "$1 took $(( $(date +%s) - start )) s"
+  seconds=$(( $(date +%s) - start ))
+  echo "$1 took $seconds s"
+  [ "$seconds" -le "$max_seconds" ] || { echo "$1: the limit is $max_seconds s"; exit 1; }
   summary=$(tail -n 2 report | head -n 1)
   [ "$code $summary" = "1 $2" ] || { echo "$1: exit code $code, $summary"; exit 1; }
 }
