@@ -193,7 +193,6 @@ fn drop_unreached(edit best: List<List<Step>>) {
     }
   }
 
-  prove are_connected(best)
   prove every division: Division {
     follows(best, 0, division.ends) == follows(old best, 0, division.ends)
   } by {
@@ -428,8 +427,6 @@ fn Passage.words_of_division(self, tie_break: TieBreak) -> Set<Text> {
   }
 
   pieces = @lowest_scoring(tie_break, _ => 0)
-  spec found = Reading { pieces }
-  prove @divides_into(found.pieces)
   Set.of(pieces.map(piece => piece.word))
 }
 

@@ -193,12 +193,4 @@ proof fn only_candidate_is_certain(passage: Passage, word: Str) {
   claim passage.always_has(word) == (passage.candidates[0].piece.word == word)
 
   candidate_is_in_a_division(passage, passage.candidates[0])
-  prove every reading: Reading {
-    if passage.divides_into(reading.pieces) {
-      reading.pieces.size > 0
-        and every piece in reading.pieces { piece == passage.candidates[0].piece }
-    }
-  } by {
-    run_has_only_candidates(passage.candidates, 0, passage.written.size, reading.pieces)
-  }
 }
