@@ -6,7 +6,7 @@
 - **Does the week that teaches a word count as its coming up again?** No, only a later week does. A word from the last week has no later week, so it's listed only if that week's texts don't use it.
 - **What if the equally good divisions all have an untaught word, but not the same one?** They agree that the passage isn't known, so it's marked untaught and not uncertain. Two divisions are still shown.
 - **Can a word run across a line break or a space?** No, since a quiz may list 东 and 西 that way. So in a wrapped text, an untaught 东西 that's broken across two lines passes as two known words. The alternative is to mark such a break as uncertain, which would mark some lists too.
-- **Is Chinese that follows a dictionary's word another word, or its definition?** Another word, as CC-CEDICT's second spelling is. So a Chinese definition, an example with no full stop, or half of a proverb with a comma counts as a word, and is marked where a text has it. The alternative is to read only a line's first word, except in CC-CEDICT's format.
+- **Is Chinese that follows a dictionary's word another word, or its definition?** Another word, as CC-CEDICT's second spelling is. So a Chinese definition, an example with no 。 at its end, or half of a proverb with a comma counts as a word, and is marked where a text has it. The alternative is to read only a line's first word, except in CC-CEDICT's format.
 - **Can a word begin in the middle of a number or a Latin word?** Yes. If 2月 is taught and 12月 isn't listed, 12月 passes and reviews 2月, and USB超快 is marked for B超. The alternative is to keep each run of digits or letters whole, which would miss T恤 in 3T恤.
 - **Should more look-alikes match?** Only those that Unicode's NFKC equates do. So ⻄ (U+2EC4) and ⼾ (U+2F3E), which come from PDFs, are marked as unfamiliar though 西 and 户 are taught, and a name with ・ doesn't match one with ·. The alternative is a table of our own.
 
