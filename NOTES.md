@@ -1,12 +1,6 @@
 # Notes
 
 ## Open questions about the spec
-- **What makes divisions equally good?** The best have the fewest words, and among those, the fewest characters that aren't a listed word. A dictionary's frequencies are ignored, since they would settle nearly every tie by a guess.
-- **How long is too long without review?** More than 3 weeks in a row, unless `--max-gap` says otherwise.
-- **Does the week that teaches a word count as its coming up again?** No, only a later week does. A word from the last week has no later week, so it's listed only if that week's texts don't use it.
-- **What if the equally good divisions all have an untaught word, but not the same one?** They agree that the passage isn't known, so it's marked untaught and not uncertain. Two divisions are still shown.
-- **Can a word run across a line break or a space?** No, since a quiz may list 东 and 西 that way. So in a wrapped text, an untaught 东西 that's broken across two lines passes as two known words. The alternative is to mark such a break as uncertain, which would mark some lists too.
-- **Is Chinese that follows a dictionary's word another word, or its definition?** Another word, as CC-CEDICT's second spelling is. So a Chinese definition, an example with no 。 at its end, or half of a proverb with a comma counts as a word, and is marked where a text has it. The alternative is to read only a line's first word, except in CC-CEDICT's format.
 - **Can a word begin in the middle of a number or a Latin word?** Yes. If 2月 is taught and 12月 isn't listed, 12月 passes and reviews 2月, and USB超快 is marked for B超. The alternative is to keep each run of digits or letters whole, which would miss T恤 in 3T恤.
 - **Should more look-alikes match?** Only those that Unicode's NFKC equates do. So ⻄ (U+2EC4) and ⼾ (U+2F3E), which come from PDFs, are marked as unfamiliar though 西 and 户 are taught, and a name with ・ doesn't match one with ·. The alternative is a table of our own.
 
@@ -19,6 +13,10 @@
 6. Every taught word that never comes up again, or goes too long without review, is listed, and no other is.
 
 ## Other rules
+- The best divisions have the fewest words, and then the fewest characters that aren't a listed word. A dictionary's frequencies are ignored.
+- A space or a line break always divides words.
+- A passage is untaught if each of its best divisions has an untaught word, even if it isn't the same one.
+- By default, more than 3 weeks in a row without review is too long. Only a later week is review. A word from the last week has no later week, so it's listed only if that week's texts don't use it.
 - A week's new words count as known in that week's own texts.
 - A word that the plan lists twice is taught in the first of those weeks. Listing it again isn't review, and nor is using a longer word that contains it.
 - A passage reviews a word only if every one of its best divisions has that word. If just some do, the report says that it's possibly used there.
@@ -29,7 +27,7 @@
 - Simplified and traditional spellings are different words. Kangxi radicals, compatibility characters and full-width letters match their standard forms, and characters that take up no room are ignored: invisible ones, control characters, and marks such as emphasis dots.
 - Any of Unicode's line breaks ends a line of the plan or the dictionary. A text's lines are numbered by LF, CR and CR LF alone.
 - A `words:` or `known:` line with anything but Chinese words before its `#` is refused. A pattern such as 因为…所以… teaches each of its words.
-- A dictionary's line may begin with several words, and all of them count. Lines that begin with none get a warning, and a dictionary with no words is refused.
+- Chinese that follows a dictionary's word is another word, even if it's meant as a definition, or as an example with no 。 at its end. Lines that begin with no word get a warning, and a dictionary with no words is refused.
 - In the dictionary, a note with no Chinese may follow a word with no space, as in 大学(dàxué). Capitals are part of the word, as in 卡拉OK. Other letters or digits list it both with and without them, so 打call lists 打 too.
 - A text with no Chinese characters gets a warning. One that's outside the course's folder is refused, even if a link inside leads to it. One that a week names twice, by any names, is checked once.
 - The report shows control characters and direction marks, apart from tabs, as U+FFFD.
