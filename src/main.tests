@@ -205,6 +205,57 @@ test "emphasis dots or a stray backspace don't hide a word" with scenarios {
   })
 }
 
+test "a word isn't found inside a number or a Latin word" with scenarios {
+  with_course(() => {
+    write_file("c/plan.txt", "known: 超 快\nweek:\nwords: 2月\ntext: a.txt\nweek:\ntext: b.txt\n")
+    write_file("c/dictionary.txt", "月\nB超\n")
+    write_file("c/a.txt", "2月\n")
+    write_file("c/b.txt", "12月\nUSB超快\n")
+    expect run_command("c --all") == CommandResult {
+      exit_code: 1,
+      stdout: """
+        Week 1
+          a.txt:1: 2月
+
+        Week 2
+          b.txt:1: 12[月]
+            月: never taught; familiar character, new as a word by itself
+          b.txt:2: USB超|快
+
+        Never used again
+          2月: taught in week 1
+
+        Passages: 1 untaught, 0 uncertain.
+        Taught words: 1 never used again, 0 too long without review.
+
+        """,
+    }
+  })
+}
+
+test "a word may begin or end between a digit and a letter, but not two letters" with scenarios {
+  with_course(() => {
+    write_file("c/plan.txt", "known: 卡 拉\nweek:\ntext: a.txt\n")
+    write_file("c/dictionary.txt", "T恤\n卡拉OK\n")
+    write_file("c/a.txt", "3T恤\n卡拉OK2\n卡拉OKＡＹ\n")
+    expect run_command("c --all") == CommandResult {
+      exit_code: 1,
+      stdout: """
+        Week 1
+          a.txt:1: 3[T恤]
+            T恤: never taught; unfamiliar character 恤
+          a.txt:2: [卡拉OK]2
+            卡拉OK: never taught; new combination of familiar characters
+          a.txt:3: 卡|拉OKＡＹ
+
+        Passages: 2 untaught, 0 uncertain.
+        Taught words: 0 never used again, 0 too long without review.
+
+        """,
+    }
+  })
+}
+
 // Runs the command on a drawn course, and returns what the model counted in it.
 fn expect_model_agrees(seed: u64) -> course_model.Counts {
   var rng = random.new(seed)
