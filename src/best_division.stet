@@ -10,12 +10,12 @@ pub spec data Division { ends: List<Int> }
 
 // A piece is a listed word or a single character.
 pub spec fn may_be_piece(lexicon: Lexicon, text: [Char], start: Int, end: Int) -> Bool {
-  0 <= start < end <= text.size and (end == start + 1 or lexicon.has(text[start..end]))
+  0 <= start < end <= text.size and (end == start + 1 or lexicon.has_word_at(text, start, end))
 }
 
 pub spec fn is_unlisted(lexicon: Lexicon, text: [Char], start: Int, end: Int) -> Bool {
   may_be_piece(lexicon, text, start, end)
-    and not lexicon.has(text[start..end])
+    and not lexicon.has_word_at(text, start, end)
     and characters.is_chinese(text[start])
 }
 

@@ -25,6 +25,13 @@ pub fn has_chinese(text: Str) -> Bool {
   text.chars.any(character => is_chinese(character))
 }
 
+// The place before `text[at]` is between two digits, or between two Latin letters.
+pub spec fn is_inside_run(text: [Char], at: Int) -> Bool {
+  0 < at < text.size
+    and ((text[at - 1] is '0'..='9' and text[at] is '0'..='9')
+      or (text[at - 1] is 'A'..='Z' | 'a'..='z' and text[at] is 'A'..='Z' | 'a'..='z'))
+}
+
 // A character that takes up no room, such as a zero-width space, a control character or an emphasis
 // dot, plays no part in a word's spelling. Tabs and line breaks do take up room.
 fn is_ignored(character: Char) -> Bool {

@@ -2,6 +2,7 @@
 // exit code. It calls none of the program's code.
 
 import random
+import unicode
 import ./model
 
 // Each of `texts` is a file's lines.
@@ -94,8 +95,9 @@ fn draw_entry(edit rng: random.Rng, word: Str) -> Text {
   notes = ["", "dong1xi1", "dōngxi", "Dongxi", "12", "(dōng)", "[dong1 xi1] /east/", "：east", "-n"]
   note = notes[rng.below(notes.size)]
 
-  // Nobody could tell where a word's own Latin letters end, if more followed at once.
-  needs_space = word.ends_with("T") and note.bytes.first() is some('0'..='9' | 'D' | 'd')
+  // Nobody could tell where a word's own letters or digits end, if more followed at once.
+  needs_space =
+    word.bytes.last() is some('T' | '3') and note.bytes.first() is some('0'..='9' | 'D' | 'd')
   gap = if needs_space { " " } else { ["", "", " ", "\t", ","][rng.below(5)] }
   "{if rng.below(2) == 0 { "東 " } else { "" }}{word}{gap}{note}"
 }
@@ -129,9 +131,21 @@ fn Course.first_week(self, word: Str) -> Int? {
   List.filled_by(@weeks.size + 1, week => week).find_where(week => @taught_by(week).has(word))
 }
 
+// In the dictionary, an ending that begins with a digit may be a note, so the word is also listed
+// without it.
+fn Course.listed(self) -> List<Text> {
+  var listed = @dictionary + @taught_by(@weeks.size)
+  for word in @dictionary {
+    (stem, ending) = unicode.split_suffix_where(word, it => it is 'T' | '3')
+    if ending.starts_with("3") { listed.push(stem) }
+  }
+
+  listed
+}
+
 // Returns the best divisions of each of a line's passages, those with shorter words first.
 fn Course.divide(self, line: Str) -> List<List<List<Text>>> {
-  listed = @dictionary + @taught_by(@weeks.size)
+  listed = @listed()
   model.passages(listed, line).map(passage => model.best_divisions(listed, passage))
 }
 

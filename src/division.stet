@@ -7,7 +7,7 @@
 part proofs/division, proofs/passage
 
 import ./best_division { Division, divides, is_best, is_unlisted, may_be_piece, unlisted_count }
-import ./characters { Glyph, spelled }
+import ./characters { Glyph, is_inside_run, spelled }
 import ./lexicon { Lexicon }
 import ./piece { Piece }
 
@@ -327,6 +327,16 @@ pub fn passages(lexicon: Lexicon, text: Str) -> List<Passage> {
       any division: Division {
         is_best(lexicon, spelled(characters.glyphs(text)), division.ends)
           and uses_piece(characters.glyphs(text), 0, division.ends, start, end)
+      }
+    }
+  }
+
+  // No word takes a part of a number or a Latin word: only a lone character is cut from one.
+  claim every from in 0..characters.glyphs(text).size {
+    every to in from + 2..=characters.glyphs(text).size {
+      seen = characters.glyphs(text)
+      if has_piece(result, seen[from].start, seen[to - 1].end) {
+        not is_inside_run(spelled(seen), from) and not is_inside_run(spelled(seen), to)
       }
     }
   }

@@ -71,6 +71,27 @@ test "only a space, or a character that takes up room, keeps two words apart" {
   expect misjudged == []
 }
 
+test "a word may begin or end between any two characters but two digits or two letters" {
+  digits = "0123456789"
+  letters = "ABCDEFGHIJKLMNOPQRSTUVWXYZabcdefghijklmnopqrstuvwxyz"
+  var misjudged = List<Text>()
+  for edge in (digits + letters).char_list() {
+    lexicon = lexicon_of(["{edge}月", "月{edge}"])
+    for code in 0x21..=0x7e {
+      other = Char(u8(code))
+      full_width = Char.of(u32(code + 0xfee0)) else never
+      is_run = [digits, letters].any(kind => kind.contains("{edge}") and kind.contains("{other}"))
+      for beside in ["{other}", "{full_width}", "{other}\u{200b}"] {
+        for text in ["{beside}{edge}月", "月{edge}{beside}"] {
+          if passages(lexicon, text).size != if is_run { 3 } else { 2 } { misjudged.push(text) }
+        }
+      }
+    }
+  }
+
+  expect misjudged == []
+}
+
 test "any text rejoins" (before: Text, letters: model.Letters, after: Text, tie_break: TieBreak) {
   text = before + model.spell(letters) + after
   pieces = passages(lexicon_of(["东西", "西南", "T南"]), text)

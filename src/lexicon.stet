@@ -1,7 +1,7 @@
 // The words that a text can be divided into. It doesn't record which of them have been taught, so
 // a division can't depend on that.
 
-import ./characters { Glyph, spelled }
+import ./characters { Glyph, is_inside_run, spelled }
 
 // A trie, whose nodes are numbered. `ends_word` says whether a word ends at each node. For proofs,
 // `paths` has the characters that lead to each node, and `spellings` has the words that were added.
@@ -37,6 +37,14 @@ spec fn node_at(children: Map<(Size, Char), Size>, spelling: [Char]) -> Size? {
 }
 
 pub spec fn Lexicon.has(self, spelling: [Char]) -> Bool { @spellings.has(spelling) }
+
+// A listed word is spelled there, and neither begins nor ends inside a number or a Latin word.
+pub spec fn Lexicon.has_word_at(self, text: [Char], start: Int, end: Int) -> Bool {
+  0 <= start < end <= text.size
+    and @has(text[start..end])
+    and not is_inside_run(text, start)
+    and not is_inside_run(text, end)
+}
 
 pub fn Lexicon.new() -> Lexicon {
   claim every spelling: List<Char> { not result.has(spelling) }

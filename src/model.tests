@@ -9,12 +9,15 @@ pub table Letter | text: Str {
   west           | "西"
   south          | "南"
   latin          | "T"
+  digit          | "3"
 }
+
+fn Letter.is_chinese(self) -> Bool { self is :east | :west | :south }
 
 pub type Letters = List<Letter> where it.size <= 9
 
 // Like a real word, it has a Chinese character.
-pub data Word { letters: List<Letter> } where letters.size <= 3, letters.any(it => it is not :latin)
+pub data Word { letters: List<Letter> } where letters.size <= 3, letters.any(it => it.is_chinese())
 
 pub fn spell(letters: [Letter]) -> Text { letters.map(letter => letter.text).join("") }
 
@@ -30,21 +33,31 @@ pub fn draw_sample(edit rng: random.Rng) -> Sample {
   var words = List<Text>()
   for _ in 0..rng.below(13) {
     word = letters[rng.below(letters.size)..].first_items(1 + rng.below(longest))
-    if word.any(letter => letter is not :latin) { words.push_unique(spell(word)) }
+    if word.any(letter => letter.is_chinese()) { words.push_unique(spell(word)) }
   }
 
   Sample { text: spell(letters), words }
 }
 
-// Returns every way to divide `text` into listed words and single characters.
-fn all_divisions(listed: [Text], text: Str) -> List<List<Text>> {
+fn run_together(left: Str, right: Str) -> Bool {
+  ["T", "3"].any(letter => left.ends_with(letter) and right.starts_with(letter))
+}
+
+pub fn may_stand_between(before: Str, word: Str, after: Str) -> Bool {
+  not run_together(before, word) and not run_together(word, after)
+}
+
+// Returns every way to divide `text`, which follows `before`, into listed words and single
+// characters.
+fn all_divisions(listed: [Text], before: Str, text: Str) -> List<List<Text>> {
   if text.is_empty() { return [[]] }
 
   var divisions = List<List<Text>>()
   for size in 1..=text.char_count() {
     first: Text = text.first_chars(size)
-    if size > 1 and not listed.has(first) { continue }
-    for rest in all_divisions(listed, text[first.size..]) { divisions.push([first] + rest) }
+    after = text[first.size..]
+    if size > 1 and not (listed.has(first) and may_stand_between(before, first, after)) { continue }
+    for rest in all_divisions(listed, first, after) { divisions.push([first] + rest) }
   }
 
   divisions
@@ -55,7 +68,7 @@ fn cost(listed: [Text], division: [Text]) -> (Int, Int) {
 }
 
 pub fn best_divisions(listed: [Text], text: Str) -> List<List<Text>> {
-  divisions = all_divisions(listed, text)
+  divisions = all_divisions(listed, "", text)
   divisions.filter(one => divisions.all(other => cost(listed, one) <= cost(listed, other)))
 }
 
