@@ -1,7 +1,6 @@
 # Notes
 
 ## Open questions about the spec
-- **Can a word begin in the middle of a number or a Latin word?** Yes. If 2月 is taught and 12月 isn't listed, 12月 passes and reviews 2月, and USB超快 is marked for B超. The alternative is to keep each run of digits or letters whole, which would miss T恤 in 3T恤.
 - **Should more look-alikes match?** Only those that Unicode's NFKC equates do. So ⻄ (U+2EC4) and ⼾ (U+2F3E), which come from PDFs, are marked as unfamiliar though 西 and 户 are taught, and a name with ・ doesn't match one with ·. The alternative is a table of our own.
 
 ## Rules that must always hold
@@ -11,6 +10,7 @@
 4. If equally good divisions disagree about whether a passage is known, it's marked uncertain and I'm shown both.
 5. Every untaught word is marked, and I'm told which of its characters are new, if any.
 6. Every taught word that never comes up again, or goes too long without review, is listed, and no other is.
+7. No listed word is found that begins or ends between two digits (0-9) or two letters (A-Z, a-z), full-width ones included. Between a digit and a letter it may.
 
 ## Other rules
 - The best divisions have the fewest words, and then the fewest characters that aren't a listed word. A dictionary's frequencies are ignored.

@@ -73,6 +73,7 @@ Proved, for every input on which the program doesn't stop with an internal error
 4. **Uncertain passages.** A passage is judged known if all of its divisions have only known words, untaught if none does, and otherwise uncertain. An uncertain one comes with two of its divisions: one that's known, and one that isn't.
 5. **Untaught words.** The words that are picked out in a passage are exactly the untaught words of its divisions. A word's unfamiliar characters are exactly its Chinese characters that aren't in any word taught by then, once each.
 6. **Review.** A passage counts as a use of a word exactly if every one of its divisions has that whole word. Given the weeks that use a word, it's found never to come up again exactly if no later week uses it (or, for the last week's words, if that week doesn't). Its gaps are exactly the whole runs of later weeks that have no use and are too long, in order and once each.
+7. **Numbers and Latin words.** In the divisions that are found, no piece of two or more characters begins or ends between two digits or two letters.
 
 The proofs stop short of the files and the report. These are only tested:
 - Reading the plan, the dictionary and the texts.

@@ -32,6 +32,18 @@ pub spec fn is_inside_run(text: [Char], at: Int) -> Bool {
       or (text[at - 1] is 'A'..='Z' | 'a'..='z' and text[at] is 'A'..='Z' | 'a'..='z'))
 }
 
+fn is_latin_letter(character: Char) -> Bool { character is 'A'..='Z' | 'a'..='z' }
+
+// Says whether a word may begin or end just before glyph `at`, which may be the end of the text.
+pub fn may_be_word_edge(glyphs: [Glyph], at: Size) -> Bool {
+  claim result == not is_inside_run(spelled(glyphs), at)
+
+  if at == 0 or at == glyphs.size { return true }
+
+  pair = [glyphs[at - 1].standard, glyphs[at].standard]
+  not (pair.all(it => it.is_digit()) or pair.all(it => is_latin_letter(it)))
+}
+
 // A character that takes up no room, such as a zero-width space, a control character or an emphasis
 // dot, plays no part in a word's spelling. Tabs and line breaks do take up room.
 fn is_ignored(character: Char) -> Bool {

@@ -104,14 +104,7 @@ fn steps_from(lexicon: Lexicon, glyphs: [Glyph], at: Size) -> List<Step> {
     step.is_unlisted == is_unlisted(lexicon, spelled(glyphs), at, step.next)
   }
 
-  sizes = lexicon.word_sizes(glyphs[at..])
-  var steps = sizes.map(size => Step { next: at + size, is_unlisted: false })
-  prove every next in at + 1..=glyphs.size {
-    leads_to(steps, next) == lexicon.has(spelled(glyphs)[at..next])
-  } by {
-    prove sizes.has(next - at) == lexicon.has(spelled(glyphs)[at..next])
-  }
-
+  var steps = lexicon.word_ends(glyphs, at).map(next => Step { next, is_unlisted: false })
   if not steps.any(step => step.next == at + 1) {
     steps.insert(0, Step { next: at + 1, is_unlisted: characters.is_chinese(glyphs[at].standard) })
   }
@@ -123,6 +116,10 @@ fn steps_from(lexicon: Lexicon, glyphs: [Glyph], at: Size) -> List<Step> {
 fn best_steps(lexicon: Lexicon, glyphs: [Glyph]) -> List<List<Step>> {
   claim result.size == glyphs.size
   claim every at in 0..glyphs.size { are_steps_from(result[at], at, glyphs.size) }
+  claim every at, steps in result {
+    every step in steps { may_be_piece(lexicon, spelled(glyphs), at, step.next) }
+  }
+
   claim every division: Division {
     follows(result, 0, division.ends) == is_best(lexicon, spelled(glyphs), division.ends)
   }
@@ -161,6 +158,7 @@ fn best_steps(lexicon: Lexicon, glyphs: [Glyph]) -> List<List<Step>> {
 fn drop_unreached(edit best: List<List<Step>>) {
   proved require every at in 0..best.size { are_steps_from(best[at], at, best.size) }
   claim best.size == old best.size and are_connected(best)
+  claim every at, steps in best { steps.is_empty() or steps == (old best)[at] }
   claim every division: Division {
     follows(best, 0, division.ends) == follows(old best, 0, division.ends)
   }

@@ -1,7 +1,7 @@
 // The words that a text can be divided into. It doesn't record which of them have been taught, so
 // a division can't depend on that.
 
-import ./characters { Glyph, is_inside_run, spelled }
+import ./characters { Glyph, is_inside_run, may_be_word_edge, spelled }
 
 // A trie, whose nodes are numbered. `ends_word` says whether a word ends at each node. For proofs,
 // `paths` has the characters that lead to each node, and `spellings` has the words that were added.
@@ -102,8 +102,29 @@ pub fn Lexicon.add(edit self, word: Str) {
   @spellings = proof_only(@spellings + [written])
 }
 
-// Returns how many glyphs are in each word that `glyphs` begins with, shortest first.
-pub fn Lexicon.word_sizes(self, glyphs: [Glyph]) -> List<Size> {
+// Returns where each word that starts at glyph `start` ends, shortest first.
+pub fn Lexicon.word_ends(self, glyphs: [Glyph], start: Size) -> List<Size> {
+  claim every end in result { @has_word_at(spelled(glyphs), start, end) }
+  claim every end in 0..=glyphs.size {
+    if @has_word_at(spelled(glyphs), start, end) { result.has(end) }
+  }
+
+  if not may_be_word_edge(glyphs, start) { return [] }
+
+  sizes = @word_sizes(glyphs[start..])
+  var ends = sizes.map(size => Size(start + size))
+  prove every end in start + 1..=glyphs.size {
+    ends.has(end) == @has(spelled(glyphs)[start..end])
+  } by {
+    prove sizes.has(end - start) == @has(spelled(glyphs)[start..end])
+  }
+
+  ends.retain(end => may_be_word_edge(glyphs, end))
+  ends
+}
+
+// Returns how many glyphs are in each listed spelling that `glyphs` begins with, shortest first.
+fn Lexicon.word_sizes(self, glyphs: [Glyph]) -> List<Size> {
   claim every size in result { 1 <= size <= glyphs.size and @has(spelled(glyphs[..size])) }
   claim every size in 1..=glyphs.size {
     if @has(spelled(glyphs[..size])) { result.has(size) }
