@@ -256,6 +256,28 @@ test "a word may begin or end between a digit and a letter, but not two letters"
   })
 }
 
+test "radicals and name dots from a PDF match, and are shown as they're written" with scenarios {
+  with_course(() => {
+    write_file("c/plan.txt", "known: 东 西 再见 长 ⻔ 马克‧吐温\nweek:\ntext: a.txt\n")
+    write_file("c/dictionary.txt", each("东西\n", "东⻄\n"))
+    write_file("c/a.txt", "⻢克・吐温，再⻅！\n⻓门\n东⻄\n")
+    expect run_command("c --all") == CommandResult {
+      exit_code: 1,
+      stdout: """
+        Week 1
+          a.txt:1: ⻢克・吐温，再⻅！
+          a.txt:2: ⻓|门
+          a.txt:3: [东⻄]
+            东西: never taught; new combination of familiar characters
+
+        Passages: 1 untaught, 0 uncertain.
+        Taught words: 0 never used again, 0 too long without review.
+
+        """,
+    }
+  })
+}
+
 // Runs the command on a drawn course, and returns what the model counted in it.
 fn expect_model_agrees(seed: u64) -> course_model.Counts {
   var rng = random.new(seed)
