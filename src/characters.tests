@@ -44,3 +44,27 @@ test "a standard form is its own, and is Chinese just if the character is" {
     }
   }
 }
+
+// The teacher's list of look-alikes that NFKC misses, each followed by what it has to match.
+const listed_look_alikes = """
+  ⺠民 ⻁虎 ⻄西 ⻅见 ⻆角 ⻉贝 ⻋车 ⻑長 ⻓长 ⻔门 ⻘青 ⻙韦 ⻚页 ⻛风
+  ⻜飞 ⻝食 ⻢马 ⻣骨 ⻤鬼 ⻥鱼 ⻦鸟 ⻧卤 ⻨麦 ⻩黄 ⻬齐 ⻮齿 ⻰龙 ・· ‧·
+  """
+
+test "every look-alike matches its character, and no other character changes" {
+  listed = Map.of(listed_look_alikes.words().map(pair => pair.char_list()), it => (it[0], it[1]))
+  var misjudged = List<Char>()
+  for code in 0..=0x3_ffff {
+    character = Char.of(u32(code)) else continue
+    if is_ignored(character) { continue }
+
+    var expected = "{listed.get(character) else character}"
+    is_full_width = 0xff01 <= code <= 0xff5e
+    if unicode.script(character) is :han or is_full_width { expected = unicode.nfkc(expected) }
+    if standard_spelling("{character}") != expected { misjudged.push(character) }
+  }
+
+  expect misjudged == []
+}
+
+test "the radical that could be 户 or 戶 stays 戶" { expect standard_spelling("\u{2f3e}") == "戶" }
