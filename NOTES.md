@@ -1,10 +1,10 @@
 # Notes
 
 ## Open questions about the spec
-- **Should more look-alikes match?** Only those that Unicode's NFKC equates do. So ⻄ (U+2EC4) and ⼾ (U+2F3E), which come from PDFs, are marked as unfamiliar though 西 and 户 are taught, and a name with ・ doesn't match one with ·. The alternative is a table of our own.
+None.
 
 ## Rules that must always hold
-1. The divided words rejoin into exactly the text that I wrote.
+1. The divided words rejoin into exactly the text that I wrote, look-alikes included.
 2. A word is known only once that very word has been taught. Knowing each of its characters never counts.
 3. Rearranging my lessons never changes which divisions of a text are best.
 4. If equally good divisions disagree about whether a passage is known, it's marked uncertain and I'm shown both.
@@ -25,6 +25,7 @@
 - A character is familiar once any word that has it is taught. It's still untaught as a word by itself.
 - A Chinese character that's left over, and is in neither the dictionary nor the plan, is a word that's never taught. Punctuation, digits and Latin letters are never marked, unless they're part of a listed word such as T恤.
 - Simplified and traditional spellings are different words. Kangxi radicals, compatibility characters and full-width letters match their standard forms, and characters that take up no room are ignored: invisible ones, control characters, and marks such as emphasis dots.
+- These radicals also match the character after them, in texts, the plan and the dictionary: ⺠民 ⻁虎 ⻄西 ⻅见 ⻆角 ⻉贝 ⻋车 ⻑長 ⻓长 ⻔门 ⻘青 ⻙韦 ⻚页 ⻛风 ⻜飞 ⻝食 ⻢马 ⻣骨 ⻤鬼 ⻥鱼 ⻦鸟 ⻧卤 ⻨麦 ⻩黄 ⻬齐 ⻮齿 ⻰龙. ・ (U+30FB) and ‧ (U+2027) match ·, so like it they're part of a word, and don't separate the words of a list.
 - Any of Unicode's line breaks ends a line of the plan or the dictionary. A text's lines are numbered by LF, CR and CR LF alone.
 - A `words:` or `known:` line with anything but Chinese words before its `#` is refused. A pattern such as 因为…所以… teaches each of its words.
 - Chinese that follows a dictionary's word is another word, even if it's meant as a definition, or as an example with no 。 at its end. Lines that begin with no word get a warning, and a dictionary with no words is refused.

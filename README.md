@@ -64,6 +64,10 @@ text: texts/greetings.txt
 
 **dictionary.txt** has one or more words at the start of each line. The rest of the line, from its pinyin or English on, is ignored, so put any Chinese definition after that. CC-CEDICT's format is read too, with both of its spellings. Use a full dictionary: the checker can't tell that 大学 is a word unless the dictionary or the plan lists it, and would read it as 大 and 学. For the same reason, don't break a line of a text in the middle of a word.
 
+## Limits
+
+- The radicals that a PDF may have in place of characters, such as ⼈ and ⻄, match those characters. But ⼾ (U+2F3E) matches only 戶, and not 户.
+
 ## What's proved, and what's tested
 
 Proved, for every input on which the program doesn't stop with an internal error. The numbers are those of the rules in NOTES.md.

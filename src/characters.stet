@@ -51,12 +51,48 @@ fn is_ignored(character: Char) -> Bool {
     or (unicode.char_width(character) == 0 and not character.is_space())
 }
 
+// The look-alikes that NFKC leaves alone: two dots for names, and some of Unicode's supplementary
+// radicals. They're given by number, since nobody could tell the two columns apart.
+table imitated_character(look_alike: Char) -> Char? {
+  '\u{2027}' => '·'
+  '\u{2ea0}' => '民'
+  '\u{2ec1}' => '虎'
+  '\u{2ec4}' => '西'
+  '\u{2ec5}' => '见'
+  '\u{2ec6}' => '角'
+  '\u{2ec9}' => '贝'
+  '\u{2ecb}' => '车'
+  '\u{2ed1}' => '長'
+  '\u{2ed3}' => '长'
+  '\u{2ed4}' => '门'
+  '\u{2ed8}' => '青'
+  '\u{2ed9}' => '韦'
+  '\u{2eda}' => '页'
+  '\u{2edb}' => '风'
+  '\u{2edc}' => '飞'
+  '\u{2edd}' => '食'
+  '\u{2ee2}' => '马'
+  '\u{2ee3}' => '骨'
+  '\u{2ee4}' => '鬼'
+  '\u{2ee5}' => '鱼'
+  '\u{2ee6}' => '鸟'
+  '\u{2ee7}' => '卤'
+  '\u{2ee8}' => '麦'
+  '\u{2ee9}' => '黄'
+  '\u{2eec}' => '齐'
+  '\u{2eee}' => '齿'
+  '\u{2ef0}' => '龙'
+  '\u{30fb}' => '·'
+  else       => none
+}
+
 // Text that's copied from a PDF often has a look-alike in place of a character, such as the radical
 // ⼈ (U+2F08) for 人. Those, and full-width letters, are compared in their standard forms.
 fn standard_form(character: Char) -> Char {
   claim if character is '\u{4e00}'..='\u{9fff}' { result == character }
 
   if character is '\u{4e00}'..='\u{9fff}' { return character }
+  if imitated_character(character) is some(imitated) { return imitated }
   if not is_chinese(character) and character is not '\u{ff01}'..='\u{ff5e}' { return character }
   if unicode.nfkc("{character}").char_list() is [standard] { standard } else { character }
 }
