@@ -278,6 +278,34 @@ test "radicals and name dots from a PDF match, and are shown as they're written"
   })
 }
 
+test "half of a saying in CC-CEDICT isn't a word, but each half of a plain line is" with scenarios {
+  with_course(() => {
+    write_file("c/plan.txt", "known: 我 好好 学习 东 西 大 学\nweek:\ntext: a.txt\n")
+    write_file(
+      "c/dictionary.txt",
+      """
+        好好學習，天天向上 好好学习，天天向上 [hao3 hao3 xue2 xi2 , tian1 tian1 xiang4 shang4] /study hard and improve every day/
+        东西，大学
+        """,
+    )
+    write_file("c/a.txt", "我好好学习。\n东西，大学\n")
+    expect run_command("c --all") == CommandResult {
+      exit_code: 1,
+      stdout: """
+        Week 1
+          a.txt:1: 我|好好|学习。
+          a.txt:2: [东西]，[大学]
+            东西: never taught; new combination of familiar characters
+            大学: never taught; new combination of familiar characters
+
+        Passages: 2 untaught, 0 uncertain.
+        Taught words: 0 never used again, 0 too long without review.
+
+        """,
+    }
+  })
+}
+
 // Runs the command on a drawn course, and returns what the model counted in it.
 fn expect_model_agrees(seed: u64) -> course_model.Counts {
   var rng = random.new(seed)
