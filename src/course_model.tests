@@ -90,7 +90,7 @@ fn with_drawn_breaks(edit rng: random.Rng, lines: [Text]) -> Text {
   text
 }
 
-// Returns a dictionary's line for `word`, which may come after its spelling in another script.
+// Returns a dictionary's line for `word`, which may follow other spellings or other words.
 fn draw_entry(edit rng: random.Rng, word: Str) -> Text {
   notes = ["", "dong1xi1", "dōngxi", "Dongxi", "12", "(dōng)", "[dong1 xi1] /east/", "：east", "-n"]
   note = notes[rng.below(notes.size)]
@@ -99,7 +99,18 @@ fn draw_entry(edit rng: random.Rng, word: Str) -> Text {
   needs_space =
     word.bytes.last() is some('T' | '3') and note.bytes.first() is some('0'..='9' | 'D' | 'd')
   gap = if needs_space { " " } else { ["", "", " ", "\t", ","][rng.below(5)] }
-  "{if rng.below(2) == 0 { "東 " } else { "" }}{word}{gap}{note}"
+  "{["", "", "東 ", "東，", "東，北 "][rng.below(5)]}{word}{gap}{note}"
+}
+
+// Returns CC-CEDICT's line for a saying, whose parts are short enough for a text to have them.
+fn draw_saying(edit rng: random.Rng) -> Text {
+  parts = List.filled_by(
+    2 + rng.below(2),
+    _ => ["东", "西", "南"][rng.below(3)] + ["东", "西", "南", "T"][rng.below(4)],
+  )
+  saying = parts.join(["，", ","][rng.below(2)])
+  gap = [" ", ""][rng.below(2)]
+  "{saying.replace("东", "東")} {saying}{gap}[dong1 , xi1]{["", " /east, west/"][rng.below(2)]}"
 }
 
 // Returns the name and the contents of each file in the course's folder. How the plan and the
@@ -117,7 +128,11 @@ pub fn Course.files(self, edit rng: random.Rng) -> List<(Text, Text)> {
     }
   }
 
-  entries = @dictionary.map(word => draw_entry(edit rng, word))
+  var entries = @dictionary.map(word => draw_entry(edit rng, word))
+  for _ in 0..rng.below(3) {
+    entries.insert(rng.below(entries.size + 1), draw_saying(edit rng))
+  }
+
   files.push(("plan.txt", with_drawn_breaks(edit rng, plan)))
   files.push(("dictionary.txt", with_drawn_breaks(edit rng, entries)))
   files
