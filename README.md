@@ -62,7 +62,7 @@ text: texts/greetings.txt
 
 `known:` is for names, and for words that students have before the course. They're never listed for review. A week may have any number of `words:` and `text:` lines, or none. Separate words with spaces or commas.
 
-**dictionary.txt** has one or more words at the start of each line. The rest of the line, from its pinyin or English on, is ignored, so put any Chinese definition after that. CC-CEDICT's format is read too, with both of its spellings. Use a full dictionary: the checker can't tell that 大学 is a word unless the dictionary or the plan lists it, and would read it as 大 and 学. For the same reason, don't break a line of a text in the middle of a word.
+**dictionary.txt** has one or more words at the start of each line. The rest of the line, from its pinyin or English on, is ignored, so put any Chinese definition after that. CC-CEDICT's format is read too, with both of its spellings, but its sayings with a comma, such as 好好学习，天天向上, list no word. Use a full dictionary: the checker can't tell that 大学 is a word unless the dictionary or the plan lists it, and would read it as 大 and 学. For the same reason, don't break a line of a text in the middle of a word.
 
 ## Limits
 

@@ -19,9 +19,11 @@ fn is_separator(character: Char) -> Bool {
 
 // Splits a line at spaces and list punctuation, and puts each field in its standard spelling. A
 // pattern such as 因为…所以… gives one field for each of its words.
-pub fn fields(line: Str) -> List<Text> {
+pub fn fields(line: Str) -> List<Text> { split_fields(characters.standard_spelling(line)) }
+
+fn split_fields(standard_line: Str) -> List<Text> {
   unicode
-    .split_where(characters.standard_spelling(line), character => is_separator(character))
+    .split_where(standard_line, character => is_separator(character))
     .filter(field => not field.is_empty())
     .map(field => "{field}")
 }
@@ -51,7 +53,23 @@ fn listed_words(field: Str) -> List<Text> {
   if is_in_capitals { [whole] } else { [stem, whole] }
 }
 
-// A skipped line is one that isn't blank or a comment, but doesn't begin with a word.
+fn spells_saying(spelling: Str) -> Bool {
+  spelling.trim_chars(",").has(',') and characters.has_chinese(spelling)
+}
+
+// CC-CEDICT gives a saying as two spellings, each with a comma inside it, and then pinyin in square
+// brackets. On any other line, a comma separates two words.
+fn is_saying(standard_line: Str) -> Bool {
+  (spellings, some(rest)) = standard_line.cut('[') else return false
+  (pinyin, some(_)) = rest.cut(']') else return false
+  unicode.words(spellings) is [traditional, simplified]
+    and spells_saying(traditional)
+    and spells_saying(simplified)
+    and pinyin.chars.any(it => unicode.is_letter(it))
+    and not characters.has_chinese(pinyin)
+}
+
+// A skipped line is one that isn't blank, a comment or a saying, but doesn't begin with a word.
 pub data Dictionary { words: Set<Text>, skipped_line_numbers: List<Int> }
 
 // Takes the words that each line begins with, and ignores the rest, such as pinyin, a frequency or
@@ -61,7 +79,10 @@ pub fn parse_dictionary(text: Str) -> Dictionary {
   for index, line in lines(text) {
     if unicode.trim(line).starts_with("#") { continue }
 
-    for at, field in fields(line) {
+    standard_line = characters.standard_spelling(line)
+    if is_saying(standard_line) { continue }
+
+    for at, field in split_fields(standard_line) {
       words = listed_words(field)
       if at == 0 and words.is_empty() { dictionary.skipped_line_numbers.push(index + 1) }
       dictionary.words.extend(words)

@@ -37,3 +37,28 @@ test "an example sentence isn't a word, and nor is part of a field that has more
   dictionary = parse_dictionary("学生 我是学生。\n好 你好吗？\n书(shū) 杂志\n一点(儿)")
   expect dictionary == Dictionary { words: Set.of(["学生", "好", "书"]), skipped_line_numbers: [4] }
 }
+
+test "a saying in CC-CEDICT's format lists no word, and isn't counted as skipped" {
+  line = each(
+    "一不做，二不休 一不做，二不休 [yi1 bu4 zuo4 , er4 bu4 xiu1] /see 一 [yi1]/",
+    "一不做,二不休 一不做,二不休[yī bù zuò, èr bù xiū]",
+    "OK，好嗎？ OK，好吗？ [O K , hao3 ma5]",
+  )
+  expect parse_dictionary(line) == Dictionary { words: Set(), skipped_line_numbers: [] }
+}
+
+fn words_listed_by(line: Str) -> Text { parse_dictionary(line).words.keys().join(" ") }
+
+// Each of these lines lacks something that a saying has.
+test words_listed_by {
+  "东西，大学 老师，学生"        => "东西 大学 老师 学生"
+  "东西，大学 [dong1 xi1]"       => "东西 大学"
+  "东西，大学 老师 [lao3 shi1]"  => "东西 大学 老师"
+  "老师 东西，大学 [lao3 shi1]"  => "老师 东西 大学"
+  "東西， 东西， [dong1 xi1]"    => "東西 东西"
+  "东，西 南，北 大，小 [dong1]" => "东 西 南 北 大 小"
+  "东，西 南，北 [方向]"         => "东 西 南 北"
+  "东，西 南，北 [1]"            => "东 西 南 北"
+  "东，西 南，北 [dong1"         => "东 西 南 北"
+  "东西,dōng xi,thing [noun]"    => "东西"
+}
