@@ -34,13 +34,13 @@ pub spec fn is_inside_run(text: [Char], at: Int) -> Bool {
 
 fn is_latin_letter(character: Char) -> Bool { character is 'A'..='Z' | 'a'..='z' }
 
-// Says whether a word may begin or end just before glyph `at`, which may be the end of the text.
-pub fn may_be_word_edge(glyphs: [Glyph], at: Size) -> Bool {
-  claim result == not is_inside_run(spelled(glyphs), at)
+// Says whether a word may begin or end just before `text[at]`. `at` may be the text's size.
+pub fn may_be_word_edge(text: [Char], at: Size) -> Bool {
+  claim result == not is_inside_run(text, at)
 
-  if at == 0 or at == glyphs.size { return true }
+  if at == 0 or at == text.size { return true }
 
-  pair = [glyphs[at - 1].standard, glyphs[at].standard]
+  pair = [text[at - 1], text[at]]
   not (pair.all(it => it.is_digit()) or pair.all(it => is_latin_letter(it)))
 }
 

@@ -94,61 +94,61 @@ spec fn follows(best: [List<Step>], at: Int, ends: [Int]) -> Bool {
 }
 
 // Returns the steps that could start at glyph `at`, shortest first.
-fn steps_from(lexicon: Lexicon, glyphs: [Glyph], at: Size) -> List<Step> {
-  claim are_steps_from(result, at, glyphs.size)
+fn steps_from(lexicon: Lexicon, text: [Char], at: Size) -> List<Step> {
+  claim are_steps_from(result, at, text.size)
   claim every next: Int {
-    leads_to(result, next) == may_be_piece(lexicon, spelled(glyphs), at, next)
+    leads_to(result, next) == may_be_piece(lexicon, text, at, next)
   }
 
   claim every step in result {
-    step.is_unlisted == is_unlisted(lexicon, spelled(glyphs), at, step.next)
+    step.is_unlisted == is_unlisted(lexicon, text, at, step.next)
   }
 
-  var steps = lexicon.word_ends(glyphs, at).map(next => Step { next, is_unlisted: false })
+  var steps = lexicon.word_ends(text, at).map(next => Step { next, is_unlisted: false })
   if not steps.any(step => step.next == at + 1) {
-    steps.insert(0, Step { next: at + 1, is_unlisted: characters.is_chinese(glyphs[at].standard) })
+    steps.insert(0, Step { next: at + 1, is_unlisted: characters.is_chinese(text[at]) })
   }
 
   steps
 }
 
 // For each glyph, returns the steps that begin a best division of the text from there on.
-fn best_steps(lexicon: Lexicon, glyphs: [Glyph]) -> List<List<Step>> {
-  claim result.size == glyphs.size
-  claim every at in 0..glyphs.size { are_steps_from(result[at], at, glyphs.size) }
+fn best_steps(lexicon: Lexicon, text: [Char]) -> List<List<Step>> {
+  claim result.size == text.size
+  claim every at in 0..text.size { are_steps_from(result[at], at, text.size) }
   claim every at, steps in result {
-    every step in steps { may_be_piece(lexicon, spelled(glyphs), at, step.next) }
+    every step in steps { may_be_piece(lexicon, text, at, step.next) }
   }
 
   claim every division: Division {
-    follows(result, 0, division.ends) == is_best(lexicon, spelled(glyphs), division.ends)
+    follows(result, 0, division.ends) == is_best(lexicon, text, division.ends)
   }
 
-  var cost_from = List.filled(glyphs.size + 1, Cost { pieces: 0, unlisted: 0 })
-  var best = List.filled(glyphs.size, List<Step>())
-  for at in reverse 0..glyphs.size {
-    invariant are_settled(lexicon, spelled(glyphs), cost_from, best, at)
+  var cost_from = List.filled(text.size + 1, Cost { pieces: 0, unlisted: 0 })
+  var best = List.filled(text.size, List<Step>())
+  for at in reverse 0..text.size {
+    invariant are_settled(lexicon, text, cost_from, best, at)
 
     spec before = cost_from
-    var steps = steps_from(lexicon, glyphs, at)
+    var steps = steps_from(lexicon, text, at)
     lowest = steps.map(step => cost_from[step.next].with_piece(step)).min()
       else panic("some step starts at every glyph")
     steps.retain(step => cost_from[step.next].with_piece(step) == lowest)
     cost_from[at] = lowest
-    prove is_settled(lexicon, spelled(glyphs), cost_from, steps, at)
-    prove every later in at + 1..glyphs.size {
-      is_settled(lexicon, spelled(glyphs), cost_from, best[later], later)
+    prove is_settled(lexicon, text, cost_from, steps, at)
+    prove every later in at + 1..text.size {
+      is_settled(lexicon, text, cost_from, best[later], later)
     } by {
-      prove is_settled(lexicon, spelled(glyphs), before, best[later], later)
+      prove is_settled(lexicon, text, before, best[later], later)
     }
 
     best[at] = steps
   }
 
   prove every division: Division {
-    follows(best, 0, division.ends) == is_best(lexicon, spelled(glyphs), division.ends)
+    follows(best, 0, division.ends) == is_best(lexicon, text, division.ends)
   } by {
-    settled_steps_are_best(lexicon, spelled(glyphs), cost_from, best, division.ends)
+    settled_steps_are_best(lexicon, text, cost_from, best, division.ends)
   }
 
   best
@@ -340,7 +340,7 @@ pub fn passages(lexicon: Lexicon, text: Str) -> List<Passage> {
   }
 
   glyphs = characters.glyphs(text)
-  var best = best_steps(lexicon, glyphs)
+  var best = best_steps(lexicon, glyphs.map(glyph => glyph.standard))
   drop_unreached(edit best)
   found = cut(text, glyphs, best)
   prove every division: Division {

@@ -1,7 +1,7 @@
 // The words that a text can be divided into. It doesn't record which of them have been taught, so
 // a division can't depend on that.
 
-import ./characters { Glyph, is_inside_run, may_be_word_edge, spelled }
+import ./characters { is_inside_run, may_be_word_edge }
 
 // A trie, whose nodes are numbered. `ends_word` says whether a word ends at each node. For proofs,
 // `paths` has the characters that lead to each node, and `spellings` has the words that were added.
@@ -102,44 +102,43 @@ pub fn Lexicon.add(edit self, word: Str) {
   @spellings = proof_only(@spellings + [written])
 }
 
-// Returns where each word that starts at glyph `start` ends, shortest first.
-pub fn Lexicon.word_ends(self, glyphs: [Glyph], start: Size) -> List<Size> {
-  claim every end in result { @has_word_at(spelled(glyphs), start, end) }
-  claim every end in 0..=glyphs.size {
-    if @has_word_at(spelled(glyphs), start, end) { result.has(end) }
+// Returns where each word that starts at `start` ends, shortest first. `text` has to be in its
+// standard spelling.
+pub fn Lexicon.word_ends(self, text: [Char], start: Size) -> List<Size> {
+  claim every end in result { @has_word_at(text, start, end) }
+  claim every end in 0..=text.size {
+    if @has_word_at(text, start, end) { result.has(end) }
   }
 
-  if not may_be_word_edge(glyphs, start) { return [] }
+  if not may_be_word_edge(text, start) { return [] }
 
-  sizes = @word_sizes(glyphs[start..])
+  sizes = @word_sizes(text[start..])
   var ends = sizes.map(size => Size(start + size))
-  prove every end in start + 1..=glyphs.size {
-    ends.has(end) == @has(spelled(glyphs)[start..end])
-  } by {
-    prove sizes.has(end - start) == @has(spelled(glyphs)[start..end])
+  prove every end in start + 1..=text.size { ends.has(end) == @has(text[start..end]) } by {
+    prove sizes.has(end - start) == @has(text[start..end])
   }
 
-  ends.retain(end => may_be_word_edge(glyphs, end))
+  ends.retain(end => may_be_word_edge(text, end))
   ends
 }
 
-// Returns how many glyphs are in each listed spelling that `glyphs` begins with, shortest first.
-fn Lexicon.word_sizes(self, glyphs: [Glyph]) -> List<Size> {
-  claim every size in result { 1 <= size <= glyphs.size and @has(spelled(glyphs[..size])) }
-  claim every size in 1..=glyphs.size {
-    if @has(spelled(glyphs[..size])) { result.has(size) }
+// Returns the size of each listed spelling that `text` begins with, shortest first.
+fn Lexicon.word_sizes(self, text: [Char]) -> List<Size> {
+  claim every size in result { 1 <= size <= text.size and @has(text[..size]) }
+  claim every size in 1..=text.size {
+    if @has(text[..size]) { result.has(size) }
   }
 
   var sizes = List<Size>(), node: Size = root
-  for at, glyph in glyphs {
-    invariant node < @paths.size and @paths[node] == spelled(glyphs[..at])
-    invariant node_at(@children, spelled(glyphs[..at])) == node
+  for at, character in text {
+    invariant node < @paths.size and @paths[node] == text[..at]
+    invariant node_at(@children, text[..at]) == node
 
-    prove spelled(glyphs[..at + 1])[..at] == spelled(glyphs[..at])
-    node = @children.get((node, glyph.standard)) else {
-      prove every size in at + 1..=glyphs.size { not @has(spelled(glyphs[..size])) } by {
-        prove spelled(glyphs[..size])[..at + 1] == spelled(glyphs[..at + 1])
-        prefix_has_node(@children, spelled(glyphs[..size]), at + 1)
+    prove text[..at + 1][..at] == text[..at]
+    node = @children.get((node, character)) else {
+      prove every size in at + 1..=text.size { not @has(text[..size]) } by {
+        prove text[..size][..at + 1] == text[..at + 1]
+        prefix_has_node(@children, text[..size], at + 1)
       }
 
       break

@@ -1,10 +1,8 @@
 fn words_at_start(text: Str) -> List<Text> {
   var lexicon = Lexicon.new()
   for word in ["研究生", "研", "生命", "研究生", "T恤"] { lexicon.add(word) }
-  glyphs = characters.glyphs(text)
-  lexicon.word_sizes(glyphs).map(size => {
-    "{characters.standard_spelling(text[..glyphs[size - 1].end])} {size}"
-  })
+  spelling = characters.standard_spelling(text)
+  lexicon.word_sizes(spelling.char_list()).map(size => "{spelling.first_chars(size)} {size}")
 }
 
 expect words_at_start("研究生命") == ["研 1", "研究生 3"]
