@@ -306,6 +306,74 @@ test "half of a saying in CC-CEDICT isn't a word, but each half of a plain line 
   })
 }
 
+fn break_warning(place: Str, word: Str, week: Int) -> Text {
+  "untaught: warning: {place}: {word} may be broken across lines, and isn't known in week {week}\n"
+}
+
+test "an untaught word that's broken across lines gets a warning, and no mark" with scenarios {
+  with_course(() => {
+    (text, warnings) = each(
+      ("我买东\n西。\n", break_warning("a.txt:1", "东西", 1)),
+      ("东\n\n西\n东\n\u{3000}西\n东 西\n", ""),
+    )
+    write_file("c/plan.txt", "known: 我 买 东 西\nweek:\ntext: a.txt\n")
+    write_file("c/a.txt", text.replace("\n", each("\n", "\r\n", "\r")))
+    expect run_command("c") == CommandResult {
+      stdout: """
+        Week 1
+          Every word is known.
+
+        Passages: 0 untaught, 0 uncertain.
+        Taught words: 0 never used again, 0 too long without review.
+
+        """,
+      stderr: warnings,
+    }
+  })
+}
+
+test "a break's warning names its longest untaught word" with scenarios {
+  with_course(() => {
+    write_file("c/plan.txt", "known: 我 是 大 学 生\nweek:\ntext: a.txt\nweek:\nwords: 大学生\n")
+    write_file("c/dictionary.txt", "大学\n")
+    write_file("c/a.txt", "我是我。\n我是大 \n学生。\n")
+    expect run_command("c --all") == CommandResult {
+      exit_code: 1,
+      stdout: """
+        Week 1
+          a.txt:1: 我|是|我。
+          a.txt:2: 我|是|大\u{20}
+          a.txt:3: 学|生。
+
+        Week 2
+          No texts.
+
+        Never used again
+          大学生: taught in week 2
+
+        Passages: 0 untaught, 0 uncertain.
+        Taught words: 1 never used again, 0 too long without review.
+
+        """,
+      stderr: break_warning("a.txt:2", "大学生", 1),
+    }
+  })
+}
+
+test "a break gets a warning in each week until it's taught, in the report's order" with scenarios {
+  with_course(() => {
+    both = "week:\ntext: b.txt\ntext: a.txt\ntext: ./b.txt\n"
+    write_file("c/plan.txt", "{both}week:\ntext: a.txt\n{both}words: 东西\n")
+    write_file("c/a.txt", "西东\n西")
+    write_file("c/b.txt", "东\n西东\n西东")
+    expect run_command("c").stderr
+      == break_warning("b.txt:1", "东西", 1)
+        + break_warning("b.txt:2", "东西", 1)
+        + break_warning("a.txt:1", "东西", 1)
+        + break_warning("a.txt:1", "东西", 2)
+  })
+}
+
 // Runs the command on a drawn course, and returns what the model counted in it.
 fn expect_model_agrees(seed: u64) -> course_model.Counts {
   var rng = random.new(seed)
