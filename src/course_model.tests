@@ -33,6 +33,20 @@ fn draw_line(edit rng: random.Rng, sample: model.Sample, phrases: [Text]) -> Tex
   line
 }
 
+// Draws a text's lines, and breaks half of them in two, often in the middle of a word.
+fn draw_text(edit rng: random.Rng, sample: model.Sample, phrases: [Text]) -> List<Text> {
+  breaks = ["\n", "\n", "\n", " \n", "\t\u{3000}\n", "\n\n", "\n \n", "\n ", "\n\u{a0}"]
+  var text = ""
+  for _ in 0..1 + rng.below(3) {
+    var line = draw_line(edit rng, sample, phrases)
+    at = line.first_chars(rng.below(line.char_count() + 1)).size
+    if rng.below(2) == 0 { line.insert(at, breaks[rng.below(breaks.size)]) }
+    text.add("{line}\n")
+  }
+
+  text.lines().map(line => "{line}")
+}
+
 // In some courses nearly every word is known beforehand, so they have few findings or none.
 pub fn draw(edit rng: random.Rng) -> Course {
   sample = model.draw_sample(edit rng)
@@ -63,7 +77,7 @@ pub fn draw(edit rng: random.Rng) -> Course {
 
   for edit week in course.weeks {
     for _ in 0..rng.below(3) {
-      week.texts.push(List.filled_by(1 + rng.below(3), _ => draw_line(edit rng, sample, phrases)))
+      week.texts.push(draw_text(edit rng, sample, phrases))
     }
   }
 
@@ -288,6 +302,19 @@ fn Course.review_sections(self, edit counts: Counts) -> Text {
     + if overdue.is_empty() { "" } else { "More than {limit} without review\n{overdue}\n" }
 }
 
+fn Course.break_warnings(self, week: Int) -> Text {
+  var warnings = ""
+  for index, lines in @weeks[week - 1].texts {
+    for at in 1..lines.size {
+      word = model.broken_word(@listed(), @taught_by(week), lines[at - 1], lines[at]) else continue
+      warnings.add("untaught: warning: {file_name(week, index)}:{at}: ")
+      warnings.add("{word} may be broken across lines, and isn't known in week {week}\n")
+    }
+  }
+
+  warnings
+}
+
 pub data Outcome { report: Text, warnings: Text, counts: Counts, exit_code: u8 }
 
 pub fn Course.outcome(self) -> Outcome {
@@ -299,6 +326,8 @@ pub fn Course.outcome(self) -> Outcome {
       warnings.add("untaught: warning: {file_name(at + 1, index)} has no Chinese characters\n")
     }
   }
+
+  for week in 1..=@weeks.size { warnings.add(@break_warnings(week)) }
 
   report.add(@review_sections(edit counts))
   report.add("Passages: {counts.untaught} untaught, {counts.uncertain} uncertain.\n")

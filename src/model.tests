@@ -2,6 +2,7 @@
 // division of a text, and calls none of the program's code.
 
 import random
+import unicode
 
 // With so few characters, generated words and texts often overlap.
 pub table Letter | text: Str {
@@ -93,4 +94,20 @@ pub fn passages(listed: [Text], text: Str) -> List<Text> {
 
 pub fn untaught_words(taught: [Text], division: [Text]) -> List<Text> {
   division.filter(piece => has_chinese(piece) and not taught.has(piece))
+}
+
+// Tries each end of `line` with each start of `next_line`, from the left.
+pub fn broken_word(listed: [Text], taught: [Text], line: Str, next_line: Str) -> Text? {
+  (above, _) = unicode.split_suffix_where(line, it => it.is_space())
+  var found = List<Text>()
+  for skipped in 0..above.char_count() {
+    for taken in 1..=next_line.char_count() {
+      (before, below) = (above.first_chars(skipped), next_line.first_chars(taken))
+      word = above[before.size..] + below
+      if may_stand_between(before, word, next_line[below.size..]) { found.push(word) }
+    }
+  }
+
+  found.retain(word => listed.has(word) and not taught.has(word))
+  found.first_where(word => found.all(other => other.char_count() <= word.char_count()))
 }
