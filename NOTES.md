@@ -1,7 +1,7 @@
 # Notes
 
 ## Open questions about the spec
-None.
+- **Should a rarer line break in a text, such as U+2028 or a form feed, get the warning about broken words?** It doesn't. A text's lines end only at LF, CR and CR LF, so the others count as spaces. The alternative is to warn there too, which could give one numbered line several warnings.
 
 ## Rules that must always hold
 1. The divided words rejoin into exactly the text that I wrote, look-alikes included.
@@ -10,11 +10,13 @@ None.
 4. If equally good divisions disagree about whether a passage is known, it's marked uncertain and I'm shown both.
 5. Every untaught word is marked, and I'm told which of its characters are new, if any.
 6. Every taught word that never comes up again, or goes too long without review, is listed, and no other is.
-7. No listed word is found that begins or ends between two digits (0-9) or two letters (A-Z, a-z), full-width ones included. Between a digit and a letter it may.
+7. No listed word is found that begins or ends between two digits (0-9) or two letters (A-Z, a-z), full-width ones included. Between a digit and a letter it may. That goes for rule 8 too.
+8. Wherever the end of a text's line and the start of its next spell a listed word that isn't known that week, I get a warning. Spaces at the end of the first line don't matter. A blank line between them, or any space at the start of the second, says that I meant the break.
 
 ## Other rules
 - The best divisions have the fewest words, and then the fewest characters that aren't a listed word. A dictionary's frequencies are ignored.
-- A space or a line break always divides words.
+- A space or a line break always divides words. So a broken word's warning changes neither the report nor the exit code.
+- A break gets at most one warning in each week that checks it, with the first line's number. It names the longest of its words that aren't known, and of those the first, in its standard spelling. These warnings come in the report's order, after any others.
 - A passage is untaught if each of its best divisions has an untaught word, even if it isn't the same one.
 - By default, more than 3 weeks in a row without review is too long. Only a later week is review. A word from the last week has no later week, so it's listed only if that week's texts don't use it.
 - A week's new words count as known in that week's own texts.

@@ -37,6 +37,12 @@ Taught words: 4 never used again, 0 too long without review.
 
 `|` divides words, `[…]` marks an untaught passage, and `[?…]` an uncertain one, whose equally good divisions disagree about whether it's known. To settle one, put a space in the text where you mean it to divide.
 
+A line break always divides words. If the end of one line and the start of the next spell an untaught word, you get a warning on standard error, which doesn't change the report or the exit code:
+
+    untaught: warning: a.txt:1: 东西 may be broken across lines, and isn't known in week 1
+
+If you meant the break, as in a list, leave a blank line there or start the second line with a space.
+
 | Option | What it does |
 |-|-|
 | `--all` | shows how every line is divided, and not only the lines with marks |
@@ -62,10 +68,11 @@ text: texts/greetings.txt
 
 `known:` is for names, and for words that students have before the course. They're never listed for review. A week may have any number of `words:` and `text:` lines, or none. Separate words with spaces or commas.
 
-**dictionary.txt** has one or more words at the start of each line. The rest of the line, from its pinyin or English on, is ignored, so put any Chinese definition after that. CC-CEDICT's format is read too, with both of its spellings, but its sayings with a comma, such as 好好学习，天天向上, list no word. Use a full dictionary: the checker can't tell that 大学 is a word unless the dictionary or the plan lists it, and would read it as 大 and 学. For the same reason, don't break a line of a text in the middle of a word.
+**dictionary.txt** has one or more words at the start of each line. The rest of the line, from its pinyin or English on, is ignored, so put any Chinese definition after that. CC-CEDICT's format is read too, with both of its spellings, but its sayings with a comma, such as 好好学习，天天向上, list no word. Use a full dictionary: the checker can't tell that 大学 is a word unless the dictionary or the plan lists it, and would read it as 大 and 学.
 
 ## Limits
 
+- A word with a space in it, or one that's spread over three lines, isn't noticed. In a text, the rarer line breaks, such as U+2028, count as spaces.
 - The radicals that a PDF may have in place of characters, such as ⼈ and ⻄, match those characters. But ⼾ (U+2F3E) matches only 戶, and not 户.
 
 ## What's proved, and what's tested
@@ -78,12 +85,13 @@ Proved, for every input on which the program doesn't stop with an internal error
 5. **Untaught words.** The words that are picked out in a passage are exactly the untaught words of its divisions. A word's unfamiliar characters are exactly its Chinese characters that aren't in any word taught by then, once each.
 6. **Review.** A passage counts as a use of a word exactly if every one of its divisions has that whole word. Given the weeks that use a word, it's found never to come up again exactly if no later week uses it (or, for the last week's words, if that week doesn't). Its gaps are exactly the whole runs of later weeks that have no use and are too long, in order and once each.
 7. **Numbers and Latin words.** In the divisions that are found, no piece of two or more characters begins or ends between two digits or two letters.
+8. **Broken words.** Given a text's lines in their standard spelling, a break is picked out exactly if a listed word that isn't known crosses it, once the first line's last spaces are dropped. The word has to keep rule 7 too. The one that's named is the longest, and of those the first. The breaks come in order, once each.
 
 The proofs stop short of the files and the report. These are only tested:
 - Reading the plan, the dictionary and the texts.
 - Which characters are Chinese or take up no room, and which are look-alikes of others.
 - That a passage ends at every place where all of the best divisions cut, that the divisions shown have the fewest and the most untaught words, and that an untaught passage's two differ. These are compared with a slow version that lists every division, on words of up to eight characters.
-- Putting it all together: dividing each line by the course's words and judging it in its own week, writing the marks and notes without changing the text, the two review lists with their possible uses, the counts and the exit code. The whole command is compared with a slow version on drawn courses.
+- Putting it all together: dividing each line by the course's words and judging it in its own week, writing the marks and notes without changing the text, the two review lists with their possible uses, printing the warnings for each week's texts, the counts and the exit code. The whole command is compared with a slow version on drawn courses.
 - Speed: a million characters with a 400,000-word dictionary take a second or two. A script runs that size, and fails if it takes over 25 seconds.
 
 Checked at run time: that no listed word is empty, that choosing a division never comes to a dead end, and the indexes and sums that aren't proved to be in range. If one of those checks fails, the program stops with an internal error.

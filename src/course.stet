@@ -2,6 +2,7 @@
 
 import ./division { Passage }
 import ./lexicon { Lexicon }
+import ./line_break { BrokenWord }
 import ./plan { Plan }
 import ./syllabus { Syllabus, WeekNumber, is_seen_by, is_taught_by }
 
@@ -69,3 +70,7 @@ pub fn Course.new(take plan: Plan, dictionary: Set<Text>, take texts: List<Lesso
 }
 
 pub fn Course.passages(self, line: Str) -> List<Passage> { division.passages(@lexicon, line) }
+
+pub fn Course.broken_words(self, text: LessonText) -> List<BrokenWord> {
+  line_break.broken_words(@lexicon, @syllabus, text.week, text.contents)
+}

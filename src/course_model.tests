@@ -76,9 +76,7 @@ pub fn draw(edit rng: random.Rng) -> Course {
   }
 
   for edit week in course.weeks {
-    for _ in 0..rng.below(3) {
-      week.texts.push(draw_text(edit rng, sample, phrases))
-    }
+    for _ in 0..rng.below(3) { week.texts.push(draw_text(edit rng, sample, phrases)) }
   }
 
   course

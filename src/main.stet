@@ -106,12 +106,23 @@ fn read_course(options: Options) -> Course {
   Course(course_plan, dictionary, texts)
 }
 
+// A list can look just like a broken word, so these aren't findings.
+fn warn_of_broken_words(loaded: Course) {
+  for text in loaded.texts {
+    for broken in loaded.broken_words(text) {
+      place = "{text.name}:{broken.line_number}"
+      warn("{place}: {broken.word} may be broken across lines, and isn't known in week {text.week}")
+    }
+  }
+}
+
 fn main() -> u8 {
   options = cli.read<Options>("untaught") catch e { return cli.report(e) }
   loaded = read_course(options) catch e {
     return io.report(exit_trouble, "untaught: {system.unquoted_line(e.message)}")
   }
 
+  warn_of_broken_words(loaded)
   settings = report.Settings { max_gap: options.max_gap, shows_all_lines: options.all }
   checked = report.check(loaded, settings)
   io.write_stdout(checked.text) catch e {

@@ -38,3 +38,17 @@ echo '哈哈' > tangled/dictionary.txt
 printf 'week:\nwords: 哈 哈哈哈\ntext: a.txt\n' > tangled/plan.txt
 awk 'BEGIN { for (n = 0; n < 1000000; n++) printf "哈" }' > tangled/a.txt
 expect_summary tangled "Passages: 0 untaught, 1 uncertain."
+
+# A word that's broken at each of 100,000 breaks, the first between two lines of 200,000 characters.
+mkdir wrapped
+echo '东西' > wrapped/dictionary.txt
+printf 'week:\nwords: 东 西 南\ntext: a.txt\n' > wrapped/plan.txt
+awk 'BEGIN {
+  for (n = 0; n < 200000; n++) printf "东"
+  print ""
+  for (n = 0; n < 200000; n++) printf "西"
+  for (line = 0; line < 100000; line++) print "西东"
+}' > wrapped/a.txt
+expect_summary wrapped "Passages: 0 untaught, 0 uncertain." 2> warnings
+count=$(grep -c '东西 may be broken across lines' warnings)
+[ "$count" = 100000 ] || { echo "wrapped: $count warnings"; exit 1; }

@@ -1,0 +1,129 @@
+// Finds the untaught words that may be broken across two lines of a text.
+
+import ./characters
+import ./lexicon { Lexicon }
+import ./syllabus { Syllabus, WeekNumber }
+
+// `line_number` is that of the line where the word starts.
+pub data BrokenWord { line_number: Size, word: Text }
+
+// Two lines that are joined, in their standard spelling. The second starts at `joined[at]`.
+type Break { joined: List<Char>, at: Size }
+
+// Spaces at the end of `line` are dropped. Those at the start of `next_line` stay, and keep words
+// apart as any space does.
+fn Break.new(line: [Char], next_line: [Char]) -> Break {
+  claim result.at <= line.size and result.joined == line[..result.at] + next_line
+  claim every dropped in result.at..line.size { line[dropped].is_space() }
+  claim result.at == 0 or not line[result.at - 1].is_space()
+
+  at = line.find_last_where(character => not character.is_space()).map(last => last + 1) else 0
+  Break { joined: line[..at] + next_line, at }
+}
+
+// `start..end` has a listed word that crosses the break, and isn't known in `week`.
+spec fn Break.hides(
+  self,
+  lexicon: Lexicon,
+  syllabus: Syllabus,
+  week: WeekNumber,
+  start: Int,
+  end: Int,
+) -> Bool {
+  start < @at < end
+    and lexicon.has_word_at(@joined, start, end)
+    and not syllabus.knows(Text.from_chars(@joined[start..end]), week)
+}
+
+fn Break.hidden_word(self, lexicon: Lexicon, syllabus: Syllabus, week: WeekNumber) -> Text? {
+  claim every start: Int, end: Int {
+    if @hides(lexicon, syllabus, week, start, end) { result is not none }
+  }
+
+  // It's the longest of the words that the break hides, and of those, the first.
+  claim if result is some(word) {
+    any start: Int, end: Int {
+      @hides(lexicon, syllabus, week, start, end)
+        and word == Text.from_chars(@joined[start..end])
+        and every from: Int, to: Int {
+          if @hides(lexicon, syllabus, week, from, to) {
+            to - from < end - start or (to - from == end - start and start <= from)
+          }
+        }
+    }
+  }
+
+  var best_start: Size = 0, best_end: Size = 0
+  for start in 0..@at {
+    invariant (best_start == 0 and best_end == 0)
+      or (best_start < start and @hides(lexicon, syllabus, week, best_start, best_end))
+    invariant every from: Int, to: Int {
+      if from < start and @hides(lexicon, syllabus, week, from, to) {
+        to - from < best_end - best_start
+          or (to - from == best_end - best_start and best_start <= from)
+      }
+    }
+
+    ends = lexicon.word_ends(@joined, start)
+    for index, end in ends {
+      invariant (best_start == 0 and best_end == 0)
+        or (best_start <= start and @hides(lexicon, syllabus, week, best_start, best_end))
+      invariant every from: Int, to: Int {
+        if (from < start or (from == start and any done in ends[..index] { done == to }))
+            and @hides(lexicon, syllabus, week, from, to) {
+          to - from < best_end - best_start
+            or (to - from == best_end - best_start and best_start <= from)
+        }
+      }
+
+      if end <= @at or end - start <= best_end - best_start { continue }
+      if syllabus.knows(Text.from_chars(@joined[start..end]), week) { continue }
+      best_start = start
+      best_end = end
+    }
+  }
+
+  if best_end == 0 { none } else { Text.from_chars(@joined[best_start..best_end]) }
+}
+
+fn standard_lines(text: Str) -> List<List<Char>> {
+  text.lines().map(line => characters.standard_spelling(line).char_list())
+}
+
+pub fn broken_words(
+  lexicon: Lexicon,
+  syllabus: Syllabus,
+  week: WeekNumber,
+  text: Str,
+) -> List<BrokenWord> {
+  spec spelled = standard_lines(text)
+
+  // No break hides an untaught word without being reported.
+  claim every number in 1..spelled.size {
+    every start: Int, end: Int {
+      if Break(spelled[number - 1], spelled[number]).hides(lexicon, syllabus, week, start, end) {
+        any broken in result { broken.line_number == number }
+      }
+    }
+  }
+
+  // Each one that's reported is its break's word, and they're in order, with no break twice.
+  claim every broken in result {
+    number = broken.line_number
+    1 <= number < spelled.size
+      and Break(spelled[number - 1], spelled[number]).hidden_word(lexicon, syllabus, week)
+        == broken.word
+  }
+
+  claim every at in 1..result.size { result[at - 1].line_number < result[at].line_number }
+
+  lines = standard_lines(text)
+  var found = List<BrokenWord>()
+  for line_number in 1..lines.size {
+    line_break = Break(lines[line_number - 1], lines[line_number])
+    word = line_break.hidden_word(lexicon, syllabus, week) else continue
+    found.push(BrokenWord { line_number, word })
+  }
+
+  found
+}
