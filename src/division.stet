@@ -127,6 +127,7 @@ fn best_steps(lexicon: Lexicon, text: [Char]) -> List<List<Step>> {
   var cost_from = List.filled(text.size + 1, Cost { pieces: 0, unlisted: 0 })
   var best = List.filled(text.size, List<Step>())
   for at in reverse 0..text.size {
+    // Each later glyph has its lowest cost, and just the steps that lead to it.
     invariant are_settled(lexicon, text, cost_from, best, at)
 
     spec before = cost_from

@@ -134,10 +134,8 @@ fn Lexicon.word_sizes(self, text: [Char]) -> List<Size> {
     invariant node < @paths.size and @paths[node] == text[..at]
     invariant node_at(@children, text[..at]) == node
 
-    prove text[..at + 1][..at] == text[..at]
     node = @children.get((node, character)) else {
       prove every size in at + 1..=text.size { not @has(text[..size]) } by {
-        prove text[..size][..at + 1] == text[..at + 1]
         prefix_has_node(@children, text[..size], at + 1)
       }
 

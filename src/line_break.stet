@@ -35,6 +35,11 @@ spec fn Break.hides(
     and not syllabus.knows(Text.from_chars(@joined[start..end]), week)
 }
 
+// `start..end` is longer than `from..to`, or is as long and starts no later.
+spec fn ranks_as_high(start: Int, end: Int, from: Int, to: Int) -> Bool {
+  end - start > to - from or (end - start == to - from and start <= from)
+}
+
 fn Break.hidden_word(self, lexicon: Lexicon, syllabus: Syllabus, week: WeekNumber) -> Text? {
   claim every start: Int, end: Int {
     if @hides(lexicon, syllabus, week, start, end) { result is not none }
@@ -46,21 +51,17 @@ fn Break.hidden_word(self, lexicon: Lexicon, syllabus: Syllabus, week: WeekNumbe
       @hides(lexicon, syllabus, week, start, end)
         and word == Text.from_chars(@joined[start..end])
         and every from: Int, to: Int {
-          if @hides(lexicon, syllabus, week, from, to) {
-            to - from < end - start or (to - from == end - start and start <= from)
-          }
+          if @hides(lexicon, syllabus, week, from, to) { ranks_as_high(start, end, from, to) }
         }
     }
   }
 
   var best_start: Size = 0, best_end: Size = 0
   for start in 0..@at {
-    invariant (best_start == 0 and best_end == 0)
-      or (best_start < start and @hides(lexicon, syllabus, week, best_start, best_end))
+    // No word that's been passed beats the best so far, which is empty until one is found.
     invariant every from: Int, to: Int {
       if from < start and @hides(lexicon, syllabus, week, from, to) {
-        to - from < best_end - best_start
-          or (to - from == best_end - best_start and best_start <= from)
+        ranks_as_high(best_start, best_end, from, to)
       }
     }
 
@@ -71,8 +72,7 @@ fn Break.hidden_word(self, lexicon: Lexicon, syllabus: Syllabus, week: WeekNumbe
       invariant every from: Int, to: Int {
         if (from < start or (from == start and any done in ends[..index] { done == to }))
             and @hides(lexicon, syllabus, week, from, to) {
-          to - from < best_end - best_start
-            or (to - from == best_end - best_start and best_start <= from)
+          ranks_as_high(best_start, best_end, from, to)
         }
       }
 
