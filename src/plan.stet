@@ -2,34 +2,73 @@
 // moving its lines is all that it takes to rearrange the course.
 
 import unicode
+import ./characters
 import ./word_list
 
 // `known` has the words that students have before the first week.
-pub data Plan { known: List<Text> = [], weeks: List<Week> = [] }
+pub data Plan { known: List<Text> = [], weeks: List<Week> = [], phrases: List<Phrase> = [] }
 pub data Week { title: Text, words: List<Text> = [], text_names: List<Text> = [] }
 
-pub type Problem = unknown_label | outside_week | no_file_name | no_weeks | not_a_word(Text)
+// A ruling that a dictionary's entry, such as 看书, is read from its parts.
+pub data Phrase { line_number: Int, parts: List<Text> }
+
+pub type Problem =
+  | unknown_label
+  | outside_week
+  | no_file_name
+  | no_weeks
+  | not_a_word(Text)
+  | bad_phrase(Text, PhraseFault)
+
+pub type PhraseFault = not_words | cuts_run
 pub data Mistake { line_number: Int?, problem: Problem }
 
 pub fn Problem.message(self) -> Text {
   match self {
-    :unknown_label => "expected week:, words:, text: or known:"
+    :unknown_label => "expected week:, words:, text:, known: or phrase:"
     :outside_week => "words: and text: have to come after a week: line"
     :no_file_name => "expected a file's name after text:"
     :no_weeks => "there's no week: line"
     :not_a_word(field) => "\"{field}\" isn't a Chinese word. Put any pinyin or notes after a #"
+    :bad_phrase(phrase, fault) => "the phrase \"{phrase}\" {fault.message()}"
   }
 }
 
+fn PhraseFault.message(self) -> Text {
+  match self {
+    :not_words => "isn't two or more Chinese words joined by +"
+    :cuts_run => "has a + between two digits or two letters"
+  }
+}
+
+// A tone mark that's typed apart from its letter would be ignored, and let pinyin through.
+fn fields_before_note(text: Str) -> List<Text> { word_list.fields(unicode.nfc(text.cut('#').0)) }
+
 // Anything but words is refused, since the 书 in "本 measure word for 书" mustn't count as taught.
 fn parse_words(text: Str) -> List<Text> {
-  // A tone mark that's typed apart from its letter would be ignored, and let pinyin through.
-  words = word_list.fields(unicode.nfc(text.cut('#').0))
+  words = fields_before_note(text)
   if words.first_where(word => not word_list.is_word(word)) is some(field) {
     fail Problem.not_a_word(field)
   }
 
   words
+}
+
+// `field` is in its standard spelling, where ＋ has become +.
+fn parse_phrase(field: Str, line_number: Int) -> Phrase {
+  parts = field.split('+').map(part => "{part}")
+  if parts.size < 2 or not parts.all(part => word_list.is_word(part)) {
+    fail Problem.bad_phrase(field, :not_words)
+  }
+
+  for at in 1..parts.size {
+    (before, after) = (parts[at - 1].char_list(), parts[at].char_list())
+    if not characters.may_be_word_edge(before + after, before.size) {
+      fail Problem.bad_phrase(field, :cuts_run)
+    }
+  }
+
+  Phrase { line_number, parts }
 }
 
 // A Chinese keyboard types a full-width colon.
@@ -39,12 +78,13 @@ fn split_label(line: Str) -> (Text, Str)? {
   (unicode.trim(label).lower_ascii(), unicode.trim(value))
 }
 
-fn Plan.add_line(edit self, line: Str) {
+fn Plan.add_line(edit self, line: Str, line_number: Int) {
   if line.is_empty() or line.starts_with("#") { return }
 
   (label, value) = split_label(line) else fail Problem.unknown_label
   match label {
     "known" => @known.append(parse_words(value))
+    "phrase" => @phrases.append(fields_before_note(value).map(it => parse_phrase(it, line_number)))
     "week" => @weeks.push(Week { title: value })
     "words" => {
       edit week = @weeks.last() else fail Problem.outside_week
@@ -62,8 +102,9 @@ fn Plan.add_line(edit self, line: Str) {
 pub fn parse(text: Str) -> Plan {
   var plan = Plan {}
   for index, line in word_list.lines(text) {
-    plan.add_line(unicode.trim(line)) catch problem {
-      fail Mistake { line_number: index + 1, problem }
+    line_number = index + 1
+    plan.add_line(unicode.trim(line), line_number) catch problem {
+      fail Mistake { line_number, problem }
     }
   }
 

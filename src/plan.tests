@@ -56,6 +56,37 @@ test "pinyin is refused, even if its tone mark is a character of its own" {
   }
 }
 
+test "a phrase: line may stand anywhere, and separates its phrases as words are" {
+  plan = parse("phrase: 不+是、买＋东+⻄  # 看+书\nweek:\nphrase:\nPhrase：卡拉ＯＫ+3月")
+  expect plan.phrases == [
+    Phrase { line_number: 1, parts: ["不", "是"] },
+    Phrase { line_number: 1, parts: ["买", "东", "西"] },
+    Phrase { line_number: 4, parts: ["卡拉OK", "3月"] },
+  ]
+  expect (plan.known, plan.weeks) == ([], [Week { title: "" }])
+}
+
+fn problem_with(phrases: Str) -> Problem? {
+  _ = parse("week:\nphrase: {phrases}") catch mistake {
+    expect mistake.line_number == 2
+    return mistake.problem
+  }
+
+  none
+}
+
+test "a phrase is two or more Chinese words joined by +" {
+  phrase = each("不是", "+", "不+", "+是", "不++是", "T+恤", "不+是。", "不+是shì")
+  expect problem_with("看+书 {phrase}") == :bad_phrase(phrase, :not_words)
+  expect problem_with("不 + 是") == :bad_phrase("不", :not_words)
+}
+
+test "a + may not fall between two digits or two letters" {
+  expect problem_with("第1+２月") == :bad_phrase("第1+2月", :cuts_run)
+  expect problem_with("买+卡拉OK+t恤") == :bad_phrase("买+卡拉OK+t恤", :cuts_run)
+  expect problem_with("第1+T恤 卡拉OK+2月") == none
+}
+
 test "any text is read or refused" (text: Text) {
-  _ = parse("week:\n{text}") catch _ {}
+  _ = parse("week:\n{each("", "phrase: 东+")}{text}") catch _ {}
 }
