@@ -3,6 +3,7 @@
 import ./division { Passage }
 import ./lexicon { Lexicon }
 import ./line_break { BrokenWord }
+import ./phrases { Phrases }
 import ./plan { Plan }
 import ./syllabus { Syllabus, WeekNumber, is_seen_by, is_taught_by }
 
@@ -13,11 +14,17 @@ pub type Course {
   pub readonly texts: List<LessonText>,
   pub readonly syllabus: Syllabus,
   lexicon: Lexicon,
+  phrases: Phrases,
 }
 
 // Every week's vocabulary joins the dictionary, so a text is divided the same way in any week.
-pub fn Course.new(take plan: Plan, dictionary: Set<Text>, take texts: List<LessonText>) -> Course {
-  claim result.plan == old plan and result.texts == old texts
+pub fn Course.new(
+  take plan: Plan,
+  dictionary: Set<Text>,
+  take phrases: Phrases,
+  take texts: List<LessonText>,
+) -> Course {
+  claim result.plan == old plan and result.phrases == old phrases and result.texts == old texts
 
   // What students know in each week is what this plan has taught by then.
   claim every word: Text, week: WeekNumber {
@@ -66,7 +73,7 @@ pub fn Course.new(take plan: Plan, dictionary: Set<Text>, take texts: List<Lesso
     lexicon.add(word)
   }
 
-  Course { plan, texts, syllabus, lexicon }
+  Course { plan, texts, syllabus, lexicon, phrases }
 }
 
 pub fn Course.passages(self, line: Str) -> List<Passage> { division.passages(@lexicon, line) }

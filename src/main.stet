@@ -5,6 +5,7 @@ import io
 import system
 import ./characters
 import ./course { Course, LessonText }
+import ./phrases { Phrases }
 import ./plan { Plan }
 import ./report
 import ./word_list
@@ -57,10 +58,14 @@ fn warn(message: Str) {
   Log.line("untaught: warning: {system.unquoted_line(message)}")
 }
 
+fn in_plan(mistake: plan.Mistake) -> BadInput {
+  place = mistake.line_number.map(number => ":{number}") else ""
+  BadInput { message: "plan.txt{place}: {mistake.problem.message()}" }
+}
+
 fn read_plan(folder: cli.File) -> Plan {
   plan.parse(read_in_course(folder, "plan.txt")) catch plan.Mistake(mistake) {
-    place = mistake.line_number.map(number => ":{number}") else ""
-    fail BadInput { message: "plan.txt{place}: {mistake.problem.message()}" }
+    fail in_plan(mistake)
   }
 }
 
@@ -89,6 +94,7 @@ fn read_dictionary(options: Options) -> Set<Text> {
 fn read_course(options: Options) -> Course {
   course_plan = read_plan(options.course)
   dictionary = read_dictionary(options)
+  phrases = Phrases(course_plan, dictionary) catch mistake { fail in_plan(mistake) }
   var texts = List<LessonText>()
   for at, week in course_plan.weeks {
     for index, name in week.text_names {
@@ -103,7 +109,7 @@ fn read_course(options: Options) -> Course {
     }
   }
 
-  Course(course_plan, dictionary, texts)
+  Course(course_plan, dictionary, phrases, texts)
 }
 
 // A list can look just like a broken word, so these aren't findings.

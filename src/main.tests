@@ -374,6 +374,40 @@ test "a break gets a warning in each week until it's taught, in the report's ord
   })
 }
 
+// Writes a course whose texts are a.txt and b.txt.
+fn write_course(plan_text: Str, dictionary: Str, a: Str, b: Str = "") {
+  write_file("c/plan.txt", plan_text)
+  write_file("c/dictionary.txt", dictionary)
+  write_file("c/a.txt", a)
+  write_file("c/b.txt", b)
+}
+
+test "a bad phrase is refused, with its line and the reason" with scenarios {
+  with_course(() => {
+    write_course(
+      "known: 你 好\nphrase: 你+好\nweek:\ntext: a.txt\nweek:\nwords: 你好\n",
+      "你好\n",
+      "你好\n",
+    )
+    expect run_command("c") == refusal(
+      "plan.txt:2: the phrase \"你+好\" spells 你好, which the plan also lists as a word"
+    )
+
+    write_course("known: 人\nweek:\ntext: a.txt\nphrase: 中国+人\n", "中国人\n", "中国人\n")
+    expect run_command("c") == refusal(
+      "plan.txt:4: the phrase \"中国+人\" has the part 中国, which is in neither the dictionary nor the plan's words"
+    )
+
+    write_file("c/plan.txt", "week:\nphrase: 中国人\n")
+    expect run_command("c")
+      == refusal("plan.txt:2: the phrase \"中国人\" isn't two or more Chinese words joined by +")
+
+    write_file("c/plan.txt", "phrase: 第1+2月\nweek:\n")
+    expect run_command("c")
+      == refusal("plan.txt:1: the phrase \"第1+2月\" has a + between two digits or two letters")
+  })
+}
+
 // Runs the command on a drawn course, and returns what the model counted in it.
 fn expect_model_agrees(seed: u64) -> course_model.Counts {
   var rng = random.new(seed)

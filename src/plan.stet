@@ -12,6 +12,8 @@ pub data Week { title: Text, words: List<Text> = [], text_names: List<Text> = []
 // A ruling that a dictionary's entry, such as 看书, is read from its parts.
 pub data Phrase { line_number: Int, parts: List<Text> }
 
+pub fn Phrase.whole(self) -> Text { @parts.join("") }
+
 pub type Problem =
   | unknown_label
   | outside_week
@@ -20,7 +22,13 @@ pub type Problem =
   | not_a_word(Text)
   | bad_phrase(Text, PhraseFault)
 
-pub type PhraseFault = not_words | cuts_run
+pub type PhraseFault =
+  | not_words
+  | cuts_run
+  | listed_as_word(Text)
+  | differs_from(List<Text>)
+  | unlisted_part(Text)
+
 pub data Mistake { line_number: Int?, problem: Problem }
 
 pub fn Problem.message(self) -> Text {
@@ -38,6 +46,10 @@ fn PhraseFault.message(self) -> Text {
   match self {
     :not_words => "isn't two or more Chinese words joined by +"
     :cuts_run => "has a + between two digits or two letters"
+    :listed_as_word(whole) => "spells {whole}, which the plan also lists as a word"
+    :differs_from(earlier) => "has different parts from the earlier {earlier.join("+")}"
+    :unlisted_part(part) =>
+      "has the part {part}, which is in neither the dictionary nor the plan's words"
   }
 }
 

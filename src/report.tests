@@ -1,3 +1,4 @@
+import ./phrases { Phrases }
 import ./plan { Plan, Week }
 
 // Each week has its new words and one text. Returns the report's lines about review.
@@ -8,7 +9,8 @@ fn review_lines(weeks: [(Str, Str)], max_gap: Size) -> List<Text> {
     texts.push(LessonText { week: plan.weeks.size, name: "a.txt", contents })
   }
 
-  report = check(Course(plan, Set.of(["东西", "研究生", "命"]), texts), Settings { max_gap })
+  loaded = Course(plan, Set.of(["东西", "研究生", "命"]), Phrases.empty(), texts)
+  report = check(loaded, Settings { max_gap })
   sections = report.text.split_text("\n\n")
   sections[weeks.size..sections.size - 1].flat_map(section => section.lines().map(line => "{line}"))
 }
