@@ -9,41 +9,46 @@ part proofs/division, proofs/passage
 import ./best_division { Division, divides, is_best, is_unlisted, may_be_piece, unlisted_count }
 import ./characters { Glyph, is_inside_run, spelled }
 import ./lexicon { Lexicon }
-import ./piece { Piece }
+import ./piece { Piece, rejoined }
 
-// A piece, and its place in a passage, in bytes.
-pub data Candidate { start: Size, piece: Piece }
-
-fn Candidate.end(self) -> Int { @start + @piece.written.size }
+// A stretch of a passage that a best division leaves whole, in bytes, and the pieces it's read as.
+pub data Candidate { start: Size, end: Size, pieces: List<Piece> }
 
 // `candidates` are sorted by where they start, and then by size. Each is part of a best division,
 // and each run of them that goes from one end of the passage to the other is a best division.
 pub type Passage { pub readonly written: Text, pub readonly candidates: List<Candidate> }
-  claim every candidate in @candidates { is_written_at(@written, candidate.start, candidate.piece) }
+  claim every candidate in @candidates { is_written_in(@written, candidate) }
   claim are_sorted(@candidates) and are_linked(@candidates, @written.size)
 
-spec fn is_written_at(text: [u8], start: Int, piece: Piece) -> Bool {
-  0 <= start
-    and piece.written.size > 0
-    and start + piece.written.size <= text.size
-    and text[start..start + piece.written.size] == piece.written.bytes
+spec fn is_written_in(text: [u8], candidate: Candidate) -> Bool {
+  candidate.start < candidate.end <= text.size
+    and text[candidate.start..candidate.end] == rejoined(candidate.pieces)
+    and every piece in candidate.pieces { piece.written.size > 0 }
 }
 
 spec fn has_candidate(candidates: [Candidate], start: Int, end: Int) -> Bool {
-  any candidate in candidates {
-    candidate.start == start and candidate.start + candidate.piece.written.size == end
-  }
+  any candidate in candidates { candidate.start == start and candidate.end == end }
 }
 
 spec fn Passage.has_piece(self, start: Int, end: Int) -> Bool {
   has_candidate(@candidates, start, end)
 }
 
-// Each piece is a candidate, and they follow one another from byte `start` to byte `end`.
+// `pieces` are those of candidates that follow one another from byte `start` to byte `end`.
 spec fn is_run(candidates: [Candidate], start: Int, end: Int, pieces: [Piece]) -> Bool {
-  first = pieces.first() else return start == end
-  (any candidate in candidates { candidate.start == start and candidate.piece == first })
-    and is_run(candidates, start + first.written.size, end, pieces[1..])
+  decreases pieces.size
+
+  if pieces.is_empty() { return start == end }
+
+  any first in candidates {
+    begins(first, start, pieces) and is_run(candidates, first.end, end, pieces[first.pieces.size..])
+  }
+}
+
+spec fn begins(candidate: Candidate, start: Int, pieces: [Piece]) -> Bool {
+  candidate.start == start
+    and 0 < candidate.pieces.size <= pieces.size
+    and candidate.pieces == pieces[..candidate.pieces.size]
 }
 
 // Any list of pieces, for claims about all of a passage's divisions.
@@ -63,9 +68,31 @@ pub spec fn Passage.always_has(self, word: Str) -> Bool {
   }
 }
 
-pub spec fn rejoined(pieces: [Piece]) -> [u8] { pieces.flat_map(piece => piece.written.bytes) }
-
 pub fn Passage.is_ambiguous(self) -> Bool { @candidates.size > 1 }
+
+// Returns the words of all of the divisions' wanted pieces, by where they start and then by size.
+pub fn Passage.words_where(self, is_wanted: fn(Piece) -> Bool) -> Set<Text> {
+  claim every word: Text {
+    result.has(word) == any candidate in @candidates {
+      any piece in candidate.pieces { piece.word == word and is_wanted(piece) }
+    }
+  }
+
+  var placed = List<(Int, Int, Str)>()
+  for candidate in @candidates {
+    var start: Int = candidate.start
+    for piece in candidate.pieces {
+      end = start + piece.written.size
+      if is_wanted(piece) { placed.push((start, end, piece.word)) }
+      start = end
+    }
+  }
+
+  placed.sort()
+  var words = Set<Text>()
+  for (_, _, word) in placed { words.add(word) }
+  words
+}
 
 type Cost { pieces: Int, unlisted: Int }
 Cost is Ordered
@@ -228,7 +255,7 @@ fn passage_of(text: Str, glyphs: [Glyph], best: [List<Step>], first: Size, end: 
     spec before = candidates
     for index, step in best[at] {
       invariant every candidate in candidates {
-        is_written_at(text.bytes[offset..glyphs[end - 1].end], candidate.start, candidate.piece)
+        is_written_in(text.bytes[offset..glyphs[end - 1].end], candidate)
       }
 
       invariant every from: Int, to: Int {
@@ -241,8 +268,9 @@ fn passage_of(text: Str, glyphs: [Glyph], best: [List<Step>], first: Size, end: 
       invariant are_sorted(candidates)
         and every candidate in candidates { candidate.start <= start - offset }
 
-      piece = Piece(text[start..glyphs[step.next - 1].end])
-      candidates.push(Candidate { start: start - offset, piece })
+      stop = glyphs[step.next - 1].end
+      pieces: List<Piece> = [Piece(text[start..stop])]
+      candidates.push(Candidate { start: start - offset, end: stop - offset, pieces })
     }
   }
 
@@ -366,11 +394,44 @@ pub fn passages(lexicon: Lexicon, text: Str) -> List<Passage> {
 // Which division to choose when several score the same.
 pub type TieBreak = longest_first | shortest_first
 
+fn TieBreak.rank(self, piece: Piece) -> Int {
+  match self {
+    :longest_first => -piece.written.size
+    :shortest_first => piece.written.size
+  }
+}
+
+// For each byte where a candidate starts, returns the lowest score of the rest of the passage.
+fn Passage.scores_from(self, score: fn(Piece) -> Int) -> List<Int> {
+  claim result.size == @written.size + 1 and result[@written.size] == 0
+  claim every candidate in @candidates {
+    result[candidate.start] <= candidate.pieces.sum(score) + result[candidate.end]
+  }
+
+  var score_from = List.filled(@written.size + 1, Int.max_value())
+  score_from[@written.size] = 0
+  for index, candidate in reverse @candidates {
+    invariant score_from.size == @written.size + 1 and score_from[@written.size] == 0
+    invariant every done in index..@candidates.size {
+      score_from[@candidates[done].start]
+        <= @candidates[done].pieces.sum(score) + score_from[@candidates[done].end]
+    }
+
+    total = candidate.pieces.sum(score) + score_from[candidate.end]
+    score_from[candidate.start] = min(score_from[candidate.start], total)
+  }
+
+  score_from
+}
+
+// The pieces that a division has still to take from a candidate, which ends at byte `end`.
+type Remainder { pieces: [Piece], end: Size }
+
 // Returns the one of the passage's best divisions whose pieces have the lowest total score.
 pub fn Passage.lowest_scoring(self, tie_break: TieBreak, score: fn(Piece) -> Int) -> List<Piece> {
   claim rejoined(result) == @written.bytes
   claim every piece in result {
-    any candidate in @candidates { candidate.piece == piece }
+    any candidate in @candidates { candidate.pieces.has(piece) }
   }
 
   claim @divides_into(result)
@@ -378,56 +439,42 @@ pub fn Passage.lowest_scoring(self, tie_break: TieBreak, score: fn(Piece) -> Int
     if @divides_into(other.pieces) { result.sum(score) <= other.pieces.sum(score) }
   }
 
-  // For each byte, the lowest score of the rest of the passage, and the candidate that begins it.
-  var score_from = List.filled(@written.size + 1, 0)
-  var choices = List<Size?>.filled(@written.size, none)
-  for index, candidate in reverse @candidates {
-    invariant every start, choice in choices {
-      if choice is some(chosen) {
-        index <= chosen < @candidates.size
-          and @candidates[chosen].start == start
-          and score_from[start]
-            == score(@candidates[chosen].piece) + score_from[@candidates[chosen].end()]
-      }
-    }
+  if @candidates is [only] { return only.pieces }
 
-    invariant every done in index..@candidates.size {
-      choices[@candidates[done].start] is not none
-        and score_from[@candidates[done].start]
-          <= score(@candidates[done].piece) + score_from[@candidates[done].end()]
-    }
-
-    total = score(candidate.piece) + score_from[candidate.end()]
-    is_better = choices[candidate.start] is none or total < score_from[candidate.start]
-    wins_tie = total == score_from[candidate.start] and tie_break is :shortest_first
-    if is_better or wins_tie {
-      score_from[candidate.start] = total
-      choices[candidate.start] = index
-    }
-  }
-
+  // Different candidates can begin with the same pieces, so a tie can't be broken where they start.
+  // They're followed side by side, and each is dropped when it differs from the piece that's
+  // chosen.
+  score_from = @scores_from(score)
   prove every other: Reading {
     if @divides_into(other.pieces) { score_from[0] <= other.pieces.sum(score) }
   } by {
     score_is_lowest(self, score, score_from, 0, other.pieces)
   }
 
-  var pieces = List<Piece>(), at = 0
-  while at < @written.size {
-    // The pieces so far rejoin into the part of the passage that's been passed.
-    invariant 0 <= at <= @written.size and rejoined(pieces) == @written.bytes[..at]
-    invariant is_run(@candidates, 0, at, pieces)
-      and pieces.sum(score) + score_from[at] == score_from[0]
+  var pieces = List<Piece>(), passed = 0
+  var open: List<Remainder> = [Remainder { pieces: [], end: 0 }]
+  loop {
+    if open.first_where(it => it.pieces.is_empty()) is some(finished) {
+      at = finished.end
+      if at == @written.size { return pieces }
 
-    index = choices[at] else panic("a candidate starts wherever another ends")
-    proof runs_join(@candidates, 0, at, @candidates[index].end(), pieces, [
-      @candidates[index].piece,
-    ])
-    pieces.push(@candidates[index].piece)
-    at = @candidates[index].end()
+      open.retain(it => not it.pieces.is_empty())
+      while @candidates.get(passed) is some(candidate) and candidate.start <= at {
+        passed += 1
+        if candidate.start == at
+            and candidate.pieces.sum(score) + score_from[candidate.end] == score_from[at] {
+          open.push(Remainder { pieces: candidate.pieces, end: candidate.end })
+        }
+      }
+    }
+
+    chosen = open.min_by(it => tie_break.rank(it.pieces[0]))
+      else panic("a candidate starts wherever another ends")
+    piece = copy chosen.pieces[0]
+    open.retain(it => it.pieces[0] == piece)
+    for edit it in open { it.pieces = it.pieces[1..] }
+    pieces.push(piece)
   }
-
-  pieces
 }
 
 fn Passage.words_of_division(self, tie_break: TieBreak) -> Set<Text> {
@@ -450,13 +497,7 @@ fn Passage.cannot_avoid(self, word: Str) -> Bool {
 pub fn Passage.certain_words(self) -> Set<Text> {
   claim every word: Text { result.has(word) == @always_has(word) }
 
-  if @candidates is [only] {
-    prove every word: Text { @always_has(word) == (only.piece.word == word) } by {
-      only_candidate_is_certain(self, word)
-    }
-
-    return Set.of([only.piece.word])
-  }
+  if @candidates is [only] { return Set.of(only.pieces.map(piece => piece.word)) }
 
   // Each word takes a search, so those that one of two opposite divisions lacks are left out first.
   var words = @words_of_division(:longest_first)

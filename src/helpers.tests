@@ -9,8 +9,8 @@ fn runs_from(passage: Passage, start: Int) -> List<List<Text>> {
 
   var runs = List<List<Text>>()
   for candidate in passage.candidates.filter(candidate => candidate.start == start) {
-    for rest in runs_from(passage, start + candidate.piece.written.size) {
-      runs.push([candidate.piece.word] + rest)
+    for rest in runs_from(passage, candidate.end) {
+      runs.push(candidate.pieces.map(piece => piece.word) + rest)
     }
   }
 

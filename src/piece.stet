@@ -21,3 +21,5 @@ pub fn Piece.new(written: Str) -> Piece {
     has_chinese: characters.has_chinese(written),
   }
 }
+
+pub spec fn rejoined(pieces: [Piece]) -> [u8] { pieces.flat_map(piece => piece.written.bytes) }

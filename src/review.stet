@@ -38,8 +38,10 @@ pub fn Usage.record(edit self, passage: Passage, week: WeekNumber) {
   }
 
   for candidate in passage.candidates {
-    if certain.has(candidate.piece.word) { continue }
-    @by_word.get_or_insert(candidate.piece.word, Sightings {}).possible.add(week)
+    for piece in candidate.pieces {
+      if certain.has(piece.word) { continue }
+      @by_word.get_or_insert(piece.word, Sightings {}).possible.add(week)
+    }
   }
 }
 

@@ -1,7 +1,7 @@
 // Compares a passage's best divisions with what students know.
 
 import ./division { Passage, Reading }
-import ./piece { Piece }
+import ./piece { Piece, rejoined }
 import ./syllabus { Syllabus, WeekNumber }
 
 pub type Verdict =
@@ -45,11 +45,12 @@ spec fn can_be_untaught(passage: Passage, syllabus: Syllabus, week: Int) -> Bool
 
 proof fn untaught_candidate_is_in_a_division(passage: Passage, syllabus: Syllabus, week: Int) {
   claim can_be_untaught(passage, syllabus, week)
-    == any candidate in passage.candidates { not needs_no_mark(candidate.piece, syllabus, week) }
+    == any candidate in passage.candidates { not are_known(candidate.pieces, syllabus, week) }
 
-  if passage.candidates.first_where(it => not needs_no_mark(it.piece, syllabus, week))
-      is some(untaught) {
-    division.candidate_is_in_a_division(passage, untaught)
+  if passage.candidates.first_where(it => not are_known(it.pieces, syllabus, week))
+        is some(untaught)
+      and untaught.pieces.first_where(it => not needs_no_mark(it, syllabus, week)) is some(piece) {
+    division.piece_is_in_a_division(passage, untaught, piece)
   } else {
     prove every reading: Reading {
       if passage.divides_into(reading.pieces) { are_known(reading.pieces, syllabus, week) }
@@ -84,21 +85,24 @@ fn hardest_division(passage: Passage, syllabus: Syllabus, week: WeekNumber) -> L
 
 pub fn judge(passage: Passage, syllabus: Syllabus, week: WeekNumber) -> Judgment {
   // Both of the divisions that are shown rejoin into the passage.
-  claim division.rejoined(result.division) == passage.written.bytes
-  claim if result.alternative is some(other) { division.rejoined(other) == passage.written.bytes }
+  claim rejoined(result.division) == passage.written.bytes
+  claim if result.alternative is some(other) { rejoined(other) == passage.written.bytes }
 
   // One untaught word in any of the best divisions is enough for a mark, and each is named.
   claim (result.verdict is :known)
-    == every candidate in passage.candidates { needs_no_mark(candidate.piece, syllabus, week) }
+    == every candidate in passage.candidates { are_known(candidate.pieces, syllabus, week) }
   claim every candidate in passage.candidates {
-    needs_no_mark(candidate.piece, syllabus, week)
-      or result.untaught_words.has(candidate.piece.word)
+    every piece in candidate.pieces {
+      needs_no_mark(piece, syllabus, week) or result.untaught_words.has(piece.word)
+    }
   }
 
   // No other word is named.
   claim every word in result.untaught_words {
     any candidate in passage.candidates {
-      candidate.piece.word == word and not needs_no_mark(candidate.piece, syllabus, week)
+      any piece in candidate.pieces {
+        piece.word == word and not needs_no_mark(piece, syllabus, week)
+      }
     }
   }
 
@@ -117,11 +121,7 @@ pub fn judge(passage: Passage, syllabus: Syllabus, week: WeekNumber) -> Judgment
       and other != result.division
   }
 
-  var untaught_words = Set<Text>()
-  for candidate in passage.candidates {
-    if is_untaught(candidate.piece, syllabus, week) { untaught_words.add(candidate.piece.word) }
-  }
-
+  untaught_words = passage.words_where(piece => is_untaught(piece, syllabus, week))
   proof untaught_candidate_is_in_a_division(passage, syllabus, week)
   easiest = easiest_division(passage, syllabus, week)
   var hardest: List<Piece>? = none

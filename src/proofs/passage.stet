@@ -10,10 +10,8 @@ spec fn are_sorted(candidates: [Candidate]) -> Bool {
 // Each candidate starts where another ends and ends where another starts, but for the two edges.
 spec fn are_linked(candidates: [Candidate], size: Int) -> Bool {
   every candidate in candidates {
-    end = candidate.start + candidate.piece.written.size
-    (candidate.start == 0
-        or any other in candidates { other.start + other.piece.written.size == candidate.start })
-      and (end == size or any other in candidates { other.start == end })
+    (candidate.start == 0 or any other in candidates { other.end == candidate.start })
+      and (candidate.end == size or any other in candidates { other.start == candidate.end })
   }
 }
 
@@ -47,9 +45,7 @@ proof fn steps_are_linked(
   prove every at in first + 1..end {
     if not best[at].is_empty() {
       (any other in candidates { other.start == glyphs[at].start - offset })
-        and any other in candidates {
-          other.start + other.piece.written.size == glyphs[at].start - offset
-        }
+        and any other in candidates { other.end == glyphs[at].start - offset }
     }
   } by {
     prove has_candidate(
@@ -61,31 +57,24 @@ proof fn steps_are_linked(
   }
 
   prove every candidate in candidates {
-    has_step(
-      glyphs,
-      best,
-      first,
-      end,
-      candidate.start + offset,
-      candidate.start + candidate.piece.written.size + offset,
-    )
+    has_step(glyphs, best, first, end, candidate.start + offset, candidate.end + offset)
   }
 }
 
-proof fn runs_join(
-  candidates: [Candidate],
-  start: Int,
-  middle: Int,
-  end: Int,
-  left: [Piece],
-  right: [Piece],
-) {
-  require is_run(candidates, start, middle, left), is_run(candidates, middle, end, right)
-  claim is_run(candidates, start, end, left + right)
-  decreases left.size
+// Returns the candidate that a run begins with.
+spec fn first_of_run(candidates: [Candidate], start: Int, end: Int, pieces: [Piece]) -> Candidate? {
+  candidates.first_where(it => {
+    begins(it, start, pieces) and is_run(candidates, it.end, end, pieces[it.pieces.size..])
+  })
+}
 
-  if left.size > 0 {
-    runs_join(candidates, start + left[0].written.size, middle, end, left[1..], right)
+proof fn run_extends(candidates: [Candidate], start: Int, pieces: [Piece], last: Candidate) {
+  require candidates.has(last), last.pieces.size > 0, is_run(candidates, start, last.start, pieces)
+  claim is_run(candidates, start, last.end, pieces + last.pieces)
+  decreases pieces.size
+
+  if first_of_run(candidates, start, last.start, pieces) is some(first) {
+    run_extends(candidates, first.end, pieces[first.pieces.size..], last)
   }
 }
 
@@ -99,8 +88,7 @@ proof fn score_is_lowest(
   require score_from.size == passage.written.size + 1, score_from[passage.written.size] == 0
   require 0 <= at <= passage.written.size
   require every candidate in passage.candidates {
-    score_from[candidate.start]
-      <= score(candidate.piece) + score_from[candidate.start + candidate.piece.written.size]
+    score_from[candidate.start] <= candidate.pieces.sum(score) + score_from[candidate.end]
   }
 
   claim if is_run(passage.candidates, at, passage.written.size, pieces) {
@@ -109,8 +97,8 @@ proof fn score_is_lowest(
 
   decreases pieces.size
 
-  if pieces.size > 0 and is_run(passage.candidates, at, passage.written.size, pieces) {
-    score_is_lowest(passage, score, score_from, at + pieces[0].written.size, pieces[1..])
+  if first_of_run(passage.candidates, at, passage.written.size, pieces) is some(first) {
+    score_is_lowest(passage, score, score_from, first.end, pieces[first.pieces.size..])
   }
 }
 
@@ -118,56 +106,50 @@ proof fn score_is_lowest(
 spec fn run_to(passage: Passage, at: Int) -> [Piece] {
   decreases at
 
-  last = passage.candidates.first_where(it => it.start + it.piece.written.size == at) else return []
-  run_to(passage, last.start) + [last.piece]
-}
-
-// Returns a run of candidates from byte `at` to the end of the passage.
-spec fn run_from(passage: Passage, at: Int) -> [Piece] {
-  decreases passage.written.size - at
-
-  first = passage.candidates.first_where(it => it.start == at) else return []
-  [first.piece] + run_from(passage, at + first.piece.written.size)
+  last = passage.candidates.first_where(it => it.end == at) else return []
+  run_to(passage, last.start) + last.pieces
 }
 
 proof fn run_to_is_a_run(passage: Passage, at: Int) {
-  require at == 0 or any it in passage.candidates { it.start + it.piece.written.size == at }
+  require at == 0 or any it in passage.candidates { it.end == at }
   claim is_run(passage.candidates, 0, at, run_to(passage, at))
   decreases at
 
-  if passage.candidates.first_where(it => it.start + it.piece.written.size == at) is some(last) {
+  if passage.candidates.first_where(it => it.end == at) is some(last) {
     run_to_is_a_run(passage, last.start)
-    runs_join(passage.candidates, 0, last.start, at, run_to(passage, last.start), [last.piece])
+    run_extends(passage.candidates, 0, run_to(passage, last.start), last)
   }
 }
 
-proof fn run_from_is_a_run(passage: Passage, at: Int) {
+// Extends a run from the start of the passage to byte `at`, on to the passage's end.
+proof fn extend_to_end(passage: Passage, at: Int, pieces: [Piece], piece: Piece) {
   require at == passage.written.size or any it in passage.candidates { it.start == at }
-  claim is_run(passage.candidates, at, passage.written.size, run_from(passage, at))
+  require is_run(passage.candidates, 0, at, pieces), pieces.has(piece)
+  claim any reading: Reading {
+    passage.divides_into(reading.pieces) and reading.pieces.has(piece)
+  }
+
   decreases passage.written.size - at
 
-  if passage.candidates.first_where(it => it.start == at) is some(first) {
-    next = at + first.piece.written.size
-    run_from_is_a_run(passage, next)
+  if passage.candidates.first_where(it => it.start == at) is some(next) {
+    run_extends(passage.candidates, 0, pieces, next)
+    extend_to_end(passage, next.end, pieces + next.pieces, piece)
+  } else {
+    whole = Reading { pieces }
+    prove passage.divides_into(whole.pieces) and whole.pieces.has(piece)
   }
 }
 
-pub proof fn candidate_is_in_a_division(passage: Passage, candidate: Candidate) {
-  require passage.candidates.has(candidate)
+pub proof fn piece_is_in_a_division(passage: Passage, candidate: Candidate, piece: Piece) {
+  require passage.candidates.has(candidate), candidate.pieces.has(piece)
   claim any reading: Reading {
-    passage.divides_into(reading.pieces) and reading.pieces.has(candidate.piece)
+    passage.divides_into(reading.pieces) and reading.pieces.has(piece)
   }
 
-  (start, end) = (candidate.start, candidate.start + candidate.piece.written.size)
-  run_to_is_a_run(passage, start)
-  run_from_is_a_run(passage, end)
-  so_far = run_to(passage, start) + [candidate.piece]
-  runs_join(passage.candidates, 0, start, end, run_to(passage, start), [candidate.piece])
-  runs_join(passage.candidates, 0, end, passage.written.size, so_far, run_from(passage, end))
-
   // The division is a run up to the candidate, the candidate, and a run on from it.
-  whole = Reading { pieces: so_far + run_from(passage, end) }
-  prove passage.divides_into(whole.pieces) and whole.pieces.has(candidate.piece)
+  run_to_is_a_run(passage, candidate.start)
+  run_extends(passage.candidates, 0, run_to(passage, candidate.start), candidate)
+  extend_to_end(passage, candidate.end, run_to(passage, candidate.start) + candidate.pieces, piece)
 }
 
 pub proof fn run_has_only_candidates(
@@ -178,19 +160,12 @@ pub proof fn run_has_only_candidates(
 ) {
   require is_run(candidates, start, end, pieces)
   claim every piece in pieces {
-    any candidate in candidates { candidate.piece == piece }
+    any candidate in candidates { candidate.pieces.has(piece) }
   }
 
   decreases pieces.size
 
-  if pieces.size > 0 {
-    run_has_only_candidates(candidates, start + pieces[0].written.size, end, pieces[1..])
+  if first_of_run(candidates, start, end, pieces) is some(first) {
+    run_has_only_candidates(candidates, first.end, end, pieces[first.pieces.size..])
   }
-}
-
-proof fn only_candidate_is_certain(passage: Passage, word: Str) {
-  require passage.candidates.size == 1
-  claim passage.always_has(word) == (passage.candidates[0].piece.word == word)
-
-  candidate_is_in_a_division(passage, passage.candidates[0])
 }
