@@ -180,3 +180,19 @@ pub fn standard_spelling(text: Str) -> Text {
 
   spelling
 }
+
+// Cuts `text` after `count` characters of its standard spelling. Ignored characters stay with the
+// one before them.
+pub fn cut_after(text: Str, count: Size) -> (Str, Str) {
+  var at = 0, kept = 0
+  for character in text.chars {
+    if not is_ignored(character) {
+      if kept == count { break }
+      kept += 1
+    }
+
+    at += character.utf8_size()
+  }
+
+  (text[..at], text[at..])
+}

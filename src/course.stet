@@ -76,7 +76,9 @@ pub fn Course.new(
   Course { plan, texts, syllabus, lexicon, phrases }
 }
 
-pub fn Course.passages(self, line: Str) -> List<Passage> { division.passages(@lexicon, line) }
+pub fn Course.passages(self, line: Str) -> List<Passage> {
+  division.passages(@lexicon, @phrases, line)
+}
 
 pub fn Course.broken_words(self, text: LessonText) -> List<BrokenWord> {
   line_break.broken_words(@lexicon, @syllabus, text.week, text.contents)

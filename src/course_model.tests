@@ -12,6 +12,7 @@ pub data Course {
   dictionary: List<Text>,
   known: List<Text> = [],
   weeks: List<Week>,
+  phrases: List<List<Text>> = [],
   max_gap: Int,
   shows_all_lines: Bool,
 }
@@ -82,6 +83,39 @@ pub fn draw(edit rng: random.Rng) -> Course {
   course
 }
 
+// Rules that most of the words that the plan doesn't list are phrases, and teaches many of their
+// parts. A part may become a phrase in its turn, and the dictionary lacks a few of the phrases.
+pub fn Course.draw_phrases(edit self, edit rng: random.Rng) {
+  @leave_out_words(edit rng)
+  var waiting = Set.of(@dictionary + ["西东", "东西南"]).keys().filter(it => it != "北京")
+  while waiting.pop() is some(word) {
+    if @first_week(word) is not none or model.is_phrase(@phrases, word) { continue }
+    if rng.below(4) == 0 { continue }
+
+    parts = rng.choice(model.all_cuts("", word).filter(it => it.size > 1)) else continue
+    @phrases.push(parts)
+    for part in parts {
+      if part.char_count() > 1 { @dictionary.push_unique(part) }
+      if rng.below(2) == 0 and not model.is_phrase(@phrases, part) {
+        @weeks[rng.below(@weeks.size)].words.push(part)
+      }
+
+      waiting.push(part)
+    }
+  }
+}
+
+// Moves half of the plan's longer words to the dictionary.
+pub fn Course.leave_out_words(edit self, edit rng: random.Rng) {
+  for word in Set.of(@taught_by(@weeks.size)) {
+    if word.char_count() == 1 or rng.below(2) == 0 { continue }
+
+    @dictionary.push_unique(word)
+    @known.retain(it => it != word)
+    for edit week in @weeks { week.words.retain(it => it != word) }
+  }
+}
+
 fn file_name(week: Int, index: Int) -> Text { "text-{week}-{index}.txt" }
 
 // All that Unicode says must end a line.
@@ -140,6 +174,12 @@ pub fn Course.files(self, edit rng: random.Rng) -> List<(Text, Text)> {
     }
   }
 
+  for parts in @phrases {
+    for _ in 0..1 + rng.below(2) {
+      plan.insert(rng.below(plan.size + 1), "phrase: {parts.join(["+", "＋"][rng.below(2)])}")
+    }
+  }
+
   var entries = @dictionary.map(word => draw_entry(edit rng, word))
   for _ in 0..rng.below(3) {
     entries.insert(rng.below(entries.size + 1), draw_saying(edit rng))
@@ -170,10 +210,10 @@ fn Course.listed(self) -> List<Text> {
   listed
 }
 
-// Returns the best divisions of each of a line's passages, those with shorter words first.
+// Returns what each of a line's passages may be read as, those with shorter words first.
 fn Course.divide(self, line: Str) -> List<List<List<Text>>> {
   listed = @listed()
-  model.passages(listed, line).map(passage => model.best_divisions(listed, passage))
+  model.passages(listed, line).map(passage => model.readings(listed, @phrases, passage))
 }
 
 fn Course.word_note(self, word: Str, week: Int) -> Text {

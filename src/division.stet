@@ -2,16 +2,19 @@
 // among those, the fewest unlisted characters.
 //
 // There can be exponentially many, so they're never listed. The text is cut wherever they all cut
-// it, and each passage between two cuts keeps the pieces that any of them uses.
+// it, and each passage between two cuts keeps the pieces that any of them uses. Only then is a
+// phrase replaced by its parts, so a ruling can't change which divisions are best.
 
 part proofs/division, proofs/passage
 
 import ./best_division { Division, divides, is_best, is_unlisted, may_be_piece, unlisted_count }
 import ./characters { Glyph, is_inside_run, spelled }
 import ./lexicon { Lexicon }
+import ./phrases { Phrases }
 import ./piece { Piece, rejoined }
 
 // A stretch of a passage that a best division leaves whole, in bytes, and the pieces it's read as.
+// A phrase's parts stay in one candidate, so no division can take some of them without the rest.
 pub data Candidate { start: Size, end: Size, pieces: List<Piece> }
 
 // `candidates` are sorted by where they start, and then by size. Each is part of a best division,
@@ -68,6 +71,7 @@ pub spec fn Passage.always_has(self, word: Str) -> Bool {
   }
 }
 
+// Its divisions may still come out the same, once their phrases are read.
 pub fn Passage.is_ambiguous(self) -> Bool { @candidates.size > 1 }
 
 // Returns the words of all of the divisions' wanted pieces, by where they start and then by size.
@@ -227,7 +231,14 @@ fn drop_unreached(edit best: List<List<Step>>) {
 }
 
 // Returns the passage that has the steps from glyphs `first..end`.
-fn passage_of(text: Str, glyphs: [Glyph], best: [List<Step>], first: Size, end: Size) -> Passage {
+fn passage_of(
+  phrases: Phrases,
+  text: Str,
+  glyphs: [Glyph],
+  best: [List<Step>],
+  first: Size,
+  end: Size,
+) -> Passage {
   proved require first < end <= glyphs.size
     and best.size == glyphs.size
     and characters.fill(glyphs, text.size)
@@ -269,7 +280,7 @@ fn passage_of(text: Str, glyphs: [Glyph], best: [List<Step>], first: Size, end: 
         and every candidate in candidates { candidate.start <= start - offset }
 
       stop = glyphs[step.next - 1].end
-      pieces: List<Piece> = [Piece(text[start..stop])]
+      pieces = phrases.read(Piece(text[start..stop]))
       candidates.push(Candidate { start: start - offset, end: stop - offset, pieces })
     }
   }
@@ -279,7 +290,7 @@ fn passage_of(text: Str, glyphs: [Glyph], best: [List<Step>], first: Size, end: 
 }
 
 // Cuts the text wherever all of its best divisions do.
-fn cut(text: Str, glyphs: [Glyph], best: [List<Step>]) -> List<Passage> {
+fn cut(phrases: Phrases, text: Str, glyphs: [Glyph], best: [List<Step>]) -> List<Passage> {
   proved require best.size == glyphs.size and are_connected(best)
   proved require characters.fill(glyphs, text.size)
   claim result.flat_map(passage => passage.written.bytes) == text.bytes
@@ -307,7 +318,7 @@ fn cut(text: Str, glyphs: [Glyph], best: [List<Step>]) -> List<Passage> {
 
     // No piece goes past this glyph, so every best division cuts after it.
     if furthest == at + 1 {
-      found.push(passage_of(text, glyphs, best, first, at + 1))
+      found.push(passage_of(phrases, text, glyphs, best, first, at + 1))
       first = at + 1
     }
   }
@@ -339,7 +350,7 @@ pub spec fn uses_piece(glyphs: [Glyph], at: Int, ends: [Int], start: Int, end: I
       or uses_piece(glyphs, next, ends[1..], start, end))
 }
 
-pub fn passages(lexicon: Lexicon, text: Str) -> List<Passage> {
+pub fn passages(lexicon: Lexicon, phrases: Phrases, text: Str) -> List<Passage> {
   claim result.flat_map(passage => passage.written.bytes) == text.bytes
 
   // The divisions that can be made from the candidates are exactly the best ones.
@@ -371,7 +382,7 @@ pub fn passages(lexicon: Lexicon, text: Str) -> List<Passage> {
   glyphs = characters.glyphs(text)
   var best = best_steps(lexicon, glyphs.map(glyph => glyph.standard))
   drop_unreached(edit best)
-  found = cut(text, glyphs, best)
+  found = cut(phrases, text, glyphs, best)
   prove every division: Division {
     is_offered(found, glyphs, 0, division.ends) == follows(best, 0, division.ends)
   } by {

@@ -11,7 +11,7 @@ fn lexicon_of(words: [Text]) -> Lexicon {
 
 // Returns two best divisions of `text`, which differ in each passage that has more than one.
 fn divided(words: Str, text: Str) -> (Text, Text) {
-  found = passages(lexicon_of(words.words().map(word => "{word}")), text)
+  found = passages(lexicon_of(words.words().map(word => "{word}")), Phrases.empty(), text)
   (divided_by(found, :longest_first), divided_by(found, :shortest_first))
 }
 
@@ -63,7 +63,7 @@ test "only a space, or a character that takes up room, keeps two words apart" {
       takes_no_room = unicode.is_default_ignorable(between)
         or unicode.category(between) is :control | :format | :nonspacing_mark | :enclosing_mark
         or is_hangul_ending
-      is_whole = passages(lexicon, "东{between}西").size == 1
+      is_whole = passages(lexicon, Phrases.empty(), "东{between}西").size == 1
       if is_whole != (takes_no_room and not between.is_space()) { misjudged.push(between) }
     }
   }
@@ -83,7 +83,9 @@ test "a word may begin or end between any two characters but two digits or two l
       is_run = [digits, letters].any(kind => kind.contains("{edge}") and kind.contains("{other}"))
       for beside in ["{other}", "{full_width}", "{other}\u{200b}"] {
         for text in ["{beside}{edge}月", "月{edge}{beside}"] {
-          if passages(lexicon, text).size != if is_run { 3 } else { 2 } { misjudged.push(text) }
+          if passages(lexicon, Phrases.empty(), text).size != if is_run { 3 } else { 2 } {
+            misjudged.push(text)
+          }
         }
       }
     }
@@ -94,13 +96,13 @@ test "a word may begin or end between any two characters but two digits or two l
 
 test "any text rejoins" (before: Text, letters: model.Letters, after: Text, tie_break: TieBreak) {
   text = before + model.spell(letters) + after
-  pieces = passages(lexicon_of(["东西", "西南", "T南"]), text)
+  pieces = passages(lexicon_of(["东西", "西南", "T南"]), Phrases.empty(), text)
     .flat_map(passage => passage.lowest_scoring(tie_break, _ => 0))
   expect pieces.map(piece => piece.written).join("") == text
 }
 
 fn expect_model_agrees(listed: [Text], text: Str) {
-  helpers.expect_best_divisions(passages(lexicon_of(listed), text), listed, text)
+  helpers.expect_best_divisions(passages(lexicon_of(listed), Phrases.empty(), text), listed, text)
 }
 
 test "the passages hold exactly the model's best divisions" (

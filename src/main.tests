@@ -408,10 +408,104 @@ test "a bad phrase is refused, with its line and the reason" with scenarios {
   })
 }
 
+test "a phrase is read as its parts, and is a use of each" with scenarios {
+  with_course(() => {
+    write_course(
+      "known: 我 买 东 西\nphrase: 不+是 看+书  # plain enough\n"
+        + "week:\nwords: 不 是 看\ntext: a.txt\nweek:\nwords: 书\ntext: b.txt\n",
+      "不是\n看书\n东西\n",
+      "我看书。\n",
+      "不是我看书。\n我买东西。\n",
+    )
+    expect run_command("c --all") == CommandResult {
+      exit_code: 1,
+      stdout: """
+        Week 1
+          a.txt:1: 我|[看|书]。
+            书: early, taught in week 2; unfamiliar character 书
+
+        Week 2
+          b.txt:1: 不|是|我|看|书。
+          b.txt:2: 我|买|[东西]。
+            东西: never taught; new combination of familiar characters
+
+        Passages: 2 untaught, 0 uncertain.
+        Taught words: 0 never used again, 0 too long without review.
+
+        """,
+    }
+  })
+}
+
+test "a part may be a phrase, and a phrase teaches nothing and lists no word" with scenarios {
+  with_course(() => {
+    write_course(
+      "known: 二 五 喝 大 学\nweek:\nphrase: 二十＋五，二+十、喝+茶\ntext: a.txt\n"
+        + "week:\nwords: 十\ntext: b.txt\nphrase: 二+十 大+学\n",
+      "二十五\n二十\n喝茶\n",
+      "二十五\n喝茶\n大学\n",
+      "二十五\n",
+    )
+    expect run_command("c --all") == CommandResult {
+      exit_code: 1,
+      stdout: """
+        Week 1
+          a.txt:1: [二|十|五]
+            十: early, taught in week 2; unfamiliar character 十
+          a.txt:2: [喝|茶]
+            茶: never taught; unfamiliar character 茶
+          a.txt:3: 大|学
+
+        Week 2
+          b.txt:1: 二|十|五
+
+        Passages: 2 untaught, 0 uncertain.
+        Taught words: 0 never used again, 0 too long without review.
+
+        """,
+    }
+  })
+}
+
+test "divisions that come out the same count as one, and others still disagree" with scenarios {
+  with_course(() => {
+    write_course(
+      "known: 四 二\nphrase: 这+个 四+十 十+二\n"
+        + "week:\nwords: 这 个 人\ntext: a.txt\nweek:\nwords: 十\ntext: b.txt\n",
+      "这个\n个人\n四十\n十二\n",
+      "四十二\n",
+      "这个人\n四十二\n",
+    )
+    expect run_command("c --all") == CommandResult {
+      exit_code: 1,
+      stdout: """
+        Week 1
+          a.txt:1: [四|十|二]
+            十: early, taught in week 2; unfamiliar character 十
+
+        Week 2
+          b.txt:1: [?这|个|人]
+            uncertain: known as 这|个|人, but not as 这|个人
+              个人: never taught; new combination of familiar characters
+          b.txt:2: 四|十|二
+
+        Never used again
+          个: taught in week 1 (possibly used in week 2, where the text divides more than one way)
+          人: taught in week 1 (possibly used in week 2, where the text divides more than one way)
+
+        Passages: 1 untaught, 1 uncertain.
+        Taught words: 2 never used again, 0 too long without review.
+
+        """,
+    }
+  })
+}
+
 // Runs the command on a drawn course, and returns what the model counted in it.
-fn expect_model_agrees(seed: u64) -> course_model.Counts {
+fn expect_model_agrees(seed: u64, has_phrases: Bool = false) -> course_model.Counts {
   var rng = random.new(seed)
-  drawn = course_model.draw(edit rng)
+  var drawn = course_model.draw(edit rng)
+  if has_phrases { drawn.draw_phrases(edit rng) }
   for (name, contents) in drawn.files(edit rng) { write_file("c/{name}", contents) }
 
   expected = drawn.outcome()
@@ -427,6 +521,10 @@ fn expect_model_agrees(seed: u64) -> course_model.Counts {
 
 test "a drawn course gets the model's report and exit code" (seed: u64) with scenarios {
   with_course(() => { _ = expect_model_agrees(seed) })
+}
+
+test "so does a drawn course with phrases" (seed: u64) with scenarios {
+  with_course(() => { _ = expect_model_agrees(seed, has_phrases: true) })
 }
 
 // The exit code only shows that a kind of finding counts if a course has no other kind.

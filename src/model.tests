@@ -92,6 +92,42 @@ pub fn passages(listed: [Text], text: Str) -> List<Text> {
   found
 }
 
+// Each of `phrases` is a list of parts.
+pub fn is_phrase(phrases: [List<Text>], word: Str) -> Bool {
+  phrases.any(parts => parts.join("") == word)
+}
+
+fn with_parts(phrases: [List<Text>], division: [Text]) -> List<Text> {
+  var words = copy division
+  while words.find_where(word => is_phrase(phrases, word)) is some(at) {
+    parts = phrases.first_where(it => it.join("") == words[at]) else never
+    words = words[..at] + parts + words[at + 1..]
+  }
+
+  words
+}
+
+// Returns what the best divisions come out as, once each, and those with shorter words first.
+pub fn readings(listed: [Text], phrases: [List<Text>], text: Str) -> List<List<Text>> {
+  Set.of(best_divisions(listed, text).map(division => with_parts(phrases, division)))
+    .keys()
+    .sorted_by(division => cuts(division))
+}
+
+// Returns every way to cut `word`, which follows `before`, into parts that have Chinese.
+pub fn all_cuts(before: Str, word: Str) -> List<List<Text>> {
+  if word.is_empty() { return [[]] }
+
+  var found = List<List<Text>>()
+  for size in 1..=word.char_count() {
+    first: Text = word.first_chars(size)
+    if not has_chinese(first) or run_together(before, first) { continue }
+    for rest in all_cuts(first, word[first.size..]) { found.push([first] + rest) }
+  }
+
+  found
+}
+
 pub fn untaught_words(taught: [Text], division: [Text]) -> List<Text> {
   division.filter(piece => has_chinese(piece) and not taught.has(piece))
 }

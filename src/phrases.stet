@@ -1,5 +1,7 @@
 // The dictionary's entries that the teacher has ruled to be only phrases, such as 看书.
 
+import ./characters
+import ./piece { Piece }
 import ./plan { Mistake, Phrase, PhraseFault, Plan, Problem }
 import ./syllabus { Syllabus }
 
@@ -38,4 +40,17 @@ pub fn Phrases.new(plan: Plan, dictionary: Set<Text>) -> Phrases {
   }
 
   phrases
+}
+
+// Replaces a phrase with its parts, and any of those that's a phrase with its own.
+pub fn Phrases.read(self, take piece: Piece) -> List<Piece> {
+  parts = @parts_by_whole.get(piece.word) else return [piece]
+  var pieces = List<Piece>(), rest: Str = piece.written
+  for part in parts {
+    (written, after) = characters.cut_after(rest, part.char_count())
+    pieces.append(@read(Piece(written)))
+    rest = after
+  }
+
+  pieces
 }

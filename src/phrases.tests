@@ -31,3 +31,18 @@ test "a phrase that the dictionary lacks is checked like any other" {
   expect mistake_in("phrase: 大+学") == none
   expect mistake_in(each("phrase: 大+学生", "known: 大学\nphrase: 大+学")) != none
 }
+
+fn read_as(written: Str) -> Text {
+  phrases = Phrases(plan.parse("phrase: 二十+五 二+十 T恤+衫\nknown: T恤\nweek:"), dictionary)
+  phrases.read(Piece(written)).map(piece => piece.written).join("|")
+}
+
+test "a phrase is read as its parts, and so is a part that's a phrase" {
+  expect read_as("二十五") == "二|十|五"
+  expect read_as("你好") == "你好"
+}
+
+test "the parts are kept as they're written" {
+  expect read_as("⼆\u{323}十\u{200b}\u{200b}五\u{323}") == "⼆\u{323}|十\u{200b}\u{200b}|五\u{323}"
+  expect read_as("Ｔ\u{200b}恤衫") == "Ｔ\u{200b}恤|衫"
+}

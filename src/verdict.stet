@@ -112,13 +112,14 @@ pub fn judge(passage: Passage, syllabus: Syllabus, week: WeekNumber) -> Judgment
 
   // What's shown are best divisions. If they disagree, the first is known and the second isn't.
   claim passage.divides_into(result.division)
-  claim if result.alternative is some(other) { passage.divides_into(other) }
+  claim if result.alternative is some(other) {
+    passage.divides_into(other) and other != result.division
+  }
+
   claim (result.verdict is not :untaught)
     == every piece in result.division { needs_no_mark(piece, syllabus, week) }
   claim if result.verdict is :uncertain {
-    result.alternative is some(other)
-      and not are_known(other, syllabus, week)
-      and other != result.division
+    result.alternative is some(other) and not are_known(other, syllabus, week)
   }
 
   untaught_words = passage.words_where(piece => is_untaught(piece, syllabus, week))
@@ -126,6 +127,9 @@ pub fn judge(passage: Passage, syllabus: Syllabus, week: WeekNumber) -> Judgment
   easiest = easiest_division(passage, syllabus, week)
   var hardest: List<Piece>? = none
   if passage.is_ambiguous() { hardest = hardest_division(passage, syllabus, week) }
+
+  // Divisions that come out the same count as one.
+  if hardest == easiest { hardest = none }
 
   verdict: Verdict = if untaught_words.is_empty() {
     :known

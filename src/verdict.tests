@@ -1,14 +1,26 @@
 import random
 import ./lexicon { Lexicon }
 import ./model
-import ./plan { Plan, Week }
+import ./phrases { Phrases }
+import ./plan { Phrase, Plan, Week }
 
 // Judges each passage of `text` in the first week.
-fn judge_text(listed: [Text], taught: [Text], text: Str) -> List<Judgment> {
+fn judge_text(
+  listed: [Text],
+  taught: [Text],
+  text: Str,
+  ruled: [List<Text>] = [],
+) -> List<Judgment> {
   var lexicon = Lexicon.new()
   for word in listed { lexicon.add(word) }
-  syllabus = Syllabus(Plan { weeks: [Week { title: "", words: taught }] })
-  division.passages(lexicon, text).map(passage => judge(passage, syllabus, 1))
+  plan = Plan {
+    weeks: [Week { title: "", words: taught }],
+    phrases: ruled.map(parts => Phrase { line_number: 1, parts }),
+  }
+
+  syllabus = Syllabus(plan)
+  passages = division.passages(lexicon, Phrases(plan, Set.of(listed)), text)
+  passages.map(passage => judge(passage, syllabus, 1))
 }
 
 fn words_of(pieces: [Piece]) -> List<Text> { pieces.map(piece => piece.word) }
@@ -38,12 +50,12 @@ test "divisions that agree aren't uncertain" {
   expect describe(["研究", "命"], "研究生命") == ["untaught 研究生|命 or 研究|生命"]
 }
 
-fn expect_model_agrees(listed: [Text], taught: [Text], text: Str) {
+fn expect_model_agrees(listed: [Text], taught: [Text], text: Str, ruled: [List<Text>] = []) {
   passages = model.passages(listed, text)
-  judgments = judge_text(listed, taught, text)
+  judgments = judge_text(listed, taught, text, ruled)
   expect judgments.size == passages.size
   for at, judgment in judgments {
-    divisions = model.best_divisions(listed, passages[at])
+    divisions = model.readings(listed, ruled, passages[at])
     counts = divisions.map(one => model.untaught_words(taught, one).size)
     expect (judgment.verdict is :known) == counts.all(count => count == 0)
     expect (judgment.verdict is :untaught) == counts.all(count => count > 0)
@@ -52,11 +64,13 @@ fn expect_model_agrees(listed: [Text], taught: [Text], text: Str) {
 
     shown = words_of(judgment.division)
     expect divisions.has(shown) and counts.min() == model.untaught_words(taught, shown).size
+    expect counts.find_last_where(count => count == counts.min()) == divisions.find(shown)
     expect (judgment.alternative is none) == (divisions.size == 1)
     if judgment.alternative is some(pieces) {
       other = words_of(pieces)
       expect other != shown
       expect divisions.has(other) and counts.max() == model.untaught_words(taught, other).size
+      expect counts.find_where(count => count == counts.max()) == divisions.find(other)
     }
   }
 }
@@ -90,6 +104,36 @@ test "verdicts agree with the model for every choice of overlapping words" {
 
     for text in ["东西东西东", "西东西东西", "东东东西东西东"] {
       expect_model_agrees(listed, taught, text)
+    }
+  }
+}
+
+// 东|西|南|北 is known, but would take 西 from one phrase and 南 from the other.
+test "a division takes all of a phrase's parts, or none" {
+  listed: List<Text> = ["东", "北", "东西", "南北", "东西南", "西南北"]
+  ruled: List<List<Text>> = [["东西", "南"], ["西", "南北"]]
+  [judgment] = judge_text(listed, ["东", "西", "南", "北"], "东西南北", ruled) else never
+  expect judgment.verdict == :untaught
+}
+
+// Each word is missing, listed, taught, or a phrase that's cut in one of its ways.
+test "verdicts agree with the model for drawn rulings on overlapping words" (seed: u64) {
+  var rng = random.new(seed)
+  for _ in 0..10 {
+    var listed = List<Text>(), taught = List<Text>(), ruled = List<List<Text>>()
+    for word in ["东", "西", "东西", "西东", "东东", "东西东", "西东西", "东东西", "东西东西"] {
+      state = rng.below(5)
+      if state >= 1 { listed.push(word) }
+      if state == 2 { taught.push(word) }
+      cuts = model.all_cuts("", word).filter(parts => {
+        parts.size > 1 and parts.all(part => part.char_count() == 1 or listed.has(part))
+      })
+
+      if state >= 3 and rng.choice(cuts) is some(parts) { ruled.push(parts) }
+    }
+
+    for text in ["东西东西东", "西东西东西", "东东东西东西东"] {
+      expect_model_agrees(listed, taught, text, ruled)
     }
   }
 }
