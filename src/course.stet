@@ -81,5 +81,5 @@ pub fn Course.passages(self, line: Str) -> List<Passage> {
 }
 
 pub fn Course.broken_words(self, text: LessonText) -> List<BrokenWord> {
-  line_break.broken_words(@lexicon, @syllabus, text.week, text.contents)
+  line_break.broken_words(@lexicon, @phrases, @syllabus, text.week, text.contents)
 }

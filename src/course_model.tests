@@ -341,10 +341,11 @@ fn Course.review_sections(self, edit counts: Counts) -> Text {
 }
 
 fn Course.break_warnings(self, week: Int) -> Text {
+  words = @listed().filter(word => not model.is_phrase(@phrases, word))
   var warnings = ""
   for index, lines in @weeks[week - 1].texts {
     for at in 1..lines.size {
-      word = model.broken_word(@listed(), @taught_by(week), lines[at - 1], lines[at]) else continue
+      word = model.broken_word(words, @taught_by(week), lines[at - 1], lines[at]) else continue
       warnings.add("untaught: warning: {file_name(week, index)}:{at}: ")
       warnings.add("{word} may be broken across lines, and isn't known in week {week}\n")
     }

@@ -2,6 +2,7 @@
 
 import ./characters
 import ./lexicon { Lexicon }
+import ./phrases { Phrases }
 import ./syllabus { Syllabus, WeekNumber }
 
 // `line_number` is that of the line where the word starts.
@@ -21,10 +22,11 @@ fn Break.new(line: [Char], next_line: [Char]) -> Break {
   Break { joined: line[..at] + next_line, at }
 }
 
-// `start..end` has a listed word that crosses the break, and isn't known in `week`.
+// `start..end` has a listed word that crosses the break, isn't a phrase, and isn't known in `week`.
 spec fn Break.hides(
   self,
   lexicon: Lexicon,
+  phrases: Phrases,
   syllabus: Syllabus,
   week: WeekNumber,
   start: Int,
@@ -32,6 +34,7 @@ spec fn Break.hides(
 ) -> Bool {
   start < @at < end
     and lexicon.has_word_at(@joined, start, end)
+    and not phrases.has(Text.from_chars(@joined[start..end]))
     and not syllabus.knows(Text.from_chars(@joined[start..end]), week)
 }
 
@@ -40,18 +43,26 @@ spec fn ranks_as_high(start: Int, end: Int, from: Int, to: Int) -> Bool {
   end - start > to - from or (end - start == to - from and start <= from)
 }
 
-fn Break.hidden_word(self, lexicon: Lexicon, syllabus: Syllabus, week: WeekNumber) -> Text? {
+fn Break.hidden_word(
+  self,
+  lexicon: Lexicon,
+  phrases: Phrases,
+  syllabus: Syllabus,
+  week: WeekNumber,
+) -> Text? {
   claim every start: Int, end: Int {
-    if @hides(lexicon, syllabus, week, start, end) { result is not none }
+    if @hides(lexicon, phrases, syllabus, week, start, end) { result is not none }
   }
 
   // It's the longest of the words that the break hides, and of those, the first.
   claim if result is some(word) {
     any start: Int, end: Int {
-      @hides(lexicon, syllabus, week, start, end)
+      @hides(lexicon, phrases, syllabus, week, start, end)
         and word == Text.from_chars(@joined[start..end])
         and every from: Int, to: Int {
-          if @hides(lexicon, syllabus, week, from, to) { ranks_as_high(start, end, from, to) }
+          if @hides(lexicon, phrases, syllabus, week, from, to) {
+            ranks_as_high(start, end, from, to)
+          }
         }
     }
   }
@@ -60,7 +71,7 @@ fn Break.hidden_word(self, lexicon: Lexicon, syllabus: Syllabus, week: WeekNumbe
   for start in 0..@at {
     // No word that's been passed beats the best so far, which is empty until one is found.
     invariant every from: Int, to: Int {
-      if from < start and @hides(lexicon, syllabus, week, from, to) {
+      if from < start and @hides(lexicon, phrases, syllabus, week, from, to) {
         ranks_as_high(best_start, best_end, from, to)
       }
     }
@@ -68,16 +79,17 @@ fn Break.hidden_word(self, lexicon: Lexicon, syllabus: Syllabus, week: WeekNumbe
     ends = lexicon.word_ends(@joined, start)
     for index, end in ends {
       invariant (best_start == 0 and best_end == 0)
-        or (best_start <= start and @hides(lexicon, syllabus, week, best_start, best_end))
+        or (best_start <= start and @hides(lexicon, phrases, syllabus, week, best_start, best_end))
       invariant every from: Int, to: Int {
         if (from < start or (from == start and any done in ends[..index] { done == to }))
-            and @hides(lexicon, syllabus, week, from, to) {
+            and @hides(lexicon, phrases, syllabus, week, from, to) {
           ranks_as_high(best_start, best_end, from, to)
         }
       }
 
       if end <= @at or end - start <= best_end - best_start { continue }
-      if syllabus.knows(Text.from_chars(@joined[start..end]), week) { continue }
+      word = Text.from_chars(@joined[start..end])
+      if phrases.has(word) or syllabus.knows(word, week) { continue }
       best_start = start
       best_end = end
     }
@@ -92,6 +104,7 @@ fn standard_lines(text: Str) -> List<List<Char>> {
 
 pub fn broken_words(
   lexicon: Lexicon,
+  phrases: Phrases,
   syllabus: Syllabus,
   week: WeekNumber,
   text: Str,
@@ -101,7 +114,8 @@ pub fn broken_words(
   // No break hides an untaught word without being reported.
   claim every number in 1..spelled.size {
     every start: Int, end: Int {
-      if Break(spelled[number - 1], spelled[number]).hides(lexicon, syllabus, week, start, end) {
+      if Break(spelled[number - 1], spelled[number])
+          .hides(lexicon, phrases, syllabus, week, start, end) {
         any broken in result { broken.line_number == number }
       }
     }
@@ -111,7 +125,7 @@ pub fn broken_words(
   claim every broken in result {
     number = broken.line_number
     1 <= number < spelled.size
-      and Break(spelled[number - 1], spelled[number]).hidden_word(lexicon, syllabus, week)
+      and Break(spelled[number - 1], spelled[number]).hidden_word(lexicon, phrases, syllabus, week)
         == broken.word
   }
 
@@ -121,7 +135,7 @@ pub fn broken_words(
   var found = List<BrokenWord>()
   for line_number in 1..lines.size {
     line_break = Break(lines[line_number - 1], lines[line_number])
-    word = line_break.hidden_word(lexicon, syllabus, week) else continue
+    word = line_break.hidden_word(lexicon, phrases, syllabus, week) else continue
     found.push(BrokenWord { line_number, word })
   }
 

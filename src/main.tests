@@ -501,6 +501,32 @@ test "divisions that come out the same count as one, and others still disagree" 
   })
 }
 
+test "a phrase that's broken across lines gets no warning, but its part does" with scenarios {
+  with_course(() => {
+    write_course(
+      "known: 我 不 想 要 买 东 西\nphrase: 不+想 买+东西\nweek:\ntext: a.txt\n",
+      "不想\n想要\n买东西\n东西\n",
+      "我不想要。\n我买东西。\n我买东\n西。\n{each("", "我不\n想。\n")}",
+    )
+    expect run_command("c") == CommandResult {
+      exit_code: 1,
+      stdout: """
+        Week 1
+          a.txt:1: 我|[?不|想|要]。
+            uncertain: known as 不|想|要, but not as 不|想要
+              想要: never taught; new combination of familiar characters
+          a.txt:2: 我|[买|东西]。
+            东西: never taught; new combination of familiar characters
+
+        Passages: 1 untaught, 1 uncertain.
+        Taught words: 0 never used again, 0 too long without review.
+
+        """,
+      stderr: break_warning("a.txt:3", "东西", 1),
+    }
+  })
+}
+
 // Runs the command on a drawn course, and returns what the model counted in it.
 fn expect_model_agrees(seed: u64, has_phrases: Bool = false) -> course_model.Counts {
   var rng = random.new(seed)
