@@ -374,3 +374,32 @@ pub fn Course.outcome(self) -> Outcome {
   report.add("{counts.overdue} too long without review.\n")
   Outcome { report, warnings, counts, exit_code: if counts == Counts {} { 0 } else { 1 } }
 }
+
+// Returns the place of each text line in `report`, with each word that its notes call never taught.
+fn never_taught_notes(report: Str) -> List<(Text, Text)> {
+  var notes = List<(Text, Text)>(), place = ""
+  for line in report.lines() {
+    if line.starts_with("  text-") { place = line.cut_text(": ").0.trim() }
+    if line.cut_text(": never taught; ") is (word, some(_)) {
+      notes.push_unique((place, word.trim()))
+    }
+  }
+
+  notes
+}
+
+// Returns what --phrases prints, which is worked out from the report's own lines.
+pub fn Course.suggestions(self) -> Text {
+  notes = never_taught_notes(@outcome().report)
+  planned = @taught_by(@weeks.size)
+  var lines = List<(Int, Text)>()
+  for word in Set.of(notes.map(((_, noted)) => noted)) {
+    ways = model.all_cuts("", word).filter(parts => parts.all(part => planned.has(part)))
+    best = ways.min_by(parts => (parts.size, parts.map(part => -part.char_count()))) else continue
+    places = notes.filter(((_, noted)) => noted == word).map(((place, _)) => place)
+    count = places.size.with_noun("line")
+    lines.push((-places.size, "# phrase: {best.join("+")}  # {count}, first at {places[0]}\n"))
+  }
+
+  lines.sorted_by(((rank, _)) => rank).map(((_, line)) => line).join("")
+}

@@ -17,6 +17,7 @@ data Options {
   dictionary: cli.File?,  // use this in place of COURSE/dictionary.txt
   max_gap: Size = 3,      // how many weeks in a row a taught word may go unused
   all: Bool,              // show how every line is divided, even if its words are all known
+  phrases: Bool,          // in place of the report, list the words that may only be phrases
 }
 
 Options is cli.Cli {
@@ -130,7 +131,12 @@ fn main() -> u8 {
 
   warn_of_broken_words(loaded)
   settings = report.Settings { max_gap: options.max_gap, shows_all_lines: options.all }
-  checked = report.check(loaded, settings)
+  checked = if options.phrases {
+    report.suggest_phrases(loaded)
+  } else {
+    report.check(loaded, settings)
+  }
+
   io.write_stdout(checked.text) catch e {
     return io.report(exit_trouble, "untaught: the report is incomplete: {e}")
   }

@@ -527,6 +527,57 @@ test "a phrase that's broken across lines gets no warning, but its part does" wi
   })
 }
 
+test "--phrases lists the candidates, with the most used first" with scenarios {
+  with_course(() => {
+    write_course(
+      "known: 我 不 是 东 西 大 学 生 大学 学生 水 二 五\nphrase: 二十+五\n"
+        + "week:\ntext: a.txt\nweek:\nwords: 们 十 不是\ntext: a.txt\ntext: b.txt\n",
+      "我们\n东西\n大学生\n水果\n二十五\n二十\n",
+      "不是水果。\n我们，我们。\n",
+      "大学生，东西\n二十五\n东西\n",
+    )
+    expect run_command("c --phrases{each("", " --all --max-gap 0")}") == CommandResult {
+      exit_code: 1,
+      stdout: """
+        # phrase: 我+们  # 2 lines, first at a.txt:2
+        # phrase: 东+西  # 2 lines, first at b.txt:1
+        # phrase: 大学+生  # 1 line, first at b.txt:1
+        # phrase: 二+十  # 1 line, first at b.txt:2
+
+        """,
+    }
+  })
+}
+
+test "--phrases prints nothing if there's no candidate, whatever else is untaught" with scenarios {
+  with_course(() => {
+    write_course(
+      "known: 不 是 水\n# phrase: 东+西  # 1 line, first at a.txt:1\n"
+        + "phrase: 不+是  # 1 line, first at a.txt:1\nweek:\ntext: a.txt\n",
+      "不是\n水果\n",
+      "不是水果。\n",
+    )
+    expect run_command("c --phrases --all") == CommandResult {}
+  })
+}
+
+test "--phrases warns and refuses as usual, and prints no control character" with scenarios {
+  with_course(() => {
+    write_file("c/plan.txt", "known: 东 西\nweek:\ntext: #\u{1b}.txt\ntext: a.txt\n")
+    write_file("c/#\u{1b}.txt", "东西\n".repeat(1000))
+    write_file("c/a.txt", "东\n西")
+    expect run_command("c --phrases") == CommandResult {
+      exit_code: 1,
+      stdout: "# phrase: 东+西  # 1000 lines, first at #\u{fffd}.txt:1\n",
+      stderr: break_warning("a.txt:1", "东西", 1),
+    }
+
+    write_file("c/plan.txt", "week:\nphrase: 东西\n")
+    expect run_command("c --phrases")
+      == refusal("plan.txt:2: the phrase \"东西\" isn't two or more Chinese words joined by +")
+  })
+}
+
 // Runs the command on a drawn course, and returns what the model counted in it.
 fn expect_model_agrees(seed: u64, has_phrases: Bool = false) -> course_model.Counts {
   var rng = random.new(seed)
@@ -571,5 +622,26 @@ test "so do courses with no findings, and with each kind by itself" with scenari
       (false, false, true, false),
       (false, false, false, true),
     ]))
+  })
+}
+
+// Writes a drawn course that has words for --phrases to find, and half of the time, some phrases.
+fn write_course_with_candidates(edit rng: random.Rng) -> course_model.Course {
+  var drawn = course_model.draw(edit rng)
+  if rng.below(2) == 0 { drawn.draw_phrases(edit rng) } else { drawn.leave_out_words(edit rng) }
+  for (name, contents) in drawn.files(edit rng) { write_file("c/{name}", contents) }
+  drawn
+}
+
+test "a drawn course gets the model's candidates" (seed: u64) with scenarios {
+  with_course(() => {
+    var rng = random.new(seed)
+    drawn = write_course_with_candidates(edit rng)
+    expected = drawn.suggestions()
+    expect run_command("c --phrases") == CommandResult {
+      exit_code: if expected.is_empty() { 0 } else { 1 },
+      stdout: expected,
+      stderr: drawn.outcome().warnings,
+    }
   })
 }

@@ -1,0 +1,78 @@
+// Finds the candidates for phrases: never-taught words that can be cut into the plan's words.
+
+import ./course { Course, LessonText }
+import ./lexicon { Lexicon }
+import ./verdict
+
+// `line_count` is how many of the report's text lines have a note on the word.
+pub data Mentions { line_count: Int = 0, first_place: Text }
+pub data Suggestion { parts: List<Text>, mentions: Mentions }
+
+// Returns the words that the report's notes on `line` call never taught, in their order.
+fn never_taught_in(course: Course, text: LessonText, line: Str) -> Set<Text> {
+  var words = Set<Text>()
+  for passage in course.passages(line) {
+    words.add_all(verdict.judge(passage, course.syllabus, text.week).untaught_words)
+  }
+
+  words.retain(word => not course.syllabus.words.has(word))
+  words
+}
+
+// The words are in the order of their first notes.
+fn never_taught_words(course: Course) -> Map<Text, Mentions> {
+  var found = Map<Text, Mentions>()
+  for text in course.texts {
+    for index, line in text.contents.lines() {
+      for word in never_taught_in(course, text, line) {
+        edit mentions = found.get_or_insert_by(word, () => {
+          Mentions { first_place: "{text.name}:{index + 1}" }
+        })
+
+        mentions.line_count += 1
+      }
+    }
+  }
+
+  found
+}
+
+// Cuts all of `word` into the fewest of the lexicon's words, with the longest first on a tie.
+fn fewest_parts(lexicon: Lexicon, word: [Char]) -> List<Text>? {
+  // For each character, how few parts the rest of the word takes, and where the first of them ends.
+  var count_from = List<Int?>.filled(word.size + 1, none)
+  var ends = List<Size?>.filled(word.size, none)
+  count_from[word.size] = 0
+  for start in reverse 0..word.size {
+    for end in lexicon.word_ends(word, start) {
+      count = 1 + (count_from[end] else continue)
+      if count_from[start] is some(fewest) and fewest < count { continue }
+      count_from[start] = count
+      ends[start] = end
+    }
+  }
+
+  var parts = List<Text>(), start: Size = 0
+  while start < word.size {
+    end = try ends[start]
+    parts.push(Text.from_chars(word[start..end]))
+    start = end
+  }
+
+  parts
+}
+
+// Those with the most lines come first, and ties stay in the order of their first notes.
+pub fn suggestions(course: Course) -> List<Suggestion> {
+  var planned = Lexicon.new()
+  for word, _ in course.syllabus.words { planned.add(word) }
+
+  var found = List<Suggestion>()
+  for word, mentions in never_taught_words(course) {
+    parts = fewest_parts(planned, word.char_list()) else continue
+    found.push(Suggestion { parts, mentions })
+  }
+
+  found.sort_by(suggestion => -suggestion.mentions.line_count)
+  found
+}
