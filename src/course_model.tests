@@ -116,6 +116,20 @@ pub fn Course.leave_out_words(edit self, edit rng: random.Rng) {
   }
 }
 
+// Adds some dictionary words that are made of the plan's words, and writes each on a line or two.
+pub fn Course.draw_compounds(edit self, edit rng: random.Rng) {
+  planned = @taught_by(@weeks.size).filter(word => word.char_count() <= 2)
+  if planned.is_empty() { return }
+
+  for _ in 0..rng.below(4) {
+    word = List.filled_by(2 + rng.below(2), _ => copy planned[rng.below(planned.size)]).join("")
+    @dictionary.push_unique(word)
+    for _ in 0..1 + rng.below(2) {
+      @weeks[rng.below(@weeks.size)].texts.push([word + ["", "东", "西南"][rng.below(3)]])
+    }
+  }
+}
+
 fn file_name(week: Int, index: Int) -> Text { "text-{week}-{index}.txt" }
 
 // All that Unicode says must end a line.

@@ -1,6 +1,6 @@
 // These tests run the real main on a simulated machine.
 import random
-import server/scenarios { CommandResult, run_command, write_file }
+import server/scenarios { CommandResult, read_file, run_command, write_file }
 import ./course_model
 
 const shopping = "week: Shopping\nwords: 东西\ntext: shop.txt\n"
@@ -629,6 +629,7 @@ test "so do courses with no findings, and with each kind by itself" with scenari
 fn write_course_with_candidates(edit rng: random.Rng) -> course_model.Course {
   var drawn = course_model.draw(edit rng)
   if rng.below(2) == 0 { drawn.draw_phrases(edit rng) } else { drawn.leave_out_words(edit rng) }
+  drawn.draw_compounds(edit rng)
   for (name, contents) in drawn.files(edit rng) { write_file("c/{name}", contents) }
   drawn
 }
@@ -643,5 +644,50 @@ test "a drawn course gets the model's candidates" (seed: u64) with scenarios {
       stdout: expected,
       stderr: drawn.outcome().warnings,
     }
+  })
+}
+
+// Returns each note on a word and each warning, without those that are about one of `ruled`.
+fn other_findings(answer: CommandResult, ruled: [Text]) -> Set<Text> {
+  var found = Set<Text>(), week = "", place = ""
+  for line in answer.stdout.lines() {
+    if line.starts_with("Week ") { week = line }
+    if line.starts_with("  text-") { place = line.cut_text(": ").0 }
+    note = line.trim()
+    if note.contains("; ") and not ruled.has(note.cut(':').0) { found.add("{week}{place} {note}") }
+  }
+
+  for warning in answer.stderr.lines() {
+    if not ruled.any(word => warning.contains(": {word} may be broken")) { found.add(warning) }
+  }
+
+  found
+}
+
+// Pastes a drawn course's candidates into its plan, and then uncomments some. Returns how many.
+fn expect_candidates_can_be_pasted(edit rng: random.Rng) -> Int {
+  _ = write_course_with_candidates(edit rng)
+  plan_text = read_file("c/plan.txt") else never
+  (checked, offered) = (run_command("c"), run_command("c --phrases"))
+  write_file("c/plan.txt", offered.stdout + plan_text + offered.stdout)
+  expect (run_command("c"), run_command("c --phrases")) == (checked, offered)
+
+  chosen = offered.stdout.lines().filter(_ => rng.below(3) > 0)
+  write_file("c/plan.txt", plan_text + chosen.map(line => "{line[1..]}\n").join(""))
+  expect run_command("c --phrases").stdout.lines()
+    == offered.stdout.lines().filter(line => not chosen.has(line))
+
+  after = run_command("c")
+  ruled = chosen.map(line => line.words().list()[2].replace("+", ""))
+  expect after.exit_code != 2
+  expect other_findings(after, []).has_all(other_findings(checked, ruled))
+  chosen.size
+}
+
+test "candidates may be pasted and uncommented, and hide no other untaught word" with scenarios {
+  with_course(() => {
+    var rng = random.new(1), ruling_count = 0
+    for _ in 0..200 { ruling_count += expect_candidates_can_be_pasted(edit rng) }
+    expect ruling_count >= 100
   })
 }

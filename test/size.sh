@@ -52,3 +52,24 @@ awk 'BEGIN {
 expect_summary wrapped "Passages: 0 untaught, 0 uncertain." 2> warnings
 count=$(grep -c '东西 may be broken across lines' warnings)
 [ "$count" = 100000 ] || { echo "wrapped: $count warnings"; exit 1; }
+
+# The first course again, with 100,000 rulings, and with 东西 left for --phrases to find.
+mv long ruled
+grep -v 东西 ruled/plan.txt > plan
+awk 'NR > 300000 { sub(/第/, "第+", $1); print "phrase:", $1; print substr($1, index($1, "+") + 1) > "parts" }' \
+  ruled/dictionary.txt >> plan
+mv plan ruled/plan.txt
+echo 东西 | cat parts - >> ruled/dictionary.txt
+start=$(date +%s)
+"$PROGRAM" ruled --phrases > candidates || [ $? = 1 ]
+[ $(( $(date +%s) - start )) -le "$max_seconds" ] || { echo "--phrases was too slow"; exit 1; }
+echo '# phrase: 东+西  # 100000 lines, first at a.txt:1' | diff - candidates
+sed 's/#//' candidates >> ruled/plan.txt
+echo 'words: 南' >> ruled/plan.txt
+expect_summary ruled "Passages: 0 untaught, 0 uncertain."
+
+# A line of a million characters, whose half a million best divisions all come out the same.
+printf 'phrase: 哈+哈\nweek:\ntext: a.txt\n' > tangled/plan.txt
+printf '哈' >> tangled/a.txt
+expect_summary tangled "Passages: 1 untaught, 0 uncertain."
+[ "$(grep -c 'however' report)" = 0 ] || { echo "tangled: two divisions are shown"; exit 1; }
