@@ -123,6 +123,11 @@ proof fn chars_of_both_parts(text: Str, at: Int) {
   }
 }
 
+pub proof fn chars_decide_text(text: Str, other: Str) {
+  require text.chars.remaining() == other.chars.remaining()
+  claim text == other
+}
+
 // An ignored character isn't a glyph of its own unless it comes first. Otherwise it could split an
 // untaught word into two taught ones without anyone seeing why.
 pub fn glyphs(text: Str) -> List<Glyph> {
@@ -159,6 +164,10 @@ spec fn not_ignored(characters: [Char]) -> [Char] {
   characters.filter(character => not is_ignored(character))
 }
 
+pub spec fn standard_chars(text: Str) -> [Char] {
+  not_ignored(text.chars.remaining()).map(it => standard_form(it))
+}
+
 // Returns the spelling by which words are compared.
 pub fn standard_spelling(text: Str) -> Text {
   // Only ignored characters are dropped, none is added or moved, and common ones aren't changed.
@@ -184,8 +193,19 @@ pub fn standard_spelling(text: Str) -> Text {
 // Cuts `text` after `count` characters of its standard spelling. Ignored characters stay with the
 // one before them.
 pub fn cut_after(text: Str, count: Size) -> (Str, Str) {
+  claim result.0.bytes + result.1.bytes == text.bytes
+  claim standard_chars(result.0) + standard_chars(result.1) == standard_chars(text)
+  claim standard_chars(result.0).size == min(count, standard_chars(text).size)
+  claim count < standard_chars(text).size or result.1.is_empty()
+
   var at = 0, kept = 0
   for character in text.chars {
+    invariant 0 <= at <= text.size and text.is_boundary(at) and _rest.bytes == text.bytes[at..]
+    invariant kept == standard_chars(text[..at]).size and kept <= count
+
+    proof chars_of_both_parts(text, at)
+    proof chars_of_both_parts(text[..at + character.utf8_size()], at)
+    prove text[at..at + character.utf8_size()].chars.remaining() == [character]
     if not is_ignored(character) {
       if kept == count { break }
       kept += 1
@@ -194,5 +214,6 @@ pub fn cut_after(text: Str, count: Size) -> (Str, Str) {
     at += character.utf8_size()
   }
 
+  proof chars_of_both_parts(text, at)
   (text[..at], text[at..])
 }

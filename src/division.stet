@@ -74,6 +74,10 @@ pub spec fn Passage.always_has(self, word: Str) -> Bool {
 // Its divisions may still come out the same, once their phrases are read.
 pub fn Passage.is_ambiguous(self) -> Bool { @candidates.size > 1 }
 
+spec fn is_placed(placed: [(Int, Int, Str)], word: Str) -> Bool {
+  any it in placed { it.2 == word }
+}
+
 // Returns the words of all of the divisions' wanted pieces, by where they start and then by size.
 pub fn Passage.words_where(self, is_wanted: fn(Piece) -> Bool) -> Set<Text> {
   claim every word: Text {
@@ -83,18 +87,38 @@ pub fn Passage.words_where(self, is_wanted: fn(Piece) -> Bool) -> Set<Text> {
   }
 
   var placed = List<(Int, Int, Str)>()
-  for candidate in @candidates {
+  for index, candidate in @candidates {
+    invariant every word: Text {
+      is_placed(placed, word) == any done in @candidates[..index] {
+        any piece in done.pieces { piece.word == word and is_wanted(piece) }
+      }
+    }
+
+    spec before = placed
     var start: Int = candidate.start
-    for piece in candidate.pieces {
+    for at, piece in candidate.pieces {
+      invariant every word: Text {
+        is_placed(placed, word)
+          == (is_placed(before, word)
+            or any done in candidate.pieces[..at] { done.word == word and is_wanted(done) })
+      }
+
       end = start + piece.written.size
       if is_wanted(piece) { placed.push((start, end, piece.word)) }
       start = end
     }
   }
 
+  spec unsorted = placed
   placed.sort()
+  prove every word: Text { is_placed(placed, word) == is_placed(unsorted, word) }
   var words = Set<Text>()
-  for (_, _, word) in placed { words.add(word) }
+  for at, (_, _, word) in placed {
+    invariant every other: Text { words.has(other) == is_placed(placed[..at], other) }
+
+    words.add(word)
+  }
+
   words
 }
 
@@ -243,6 +267,7 @@ fn passage_of(
     and best.size == glyphs.size
     and characters.fill(glyphs, text.size)
   proved require are_connected(best) and is_cut(best, first) and is_cut(best, end)
+  claim every candidate in result.candidates { phrases.give(candidate.pieces) }
   claim result.written.bytes == text.bytes[glyphs[first].start..glyphs[end - 1].end]
   claim every from: Int, to: Int {
     result.has_piece(from - glyphs[first].start, to - glyphs[first].start)
@@ -289,11 +314,19 @@ fn passage_of(
   Passage { written: text[offset..glyphs[end - 1].end], candidates }
 }
 
+// Each candidate has the pieces that the rulings give for what's written there.
+pub spec fn are_read_by(phrases: Phrases, passages: [Passage]) -> Bool {
+  every passage in passages {
+    every candidate in passage.candidates { phrases.give(candidate.pieces) }
+  }
+}
+
 // Cuts the text wherever all of its best divisions do.
 fn cut(phrases: Phrases, text: Str, glyphs: [Glyph], best: [List<Step>]) -> List<Passage> {
   proved require best.size == glyphs.size and are_connected(best)
   proved require characters.fill(glyphs, text.size)
   claim result.flat_map(passage => passage.written.bytes) == text.bytes
+  claim are_read_by(phrases, result)
   claim every from: Int, to: Int {
     has_piece(result, from, to) == has_step(glyphs, best, 0, glyphs.size, from, to)
   }
@@ -352,6 +385,7 @@ pub spec fn uses_piece(glyphs: [Glyph], at: Int, ends: [Int], start: Int, end: I
 
 pub fn passages(lexicon: Lexicon, phrases: Phrases, text: Str) -> List<Passage> {
   claim result.flat_map(passage => passage.written.bytes) == text.bytes
+  claim are_read_by(phrases, result)
 
   // The divisions that can be made from the candidates are exactly the best ones.
   claim every division: Division {
@@ -450,7 +484,10 @@ pub fn Passage.lowest_scoring(self, tie_break: TieBreak, score: fn(Piece) -> Int
     if @divides_into(other.pieces) { result.sum(score) <= other.pieces.sum(score) }
   }
 
-  if @candidates is [only] { return only.pieces }
+  if @candidates is [only] {
+    proof only_candidate_is_the_division(self)
+    return only.pieces
+  }
 
   // Different candidates can begin with the same pieces, so a tie can't be broken where they start.
   // They're followed side by side, and each is dropped when it differs from the piece that's
@@ -465,15 +502,33 @@ pub fn Passage.lowest_scoring(self, tie_break: TieBreak, score: fn(Piece) -> Int
   var pieces = List<Piece>(), passed = 0
   var open: List<Remainder> = [Remainder { pieces: [], end: 0 }]
   loop {
+    // Each open remainder takes the pieces so far on toward a division with the lowest score.
+    invariant every it in open {
+      it.end <= @written.size
+        and is_run(@candidates, 0, it.end, pieces + it.pieces)
+        and (pieces + it.pieces).sum(score) + score_from[it.end] == score_from[0]
+    }
+
     if open.first_where(it => it.pieces.is_empty()) is some(finished) {
       at = finished.end
-      if at == @written.size { return pieces }
+      if at == @written.size {
+        proof run_is_written(self, 0, at, pieces)
+        proof run_has_only_candidates(@candidates, 0, at, pieces)
+        return pieces
+      }
 
       open.retain(it => not it.pieces.is_empty())
       while @candidates.get(passed) is some(candidate) and candidate.start <= at {
+        invariant every it in open {
+          it.end <= @written.size
+            and is_run(@candidates, 0, it.end, pieces + it.pieces)
+            and (pieces + it.pieces).sum(score) + score_from[it.end] == score_from[0]
+        }
+
         passed += 1
         if candidate.start == at
             and candidate.pieces.sum(score) + score_from[candidate.end] == score_from[at] {
+          proof run_extends(@candidates, 0, pieces, candidate)
           open.push(Remainder { pieces: candidate.pieces, end: candidate.end })
         }
       }
@@ -508,7 +563,10 @@ fn Passage.cannot_avoid(self, word: Str) -> Bool {
 pub fn Passage.certain_words(self) -> Set<Text> {
   claim every word: Text { result.has(word) == @always_has(word) }
 
-  if @candidates is [only] { return Set.of(only.pieces.map(piece => piece.word)) }
+  if @candidates is [only] {
+    proof only_candidate_is_the_division(self)
+    return Set.of(only.pieces.map(piece => piece.word))
+  }
 
   // Each word takes a search, so those that one of two opposite divisions lacks are left out first.
   var words = @words_of_division(:longest_first)

@@ -11,8 +11,22 @@ pub data Week { title: Text, words: List<Text> = [], text_names: List<Text> = []
 
 // A ruling that a dictionary's entry, such as 看书, is read from its parts.
 pub data Phrase { line_number: Int, parts: List<Text> }
+  where parts.size >= 2, parts.all(part => not part.is_empty())
 
-pub fn Phrase.whole(self) -> Text { @parts.join("") }
+pub spec fn spelled(parts: [Text]) -> [Char] { parts.flat_map(part => part.chars.remaining()) }
+
+pub fn Phrase.whole(self) -> Text {
+  claim result.chars.remaining() == spelled(@parts)
+
+  var spelling = List<Char>()
+  for at, part in @parts {
+    invariant spelling == spelled(@parts[..at])
+
+    spelling.append(part.char_list())
+  }
+
+  Text.from_chars(spelling)
+}
 
 pub type Problem =
   | unknown_label

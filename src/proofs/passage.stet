@@ -169,3 +169,25 @@ pub proof fn run_has_only_candidates(
     run_has_only_candidates(candidates, first.end, end, pieces[first.pieces.size..])
   }
 }
+
+proof fn run_is_written(passage: Passage, start: Int, end: Int, pieces: [Piece]) {
+  require 0 <= start <= passage.written.size, is_run(passage.candidates, start, end, pieces)
+  claim start <= end <= passage.written.size
+    and rejoined(pieces) == passage.written.bytes[start..end]
+  decreases pieces.size
+
+  if first_of_run(passage.candidates, start, end, pieces) is some(first) {
+    run_is_written(passage, first.end, end, pieces[first.pieces.size..])
+    prove pieces == first.pieces + pieces[first.pieces.size..]
+  }
+}
+
+proof fn only_candidate_is_the_division(passage: Passage) {
+  require passage.candidates.size == 1
+  claim passage.divides_into(Reading { pieces: passage.candidates[0].pieces }.pieces)
+  claim every reading: Reading {
+    passage.divides_into(reading.pieces) == (reading.pieces == passage.candidates[0].pieces)
+  }
+
+  run_extends(passage.candidates, 0, [], passage.candidates[0])
+}
