@@ -203,7 +203,6 @@ pub fn cut_after(text: Str, count: Size) -> (Str, Str) {
     invariant 0 <= at <= text.size and text.is_boundary(at) and _rest.bytes == text.bytes[at..]
     invariant kept == standard_chars(text[..at]).size and kept <= count
 
-    proof chars_of_both_parts(text, at)
     proof chars_of_both_parts(text[..at + character.utf8_size()], at)
     prove text[at..at + character.utf8_size()].chars.remaining() == [character]
     if not is_ignored(character) {

@@ -109,9 +109,7 @@ pub fn Passage.words_where(self, is_wanted: fn(Piece) -> Bool) -> Set<Text> {
     }
   }
 
-  spec unsorted = placed
   placed.sort()
-  prove every word: Text { is_placed(placed, word) == is_placed(unsorted, word) }
   var words = Set<Text>()
   for at, (_, _, word) in placed {
     invariant every other: Text { words.has(other) == is_placed(placed[..at], other) }
@@ -301,6 +299,7 @@ fn passage_of(
               and any done in best[at][..index] { glyphs[done.next - 1].end == to }))
       }
 
+      // None starts after this glyph, so the next one keeps them sorted.
       invariant are_sorted(candidates)
         and every candidate in candidates { candidate.start <= start - offset }
 

@@ -19,16 +19,12 @@ spec fn is_shorter(part: Text, whole: Text) -> Bool { part.char_count() < whole.
 proof fn parts_spell_whole(phrase: Phrase) {
   claim are_parts_of(phrase.whole(), phrase.parts)
 
-  prove spelled(phrase.parts) == phrase.whole().chars.remaining()
   prove every part in phrase.parts { part.chars.remaining().size > 0 } by {
     prove not part.is_empty()
   }
 
   prove every at, part in phrase.parts { is_shorter(part, phrase.whole()) } by {
     prove phrase.parts == phrase.parts[..at] + [part] + phrase.parts[at + 1..]
-    prove spelled(phrase.parts)
-      == spelled(phrase.parts[..at]) + part.chars.remaining() + spelled(phrase.parts[at + 1..])
-    prove spelled(phrase.parts[..at]).size + spelled(phrase.parts[at + 1..]).size > 0
   }
 }
 

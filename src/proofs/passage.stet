@@ -134,9 +134,6 @@ proof fn extend_to_end(passage: Passage, at: Int, pieces: [Piece], piece: Piece)
   if passage.candidates.first_where(it => it.start == at) is some(next) {
     run_extends(passage.candidates, 0, pieces, next)
     extend_to_end(passage, next.end, pieces + next.pieces, piece)
-  } else {
-    whole = Reading { pieces }
-    prove passage.divides_into(whole.pieces) and whole.pieces.has(piece)
   }
 }
 
@@ -178,7 +175,6 @@ proof fn run_is_written(passage: Passage, start: Int, end: Int, pieces: [Piece])
 
   if first_of_run(passage.candidates, start, end, pieces) is some(first) {
     run_is_written(passage, first.end, end, pieces[first.pieces.size..])
-    prove pieces == first.pieces + pieces[first.pieces.size..]
   }
 }
 
@@ -188,6 +184,4 @@ proof fn only_candidate_is_the_division(passage: Passage) {
   claim every reading: Reading {
     passage.divides_into(reading.pieces) == (reading.pieces == passage.candidates[0].pieces)
   }
-
-  run_extends(passage.candidates, 0, [], passage.candidates[0])
 }
