@@ -48,6 +48,7 @@ If you meant the break, as in a list, leave a blank line there or start the seco
 | `--all` | shows how every line is divided, and not only the lines with marks |
 | `--max-gap WEEKS` | sets how many weeks in a row a taught word may go unused (3 by default) |
 | `--dictionary FILE` | uses this dictionary in place of the course's dictionary.txt |
+| `--phrases` | lists the words that may only be phrases, in place of the report (see [Phrases](#phrases)) |
 
 It exits with 0 if there's nothing to report, 1 if there is, and 2 if it couldn't read the course or print the report. It never changes your files.
 
@@ -70,28 +71,73 @@ text: texts/greetings.txt
 
 **dictionary.txt** has one or more words at the start of each line. The rest of the line, from its pinyin or English on, is ignored, so put any Chinese definition after that. CC-CEDICT's format is read too, with both of its spellings, but its sayings with a comma, such as 好好学习，天天向上, list no word. Use a full dictionary: the checker can't tell that 大学 is a word unless the dictionary or the plan lists it, and would read it as 大 and 学.
 
+## Phrases
+
+A full dictionary lists entries such as 不是 and 看书, which students read from their parts. Rule on each once, anywhere in plan.txt, and the ruling applies to the whole course:
+
+```text
+phrase: 不+是 看+书 买+东西  # a note
+```
+
+Separate phrases as you do words. ＋ is the same as +.
+
+A text is divided as it would be without your rulings, and then each phrase is replaced by its parts. So is a part that's itself a phrase, as with `二十+五 二+十`. The marks, the notes and review all go by the result, so 看书 is shown as 看|书, and is a use of both words. If 书 is early, you get:
+
+```text
+  a.txt:1: 我|[看|书]。
+    书: early, taught in week 2; unfamiliar character 书
+```
+
+- Divisions that come out the same count as one. With `四+十 十+二`, 四十二 is just 四|十|二.
+- A phrase teaches nothing, makes no character familiar, and lists no word. One that the dictionary lacks does nothing.
+- A phrase never gets the warning about broken words. Its parts do, like any word.
+
+The plan is refused, with exit code 2 and the phrase's line, if:
+- the phrase isn't two or more Chinese words joined by +, or a + falls between two digits or two letters
+- the plan also lists its whole as a word, in `known:` or any week
+- an earlier phrase spells the same whole with different parts (an exact repeat is fine)
+- a part of two or more characters is in neither the dictionary nor the plan's words
+
+**To find them,** run `untaught COURSE --phrases`, and paste what it prints into the plan:
+
+```text
+# phrase: 我+们  # 3 lines, first at w2.txt:1
+# phrase: 东+西  # 1 line, first at w1.txt:4
+```
+
+Each is a comment until you remove its first `#`, because only you can say that 东西 is a real word.
+
+These candidates are the words that the report calls never taught, and that can be cut wholly into words that the plan lists, in `known:` or any week. Each is cut into the fewest parts, with the longest first on a tie, and never between two digits or two letters. Its count is of the report's text lines that have a note on it, so a text that's checked in two weeks counts in each. The highest count comes first, and ties are in the order of their first notes.
+
+`--phrases` exits with 1 if there's a candidate. Otherwise it prints nothing, and exits with 0. Warnings and refusals are as usual, and `--all` and `--max-gap` change nothing.
+
 ## Limits
 
+- A ruling applies wherever its characters are divided as that entry, whatever they mean there. Once you rule `个+人`, the real word 个人 passes too.
+- A phrase is read just as you cut it. With `买+东+西`, 买东西 passes without 东西, so write `买+东西`, even if `--phrases` offers the other.
 - A word with a space in it, or one that's spread over three lines, isn't noticed. In a text, the rarer line breaks, such as U+2028, count as spaces.
 - The radicals that a PDF may have in place of characters, such as ⼈ and ⻄, match those characters. But ⼾ (U+2F3E) matches only 戶, and not 户.
 
 ## What's proved, and what's tested
 
-Proved, for every input on which the program doesn't stop with an internal error. The numbers are those of the rules in NOTES.md.
+Proved, for every input on which the program doesn't stop with an internal error. The numbers are those of the rules in NOTES.md. In 1, 4, 5 and 6, a division's phrases have been replaced by their parts.
 1. **Rejoining.** A line's passages rejoin into exactly that line, and each division that's chosen to be shown rejoins into exactly its passage. No piece is empty.
 2. **Known words.** A word counts as known in a week exactly if the plan lists that whole word by then. The word that's looked up is what's written, with its characters in their standard forms and those that take up no room left out. Only a piece with no Chinese character passes without being taught.
-3. **Best divisions.** The divisions that are found for a line are exactly its best ones, as src/best_division.stet defines them. They depend on which words the dictionary and the plan list, and not on when any is taught.
-4. **Uncertain passages.** A passage is judged known if all of its divisions have only known words, untaught if none does, and otherwise uncertain. An uncertain one comes with two of its divisions: one that's known, and one that isn't.
+3. **Best divisions.** The divisions that are found for a line are exactly its best ones, as src/best_division.stet defines them. They depend on which words the dictionary and the plan list, and not on when any is taught or on your phrases.
+4. **Uncertain passages.** A passage is judged known if all of its divisions have only known words, untaught if none does, and otherwise uncertain. An uncertain one comes with two of its divisions: one that's known, and one that isn't. No passage comes with the same division twice.
 5. **Untaught words.** The words that are picked out in a passage are exactly the untaught words of its divisions. A word's unfamiliar characters are exactly its Chinese characters that aren't in any word taught by then, once each.
 6. **Review.** A passage counts as a use of a word exactly if every one of its divisions has that whole word. Given the weeks that use a word, it's found never to come up again exactly if no later week uses it (or, for the last week's words, if that week doesn't). Its gaps are exactly the whole runs of later weeks that have no use and are too long, in order and once each.
-7. **Numbers and Latin words.** In the divisions that are found, no piece of two or more characters begins or ends between two digits or two letters.
-8. **Broken words.** Given a text's lines in their standard spelling, a break is picked out exactly if a listed word that isn't known crosses it, once the first line's last spaces are dropped. The word has to keep rule 7 too. The one that's named is the longest, and of those the first. The breaks come in order, once each.
+7. **Numbers and Latin words.** In the divisions that are found, before phrases are replaced, no piece of two or more characters begins or ends between two digits or two letters.
+8. **Broken words.** Given a text's lines in their standard spelling, a break is picked out exactly if a listed word that's neither known nor a phrase crosses it, once the first line's last spaces are dropped. The word has to keep rule 7 too. The one that's named is the longest, and of those the first. The breaks come in order, once each.
+9. **Phrases.** Given the plan's well-formed phrases, the rulings are exactly those. They're refused exactly if one spells a word of the plan, differs from an earlier one, or has a longer part that isn't listed. In every division, a phrase is replaced by exactly its parts, and those by theirs, so by 2 and 4 it passes only when they're all known.
+10. **Other words.** A word that you haven't ruled on stays in its divisions as it is, so by 5 it's still picked out if it's untaught.
 
 The proofs stop short of the files and the report. These are only tested:
-- Reading the plan, the dictionary and the texts.
+- Reading the plan, the dictionary and the texts. That includes refusing a phrase that isn't Chinese words joined by +, or that has a + inside a number or a Latin word.
 - Which characters are Chinese or take up no room, and which are look-alikes of others.
-- That a passage ends at every place where all of the best divisions cut, that the divisions shown have the fewest and the most untaught words, and that an untaught passage's two differ. These are compared with a slow version that lists every division, on words of up to eight characters.
+- That a passage ends at every place where all of the best divisions cut, that the divisions shown have the fewest and the most untaught words, how their ties are broken, and that a second is found whenever one comes out differently. These are compared with a slow version that lists every division, on words of up to eight characters.
 - Putting it all together: dividing each line by the course's words and judging it in its own week, writing the marks and notes without changing the text, the two review lists with their possible uses, printing the warnings for each week's texts, the counts and the exit code. The whole command is compared with a slow version on drawn courses.
-- Speed: a million characters with a 400,000-word dictionary take a second or two. A script runs that size, and fails if it takes over 25 seconds.
+- All of `--phrases`, which is compared with a slow version that reads the report's notes. On drawn courses, its candidates are pasted into the plan and some are uncommented, to check rule 11 and that every other word keeps its notes and warnings.
+- Speed: a million characters with a 400,000-word dictionary take a second or two. A script runs that size, and fails if it takes over 25 seconds. It also runs it with 100,000 phrases. A single passage that's thousands of characters long takes longer for each different word that its divisions share.
 
 Checked at run time: that no listed word is empty, that choosing a division never comes to a dead end, and the indexes and sums that aren't proved to be in range. If one of those checks fails, the program stops with an internal error.
