@@ -1,20 +1,23 @@
 # Notes
 
 ## Open questions about the spec
-- **Should a ruling be refused if it cuts through a real word, as 买+东+西 cuts through 东西?** It isn't. The parts are taken as I wrote them, so that phrase passes once 买, 东 and 西 are known, and `--phrases` offers that cut if the plan doesn't list 东西. 东西 is still marked wherever a best division has it. The alternative is to refuse or warn, which would also catch harmless rulings such as 二+十+五.
+- **What if a word runs across the edge of an instruction?** The edge divides it, as a space would, and what's outside is checked by itself. With `instruction: 填空`, 填空题 is `{填空}题`, and passes once 题 is known. With `instruction: 对`, 对不起 is `{对}不|[起]` if 起 is untaught, even though 对不起 has been taught. The alternative is to ignore an instruction that cuts a word, which would bring back its marks whenever it happens to spell one with its neighbor.
+- **Should a full-width space (U+3000) match an instruction's ordinary space?** It doesn't: each space has to be the same character. A text that's spaced the other way keeps its marks until I list that spelling too.
 
 ## Rules that must always hold
-1. The divided words rejoin into exactly the text that I wrote, look-alikes included.
+1. The divided words, along with any instructions, rejoin into exactly the text that I wrote, look-alikes included.
 2. A word is known only once that very word has been taught. Knowing each of its characters never counts. An entry that I've ruled to be a phrase isn't a word (rule 9).
 3. Rearranging my lessons never changes which divisions of a text are best.
-4. If equally good divisions disagree about whether a passage is known, it's marked uncertain and I'm shown both.
-5. Every untaught word is marked, and I'm told which of its characters are new, if any.
+4. Outside my instructions, if equally good divisions disagree about whether a passage is known, it's marked uncertain and I'm shown both.
+5. Every untaught word outside my instructions is marked, and I'm told which of its characters are new, if any.
 6. Every taught word that never comes up again, or goes too long without review, is listed, and no other is.
-7. No listed word is found that begins or ends between two digits (0-9) or two letters (A-Z, a-z), full-width ones included. Between a digit and a letter it may. That goes for rule 8 too.
+7. No listed word is found that begins or ends between two digits (0-9) or two letters (A-Z, a-z), full-width ones included. Between a digit and a letter it may. That goes for rule 8 too, and holds even if one of the two is in an instruction.
 8. Wherever the end of a text's line and the start of its next spell a listed word that isn't known that week and isn't a phrase, I get a warning. Spaces at the end of the first line don't matter. A blank line between them, or any space at the start of the second, says that I meant the break.
 9. A phrase passes only in weeks when all of its parts are known, and only if I've ruled on it.
 10. A ruling never hides any other untaught word, and rule 1 still holds.
 11. Pasting the candidates from `--phrases` into the plan changes no answer, and the plan is still accepted once I uncomment any of them.
+12. A line that has none of my instructions is reported exactly as if I'd listed none.
+13. Listing an instruction never changes the two review lists.
 
 ## Other rules
 - The best divisions have the fewest words, and then the fewest characters that aren't a listed word. A dictionary's frequencies are ignored.
@@ -42,7 +45,13 @@
 - The best divisions and the passages are found without regard to phrases. Then each phrase in a division is replaced by its parts, and so is a part that's a phrase. Verdicts, notes, review and the divisions that are shown all go by the result, and divisions that come out the same count as one.
 - If divisions tie for the fewest untaught words, the one with the longest first word is shown, and so on. For the most, it's the shortest. That goes by the result too.
 - A phrase teaches nothing, makes no character familiar, and lists no word. One that the dictionary lacks does nothing, but may still be refused.
+- A phrase's parts are taken as I wrote them, even if they cut through a real word, as 买+东+西 does.
 - A phrase is refused if it isn't two or more Chinese words joined by +, if a + falls between two digits or two letters, if the plan lists its whole as a word, if an earlier phrase gives its whole different parts, or if a part of two or more characters is in neither the dictionary nor the plan's words. The message gives it in its standard spelling. A mistake that a line shows by itself is reported ahead of the last three kinds.
 - A candidate for `--phrases` is a word that the report's notes call never taught, and that can be cut wholly into the plan's words, with no cut between two digits or two letters. It's offered with the fewest parts, and then the longest first part, the longest second, and so on.
 - A candidate's count is that of the report's text lines that have a note on it, in each week that checks them, and is written with no commas. The highest comes first, and ties go in the order of their first notes. A line that only shows two divisions isn't a note on their words.
 - `--phrases` exits with 1 if there's a candidate, and otherwise prints nothing and exits with 0. Warnings and refusals are as usual, and `--all` and `--max-gap` change nothing.
+- An `instruction:` line may stand anywhere in the plan, and applies to the whole course. It gives one instruction: all that's before any `#`, without the spaces around it. One with no Chinese character is refused. A repeat is fine, and so is one that no text has.
+- An instruction is found wherever one line of a text has its standard spelling, spaces and punctuation included, even inside a longer word or number. A full-width ＃ begins no note, so it's the way to match a text's #.
+- That stretch gets no marks or notes, and adds nothing to the counts of passages or to `--phrases`. It's shown in braces, undivided and as it's written, with no `|` beside a brace. Instructions that overlap or touch share one pair. A character that takes up no room stays on the same side of a brace as the one before it.
+- For marks and notes, the text on each side of an instruction is divided by itself. Review and warnings go by the whole line, as if I'd listed no instruction.
+- An instruction teaches nothing, makes no character familiar, and lists no word.
