@@ -691,3 +691,15 @@ test "candidates may be pasted and uncommented, and hide no other untaught word"
     expect ruling_count >= 100
   })
 }
+
+test "an instruction with no Chinese is refused, with its line and the reason" with scenarios {
+  with_course(() => {
+    write_course(
+      "known: 我\nweek:\ninstruction: True / False  # 对 / 错\ntext: a.txt\n",
+      "我\n",
+      "我\n",
+    )
+    expect run_command(each("c", "c --phrases"))
+      == refusal("plan.txt:3: the instruction \"True / False\" has no Chinese character")
+  })
+}

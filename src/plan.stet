@@ -6,7 +6,13 @@ import ./characters
 import ./word_list
 
 // `known` has the words that students have before the first week.
-pub data Plan { known: List<Text> = [], weeks: List<Week> = [], phrases: List<Phrase> = [] }
+pub data Plan {
+  known: List<Text> = [],
+  weeks: List<Week> = [],
+  phrases: List<Phrase> = [],
+  instructions: List<Text> = [],
+}
+
 pub data Week { title: Text, words: List<Text> = [], text_names: List<Text> = [] }
 
 // A ruling that a dictionary's entry, such as 看书, is read from its parts.
@@ -35,6 +41,7 @@ pub type Problem =
   | no_weeks
   | not_a_word(Text)
   | bad_phrase(Text, PhraseFault)
+  | instruction_without_chinese(Text)
 
 pub type PhraseFault =
   | not_words
@@ -47,12 +54,13 @@ pub data Mistake { line_number: Int?, problem: Problem }
 
 pub fn Problem.message(self) -> Text {
   match self {
-    :unknown_label => "expected week:, words:, text:, known: or phrase:"
+    :unknown_label => "expected week:, words:, text:, known:, phrase: or instruction:"
     :outside_week => "words: and text: have to come after a week: line"
     :no_file_name => "expected a file's name after text:"
     :no_weeks => "there's no week: line"
     :not_a_word(field) => "\"{field}\" isn't a Chinese word. Put any pinyin or notes after a #"
     :bad_phrase(phrase, fault) => "the phrase \"{phrase}\" {fault.message()}"
+    :instruction_without_chinese(text) => "the instruction \"{text}\" has no Chinese character"
   }
 }
 
@@ -97,6 +105,17 @@ fn parse_phrase(field: Str, line_number: Int) -> Phrase {
   Phrase { line_number, parts }
 }
 
+// Returns its standard spelling. It's trimmed last, since an invisible character may hide a space.
+fn parse_instruction(text: Str) -> Text {
+  spelling = characters.standard_spelling(text.cut('#').0)
+  instruction = unicode.trim(spelling)
+  if not characters.has_chinese(instruction) {
+    fail Problem.instruction_without_chinese(instruction)
+  }
+
+  instruction
+}
+
 // A Chinese keyboard types a full-width colon.
 fn split_label(line: Str) -> (Text, Str)? {
   (label, rest) = unicode.split_prefix_where(line, character => character is not ':' | '：')
@@ -111,6 +130,7 @@ fn Plan.add_line(edit self, line: Str, line_number: Int) {
   match label {
     "known" => @known.append(parse_words(value))
     "phrase" => @phrases.append(fields_before_note(value).map(it => parse_phrase(it, line_number)))
+    "instruction" => @instructions.push(parse_instruction(value))
     "week" => @weeks.push(Week { title: value })
     "words" => {
       edit week = @weeks.last() else fail Problem.outside_week

@@ -87,6 +87,28 @@ test "a + may not fall between two digits or two letters" {
   expect problem_with("第1+T恤 卡拉OK+2月") == none
 }
 
+test "an instruction: line may stand anywhere, and keeps its punctuation and inner spaces" {
+  plan = parse(
+    "instruction: 对 /  错  # 真 / 假\nweek:\nInstruction：第１题：两⼈一组。\ninstruction: 对 /  错"
+  )
+  expect plan == Plan {
+    weeks: [Week { title: "" }],
+    instructions: ["对 /  错", "第1题:两人一组。", "对 /  错"],
+  }
+}
+
+test "an invisible character doesn't keep the spaces around an instruction" {
+  expect parse("week:\ninstruction: \u{200b} 填空\u{3000}\u{200b}").instructions == ["填空"]
+}
+
+test "an instruction needs a Chinese character" {
+  text = each("", "True / False", "。")
+  expect parse("week:\ninstruction: {text}{each("", " # 对")}") fails Mistake {
+    line_number: 2,
+    problem: :instruction_without_chinese(_),
+  }
+}
+
 test "any text is read or refused" (text: Text) {
-  _ = parse("week:\n{each("", "phrase: 东+")}{text}") catch _ {}
+  _ = parse("week:\n{each("", "phrase: 东+", "instruction: ")}{text}") catch _ {}
 }
