@@ -123,7 +123,7 @@ pub fn Lexicon.word_ends(self, text: [Char], start: Size) -> List<Size> {
 }
 
 // Returns the size of each listed spelling that `text` begins with, shortest first.
-fn Lexicon.word_sizes(self, text: [Char]) -> List<Size> {
+pub fn Lexicon.word_sizes(self, text: [Char]) -> List<Size> {
   claim every size in result { 1 <= size <= text.size and @has(text[..size]) }
   claim every size in 1..=text.size {
     if @has(text[..size]) { result.has(size) }

@@ -1,0 +1,32 @@
+// Returns the line's stretches, with each instruction in angle brackets.
+fn cut(listed: [Text], line: Str) -> List<Text> {
+  Instructions(listed).stretches(line).map(stretch => {
+    written = line[stretch.start..stretch.end]
+    if stretch.role is :instruction { "<{written}>" } else { "{written}" }
+  })
+}
+
+test "an instruction is found each time that a line has all of it" {
+  expect cut(["填空", "听写"], "填空：我填，填空") == ["<填空>", "：我填，", "<填空>"]
+  expect cut(["填空"], "我填") == ["我填"]
+  expect cut(["填空"], "") == []
+}
+
+test "instructions that overlap, touch or contain each other are one stretch" {
+  expect cut(["选词", each("词填空", "填空", "选词填空")], "你选词填空我")
+    == ["你", "<选词填空>", "我"]
+  expect cut(["选词填空", "词"], "选词填空") == ["<选词填空>"]
+  expect cut(["读一读"], "读一读一读一") == ["<读一读一读>", "一"]
+  expect cut(["选词"], "选词 选词") == ["<选词>", " ", "<选词>"]
+}
+
+test "its spaces and punctuation have to match" {
+  line = each("对/错", "对  / 错", "对\t/ 错", "对\u{3000}/ 错", "对 | 错")
+  expect cut(["对 / 错"], line) == [line]
+  expect cut(["填空"], "填 空") == ["填 空"]
+}
+
+test "look-alikes match, and an invisible character stays with the one before it" {
+  expect cut(["1人:"], "\u{200b}１\u{200b}⼈：\u{323}我")
+    == ["\u{200b}", "<１\u{200b}⼈：\u{323}>", "我"]
+}
