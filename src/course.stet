@@ -1,11 +1,13 @@
 // A whole course, with its files read.
 
 import ./division { Passage }
+import ./instructions { Instructions }
 import ./lexicon { Lexicon }
 import ./line_break { BrokenWord }
 import ./phrases { Phrases }
 import ./plan { Plan }
 import ./syllabus { Syllabus, WeekNumber, is_seen_by, is_taught_by }
+import ./verdict { Judgment }
 
 pub data LessonText { week: WeekNumber, name: Text, contents: Text }
 
@@ -15,6 +17,7 @@ pub type Course {
   pub readonly syllabus: Syllabus,
   lexicon: Lexicon,
   phrases: Phrases,
+  instructions: Instructions,
 }
 
 // Every week's vocabulary joins the dictionary, so a text is divided the same way in any week.
@@ -73,11 +76,43 @@ pub fn Course.new(
     lexicon.add(word)
   }
 
-  Course { plan, texts, syllabus, lexicon, phrases }
+  instructions = Instructions(plan.instructions)
+  Course { plan, texts, syllabus, lexicon, phrases, instructions }
 }
 
 pub fn Course.passages(self, line: Str) -> List<Passage> {
   division.passages(@lexicon, @phrases, line)
+}
+
+// A part of a line, as the report shows it.
+pub type Span = instruction(Text) | passage(Judgment)
+
+// Marks and notes go by `spans`. Review goes by `reviewed`, which are the passages of the whole
+// line, so that an instruction can't change which words are used.
+pub data CheckedLine { spans: List<Span>, reviewed: List<Passage> }
+
+fn Course.judge(self, passages: [Passage], week: WeekNumber) -> List<Span> {
+  passages.map(passage => Span.passage(verdict.judge(passage, @syllabus, week)))
+}
+
+pub fn Course.check_line(self, line: Str, week: WeekNumber) -> CheckedLine {
+  reviewed = @passages(line)
+  stretches = @instructions.stretches(line)
+  if not stretches.any(stretch => stretch.role is :instruction) {
+    return CheckedLine { spans: @judge(reviewed, week), reviewed }
+  }
+
+  var spans = List<Span>()
+  for stretch in stretches {
+    written = line[stretch.start..stretch.end]
+    if stretch.role is :instruction {
+      spans.push(:instruction(written))
+    } else {
+      spans.append(@judge(@passages(written), week))
+    }
+  }
+
+  CheckedLine { spans, reviewed }
 }
 
 pub fn Course.broken_words(self, text: LessonText) -> List<BrokenWord> {

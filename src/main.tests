@@ -703,3 +703,158 @@ test "an instruction with no Chinese is refused, with its line and the reason" w
       == refusal("plan.txt:3: the instruction \"True / False\" has no Chinese character")
   })
 }
+
+test "an instruction gets no marks, but its words do anywhere else" with scenarios {
+  with_course(() => {
+    write_course(
+      "known: 我 喝\ninstruction: 选词填空\nweek:\ntext: a.txt\n"
+        + "instruction: 对 / 错  # true or false\n",
+      "填空\n茶\n",
+      "选词填空：我喝茶。对 / 错\n选词填空。\n对，我喝。\n",
+    )
+    expect run_command("c") == CommandResult {
+      exit_code: 1,
+      stdout: """
+        Week 1
+          a.txt:1: \{选词填空}：我|喝|[茶]。\{对 / 错}
+            茶: never taught; unfamiliar character 茶
+          a.txt:3: [对]，我|喝。
+            对: never taught; unfamiliar character 对
+
+        Passages: 2 untaught, 0 uncertain.
+        Taught words: 0 never used again, 0 too long without review.
+
+        """,
+    }
+  })
+}
+
+test "instructions that overlap or touch share one pair of braces" with scenarios {
+  with_course(() => {
+    write_course(
+      "known: 我 你\ninstruction: 第一题\ninstruction: 选词\ninstruction: 词填空\n"
+        + "instruction: 选词\ninstruction: 听写\nweek:\ntext: a.txt\n",
+      "第一\n填空\n",
+      "你选词填空我选词\n第一题选词 选词\n",
+    )
+    expect run_command("c --all") == CommandResult {
+      stdout: """
+        Week 1
+          a.txt:1: 你\{选词填空}我\{选词}
+          a.txt:2: \{第一题选词} \{选词}
+
+        Passages: 0 untaught, 0 uncertain.
+        Taught words: 0 never used again, 0 too long without review.
+
+        """,
+    }
+  })
+}
+
+test "a taught word in an instruction is still a use" with scenarios {
+  with_course(() => {
+    write_course(
+      "instruction: 请看书回答\nphrase: 看+书\nweek:\nwords: 看 茶\n"
+        + "text: a.txt\nweek:\nwords: 书\ntext: a.txt\n",
+      "看书\n回答\n",
+      "请看书回答。\n",
+    )
+    expect run_command("c") == CommandResult {
+      exit_code: 1,
+      stdout: """
+        Week 1
+          Every word is known.
+
+        Week 2
+          Every word is known.
+
+        Never used again
+          茶: taught in week 1
+
+        Passages: 0 untaught, 0 uncertain.
+        Taught words: 1 never used again, 0 too long without review.
+
+        """,
+    }
+  })
+}
+
+test "an instruction matches its look-alikes, and is shown as it's written" with scenarios {
+  with_course(() => {
+    write_course(
+      "known: 我\ninstruction: 第1题:两人一组\nweek:\ntext: a.txt\n",
+      "一组\n",
+      "第１题：两⼈一\u{200b}组。我\n",
+    )
+    expect run_command("c --all") == CommandResult {
+      stdout: """
+        Week 1
+          a.txt:1: \{第１题：两⼈一\u{200b}组}。我
+
+        Passages: 0 untaught, 0 uncertain.
+        Taught words: 0 never used again, 0 too long without review.
+
+        """,
+    }
+  })
+}
+
+test "an instruction needs its spaces and one line, and stops no warning" with scenarios {
+  with_course(() => {
+    write_course(
+      "known: 填 空\ninstruction: 对 / 错\ninstruction: 请填空\nweek:\ntext: a.txt\n",
+      "填空\n",
+      "对/错\n请填\n空\n",
+    )
+    expect run_command("c") == CommandResult {
+      exit_code: 1,
+      stdout: """
+        Week 1
+          a.txt:1: [对]/[错]
+            对: never taught; unfamiliar character 对
+            错: never taught; unfamiliar character 错
+          a.txt:2: [请]|填
+            请: never taught; unfamiliar character 请
+
+        Passages: 3 untaught, 0 uncertain.
+        Taught words: 0 never used again, 0 too long without review.
+
+        """,
+      stderr: break_warning("a.txt:2", "填空", 1),
+    }
+  })
+}
+
+test "an instruction adds nothing to --phrases" with scenarios {
+  with_course(() => {
+    write_course(
+      "known: 我 看 书 写 字\ninstruction: 请看书，写字。\nweek:\ntext: a.txt\n",
+      "看书\n写字\n",
+      "请看书，写字。\n我看书。\n",
+    )
+    expect run_command("c --phrases")
+      == CommandResult { exit_code: 1, stdout: "# phrase: 看+书  # 1 line, first at a.txt:2\n" }
+  })
+}
+
+test "an instruction's edge divides a word for marks, but not for review" with scenarios {
+  with_course(() => {
+    write_course(
+      "instruction: 选词填空\nweek:\nwords: 空气 选词\ntext: a.txt\n",
+      "空气\n",
+      "选词填空气\n",
+    )
+    expect run_command("c") == CommandResult {
+      exit_code: 1,
+      stdout: """
+        Week 1
+          a.txt:1: \{选词填空}[气]
+            气: never taught; familiar character, new as a word by itself
+
+        Passages: 1 untaught, 0 uncertain.
+        Taught words: 0 never used again, 0 too long without review.
+
+        """,
+    }
+  })
+}

@@ -1,5 +1,6 @@
 // Shows a line divided into words, with marks on the passages that aren't known and notes on why.
 
+import ./course { Span }
 import ./piece { Piece }
 import ./syllabus { Syllabus, WeekNumber }
 import ./verdict { Judgment }
@@ -13,20 +14,30 @@ fn separator(before: Piece, after: Piece) -> Str {
 
 fn divided(pieces: [Piece]) -> Text { pieces.map(piece => piece.written).join("|") }
 
-// Returns the line as it was written, with only |, [, [? and ] added.
-pub fn marked_line(judgments: [Judgment]) -> Text {
-  var line = ""
-  for at, judgment in judgments {
-    if at > 0 and judgments[at - 1].division.last() is some(before) {
-      line.add(separator(before, judgment.division[0]))
-    }
+fn marked_passage(judgment: Judgment) -> Text {
+  words = divided(judgment.division)
+  match judgment.verdict {
+    :known => words
+    :untaught => "[{words}]"
+    :uncertain => "[?{words}]"
+  }
+}
 
-    words = divided(judgment.division)
-    line.add(match judgment.verdict {
-      :known => words
-      :untaught => "[{words}]"
-      :uncertain => "[?{words}]"
-    })
+// Returns the line as it was written, with only |, [, [?, ] and braces added.
+pub fn marked_line(spans: [Span]) -> Text {
+  var line = ""
+  for at, span in spans {
+    match span {
+      :instruction(written) => line.add("\{{written}}")
+      :passage(judgment) => {
+        if spans.get(at - 1) is some(:passage(previous))
+            and previous.division.last() is some(before) {
+          line.add(separator(before, judgment.division[0]))
+        }
+
+        line.add(marked_passage(judgment))
+      }
+    }
   }
 
   line
@@ -51,7 +62,8 @@ fn word_note(word: Str, syllabus: Syllabus, week: WeekNumber) -> Text {
 }
 
 // Returns the lines that explain a passage's mark.
-fn passage_note(judgment: Judgment, syllabus: Syllabus, week: WeekNumber) -> List<Text> {
+fn passage_note(span: Span, syllabus: Syllabus, week: WeekNumber) -> List<Text> {
+  :passage(judgment) = span else return []
   if judgment.verdict is :known { return [] }
 
   words = judgment.untaught_words.map(word => word_note(word, syllabus, week))
@@ -67,8 +79,6 @@ fn passage_note(judgment: Judgment, syllabus: Syllabus, week: WeekNumber) -> Lis
 }
 
 // Returns the notes for a line. A passage that the line repeats is explained once.
-pub fn notes(judgments: [Judgment], syllabus: Syllabus, week: WeekNumber) -> List<Text> {
-  Set.of(judgments.map(judgment => passage_note(judgment, syllabus, week)))
-    .keys()
-    .flat_map(lines => lines)
+pub fn notes(spans: [Span], syllabus: Syllabus, week: WeekNumber) -> List<Text> {
+  Set.of(spans.map(span => passage_note(span, syllabus, week))).keys().flat_map(lines => lines)
 }

@@ -9,9 +9,9 @@ fn marked(text: Str) -> List<Text> {
   syllabus = Syllabus(plan.parse("week:\nwords: 我 买 东 西 研究 生命\nweek:\nwords: 东西 熊猫"))
   var lexicon = Lexicon.new()
   for word in syllabus.words.keys() + ["研究生", "命", "西南", "南"] { lexicon.add(word) }
-  judgments = division.passages(lexicon, Phrases.empty(), text)
-    .map(passage => verdict.judge(passage, syllabus, 1))
-  [marked_line(judgments)] + notes(judgments, syllabus, 1)
+  spans = division.passages(lexicon, Phrases.empty(), text)
+    .map(passage => Span.passage(verdict.judge(passage, syllabus, 1)))
+  [marked_line(spans)] + notes(spans, syllabus, 1)
 }
 
 test "a known line is only divided" {

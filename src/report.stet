@@ -1,12 +1,12 @@
 // Checks a course, and writes what the teacher reads.
 
 import printf
-import ./course { Course, LessonText }
+import ./course { CheckedLine, Course, LessonText, Span }
 import ./marking
 import ./review { Gap, Sightings, Usage }
 import ./suggestion { Suggestion }
 import ./syllabus
-import ./verdict
+import ./verdict { Verdict }
 
 // `max_gap` is how many weeks in a row a taught word may go unused.
 pub data Settings { max_gap: Size, shows_all_lines: Bool = false }
@@ -27,19 +27,22 @@ fn printable_line(line: Str) -> Text {
 
 fn Draft.add_line(edit self, line: Str) { @text.add(printable_line(line)) }
 
+fn count_passages(spans: [Span], verdict: Verdict) -> Int {
+  spans.count(span => span is :passage(judgment) and judgment.verdict == verdict)
+}
+
 fn Draft.add_text(edit self, course: Course, text: LessonText) {
   for index, line in text.contents.lines() {
-    passages = course.passages(line)
-    for passage in passages { @usage.record(passage, text.week) }
+    CheckedLine { spans, reviewed } = course.check_line(line, text.week)
+    for passage in reviewed { @usage.record(passage, text.week) }
 
-    judgments = passages.map(passage => verdict.judge(passage, course.syllabus, text.week))
-    @untaught_count += judgments.count(judgment => judgment.verdict is :untaught)
-    @uncertain_count += judgments.count(judgment => judgment.verdict is :uncertain)
-    is_known = judgments.all(judgment => judgment.verdict is :known)
-    if is_known and not @settings.shows_all_lines { continue }
+    (untaught, uncertain) = (count_passages(spans, :untaught), count_passages(spans, :uncertain))
+    @untaught_count += untaught
+    @uncertain_count += uncertain
+    if untaught + uncertain == 0 and not @settings.shows_all_lines { continue }
 
-    @add_line("  {text.name}:{index + 1}: {marking.marked_line(judgments)}")
-    for note in marking.notes(judgments, course.syllabus, text.week) { @add_line("    {note}") }
+    @add_line("  {text.name}:{index + 1}: {marking.marked_line(spans)}")
+    for note in marking.notes(spans, course.syllabus, text.week) { @add_line("    {note}") }
   }
 }
 
