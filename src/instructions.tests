@@ -30,3 +30,9 @@ test "look-alikes match, and an invisible character stays with the one before it
   expect cut(["1人:"], "\u{200b}１\u{200b}⼈：\u{323}我")
     == ["\u{200b}", "<１\u{200b}⼈：\u{323}>", "我"]
 }
+
+test "the rest of a number or a Latin word that's cut is a stretch of its own" {
+  expect cut(["第1"], "第12３T恤") == ["<第1>", "2３", "T恤"]
+  expect cut(["A题"], "卡拉3OKA题") == ["卡拉3", "OK", "<A题>"]
+  expect cut(["第1", "4题"], "第1234题") == ["<第1>", "23", "<4题>"]
+}

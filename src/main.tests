@@ -858,3 +858,15 @@ test "an instruction's edge divides a word for marks, but not for review" with s
     }
   })
 }
+
+test "no word is found inside a number or a Latin word that an instruction cuts" with scenarios {
+  with_course(() => {
+    write_course(
+      "known: 2月 T恤 卡拉OK 卡\ninstruction: 第1\ninstruction: A题\nweek:\ntext: a.txt\n",
+      "月\n",
+      "第12月，卡拉OKA题，第1T恤\n",
+    )
+    expect run_command("c").stdout.lines()[1]
+      == "  a.txt:1: \{第1}2[月]，卡|[拉]OK\{A题}，\{第1}T恤"
+  })
+}
