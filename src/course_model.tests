@@ -3,7 +3,7 @@
 
 import random
 import unicode
-import ./model
+import ./model { Neighbors }
 
 // Each of `texts` is a file's lines.
 pub data Week { words: List<Text> = [], texts: List<List<Text>> = [] }
@@ -13,6 +13,7 @@ pub data Course {
   known: List<Text> = [],
   weeks: List<Week>,
   phrases: List<List<Text>> = [],
+  instructions: List<Text> = [],
   max_gap: Int,
   shows_all_lines: Bool,
 }
@@ -130,7 +131,31 @@ pub fn Course.draw_compounds(edit self, edit rng: random.Rng) {
   }
 }
 
+// Cuts instructions from the texts' lines, with no regard to words, numbers or each other.
+pub fn Course.draw_instructions(edit self, edit rng: random.Rng) {
+  lines = @weeks.flat_map(week => week.texts.flat_map(text => text)) + ["南南南南"]
+  for _ in 0..1 + rng.below(8) {
+    line = lines[rng.below(lines.size)].char_list()
+    drawn = Text.from_chars(line[rng.below(line.size + 1)..].first_items(1 + rng.below(5)))
+    if model.has_chinese(drawn) { @instructions.push(unicode.trim(drawn)) }
+  }
+}
+
 fn file_name(week: Int, index: Int) -> Text { "text-{week}-{index}.txt" }
+
+pub fn Course.places_with_instructions(self) -> List<Text> {
+  var places = List<Text>()
+  for week, lesson in @weeks {
+    for index, lines in lesson.texts {
+      for at, line in lines {
+        if not @instructions.any(instruction => line.contains(instruction)) { continue }
+        places.push("{file_name(week + 1, index)}:{at + 1}")
+      }
+    }
+  }
+
+  places
+}
 
 // All that Unicode says must end a line.
 const line_breaks: List<Text> = [
@@ -194,6 +219,11 @@ pub fn Course.files(self, edit rng: random.Rng) -> List<(Text, Text)> {
     }
   }
 
+  for instruction in @instructions {
+    note = ["", " ", "#东", "  # 西"][rng.below(4)]
+    plan.insert(rng.below(plan.size + 1), "instruction: {instruction}{note}")
+  }
+
   var entries = @dictionary.map(word => draw_entry(edit rng, word))
   for _ in 0..rng.below(3) {
     entries.insert(rng.below(entries.size + 1), draw_saying(edit rng))
@@ -224,10 +254,15 @@ fn Course.listed(self) -> List<Text> {
   listed
 }
 
-// Returns what each of a line's passages may be read as, those with shorter words first.
-fn Course.divide(self, line: Str) -> List<List<List<Text>>> {
+// Returns what each of a text's passages may be read as, those with shorter words first.
+fn Course.divide(self, text: Str, neighbors: Neighbors = Neighbors {}) -> List<List<List<Text>>> {
   listed = @listed()
-  model.passages(listed, line).map(passage => model.readings(listed, @phrases, passage))
+  passages = model.passages(listed, text, neighbors)
+  List.filled_by(passages.size, at => {
+    before = neighbors.before + passages[..at].join("")
+    after = passages[at + 1..].join("") + neighbors.after
+    model.readings(listed, @phrases, passages[at], Neighbors { before, after })
+  })
 }
 
 fn Course.word_note(self, word: Str, week: Int) -> Text {
@@ -258,11 +293,17 @@ fn words_in_order(divisions: [List<Text>]) -> List<Text> {
 
 pub data Counts { untaught: Int = 0, uncertain: Int = 0, never_again: Int = 0, overdue: Int = 0 }
 
-// Returns the marked line, and the notes below it.
-fn Course.mark(self, line: Str, week: Int, edit counts: Counts) -> (Text, List<Text>) {
+// Marks passages that have no instruction between them.
+fn Course.mark_passages(
+  self,
+  passages: [List<List<Text>>],
+  week: Int,
+  edit counts: Counts,
+  edit notes: List<List<Text>>,
+) -> Text {
   taught = @taught_by(week)
-  var marked = "", notes = List<List<Text>>(), previous = ""
-  for divisions in @divide(line) {
+  var marked = "", previous = ""
+  for divisions in passages {
     scores = divisions.map(division => model.untaught_words(taught, division).size)
     (fewest, most) = (scores.min() else never, scores.max() else never)
     easiest = divisions[scores.find_last_where(score => score == fewest) else never]
@@ -284,6 +325,23 @@ fn Course.mark(self, line: Str, week: Int, edit counts: Counts) -> (Text, List<T
       heading = "not known however it's divided: {one} or {other}"
       notes.push_unique(if divisions.size == 1 { words } else { [heading] + indented })
     }
+  }
+
+  marked
+}
+
+// Returns the marked line, and the notes below it.
+fn Course.mark(self, line: Str, week: Int, edit counts: Counts) -> (Text, List<Text>) {
+  var marked = "", notes = List<List<Text>>(), before = ""
+  for (is_instruction, text) in model.stretches(@instructions, line) {
+    if is_instruction {
+      marked.add("\{" + text + "}")
+    } else {
+      passages = @divide(text, Neighbors { before, after: line[before.size + text.size..] })
+      marked.add(@mark_passages(passages, week, edit counts, edit notes))
+    }
+
+    before.add(text)
   }
 
   (marked, notes.flat_map(lines => lines))

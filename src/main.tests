@@ -579,10 +579,15 @@ test "--phrases warns and refuses as usual, and prints no control character" wit
 }
 
 // Runs the command on a drawn course, and returns what the model counted in it.
-fn expect_model_agrees(seed: u64, has_phrases: Bool = false) -> course_model.Counts {
+fn expect_model_agrees(
+  seed: u64,
+  has_phrases: Bool = false,
+  has_instructions: Bool = false,
+) -> course_model.Counts {
   var rng = random.new(seed)
   var drawn = course_model.draw(edit rng)
   if has_phrases { drawn.draw_phrases(edit rng) }
+  if has_instructions { drawn.draw_instructions(edit rng) }
   for (name, contents) in drawn.files(edit rng) { write_file("c/{name}", contents) }
 
   expected = drawn.outcome()
@@ -602,6 +607,12 @@ test "a drawn course gets the model's report and exit code" (seed: u64) with sce
 
 test "so does a drawn course with phrases" (seed: u64) with scenarios {
   with_course(() => { _ = expect_model_agrees(seed, has_phrases: true) })
+}
+
+test "so does a drawn course with instructions" (seed: u64, has_phrases: Bool) with scenarios {
+  with_course(() => {
+    _ = expect_model_agrees(seed, has_phrases, has_instructions: true)
+  })
 }
 
 // The exit code only shows that a kind of finding counts if a course has no other kind.
@@ -626,25 +637,35 @@ test "so do courses with no findings, and with each kind by itself" with scenari
 }
 
 // Writes a drawn course that has words for --phrases to find, and half of the time, some phrases.
-fn write_course_with_candidates(edit rng: random.Rng) -> course_model.Course {
+fn write_course_with_candidates(
+  edit rng: random.Rng,
+  has_instructions: Bool = false,
+) -> course_model.Course {
   var drawn = course_model.draw(edit rng)
   if rng.below(2) == 0 { drawn.draw_phrases(edit rng) } else { drawn.leave_out_words(edit rng) }
   drawn.draw_compounds(edit rng)
+  if has_instructions { drawn.draw_instructions(edit rng) }
   for (name, contents) in drawn.files(edit rng) { write_file("c/{name}", contents) }
   drawn
 }
 
+fn expect_model_candidates(seed: u64, has_instructions: Bool) {
+  var rng = random.new(seed)
+  drawn = write_course_with_candidates(edit rng, has_instructions)
+  expected = drawn.suggestions()
+  expect run_command("c --phrases") == CommandResult {
+    exit_code: if expected.is_empty() { 0 } else { 1 },
+    stdout: expected,
+    stderr: drawn.outcome().warnings,
+  }
+}
+
 test "a drawn course gets the model's candidates" (seed: u64) with scenarios {
-  with_course(() => {
-    var rng = random.new(seed)
-    drawn = write_course_with_candidates(edit rng)
-    expected = drawn.suggestions()
-    expect run_command("c --phrases") == CommandResult {
-      exit_code: if expected.is_empty() { 0 } else { 1 },
-      stdout: expected,
-      stderr: drawn.outcome().warnings,
-    }
-  })
+  with_course(() => expect_model_candidates(seed, has_instructions: false))
+}
+
+test "so does one that has instructions" (seed: u64) with scenarios {
+  with_course(() => expect_model_candidates(seed, has_instructions: true))
 }
 
 // Returns each note on a word and each warning, without those that are about one of `ruled`.
@@ -868,5 +889,42 @@ test "no word is found inside a number or a Latin word that an instruction cuts"
     )
     expect run_command("c").stdout.lines()[1]
       == "  a.txt:1: \{第1}2[月]，卡|[拉]OK\{A题}，\{第1}T恤"
+  })
+}
+
+// Returns a report without its count of passages, and without the lines at `places` and their
+// notes.
+fn report_without(report: Str, places: [Text]) -> List<Text> {
+  var kept = List<Text>(), is_dropped = false
+  for line in report.lines() {
+    if not line.starts_with("    ") {
+      is_dropped = line.starts_with("Passages: ") or places.any(it => line.starts_with("  {it}: "))
+    }
+
+    if not is_dropped { kept.push(line) }
+  }
+
+  kept
+}
+
+test "listing instructions changes no other line, no review list and no warning" with scenarios {
+  with_course(() => {
+    var rng = random.new(1), changed_count = 0
+    for _ in 0..200 {
+      var drawn = write_course_with_candidates(edit rng)
+      command = "c --all --max-gap {drawn.max_gap}"
+      before = run_command(command)
+      drawn.draw_instructions(edit rng)
+      listed = drawn.instructions.map(instruction => "instruction: {instruction}\n").join("")
+      write_file("c/plan.txt", listed + (read_file("c/plan.txt") else never))
+      after = run_command(command)
+
+      places = drawn.places_with_instructions()
+      expect report_without(after.stdout, places) == report_without(before.stdout, places)
+      expect after.stderr == before.stderr
+      if after != before { changed_count += 1 }
+    }
+
+    expect changed_count >= 100
   })
 }

@@ -48,17 +48,18 @@ pub fn may_stand_between(before: Str, word: Str, after: Str) -> Bool {
   not run_together(before, word) and not run_together(word, after)
 }
 
-// Returns every way to divide `text`, which follows `before`, into listed words and single
-// characters.
-fn all_divisions(listed: [Text], before: Str, text: Str) -> List<List<Text>> {
+// Returns every way to divide `text`, which is between `before` and `beyond`, into listed words and
+// single characters.
+fn all_divisions(listed: [Text], before: Str, text: Str, beyond: Str) -> List<List<Text>> {
   if text.is_empty() { return [[]] }
 
   var divisions = List<List<Text>>()
   for size in 1..=text.char_count() {
     first: Text = text.first_chars(size)
     after = text[first.size..]
-    if size > 1 and not (listed.has(first) and may_stand_between(before, first, after)) { continue }
-    for rest in all_divisions(listed, first, after) { divisions.push([first] + rest) }
+    is_word = listed.has(first) and may_stand_between(before, first, after + beyond)
+    if size > 1 and not is_word { continue }
+    for rest in all_divisions(listed, first, after, beyond) { divisions.push([first] + rest) }
   }
 
   divisions
@@ -68,8 +69,15 @@ fn cost(listed: [Text], division: [Text]) -> (Int, Int) {
   (division.size, division.count(piece => has_chinese(piece) and not listed.has(piece)))
 }
 
-pub fn best_divisions(listed: [Text], text: Str) -> List<List<Text>> {
-  divisions = all_divisions(listed, "", text)
+// What a line has on each side of the text that's being divided.
+pub data Neighbors { before: Text = "", after: Text = "" }
+
+pub fn best_divisions(
+  listed: [Text],
+  text: Str,
+  neighbors: Neighbors = Neighbors {},
+) -> List<List<Text>> {
+  divisions = all_divisions(listed, neighbors.before, text, neighbors.after)
   divisions.filter(one => divisions.all(other => cost(listed, one) <= cost(listed, other)))
 }
 
@@ -79,8 +87,8 @@ pub fn cuts(division: [Text]) -> List<Int> {
 }
 
 // Cuts `text` wherever all of its best divisions do.
-pub fn passages(listed: [Text], text: Str) -> List<Text> {
-  divisions = best_divisions(listed, text)
+pub fn passages(listed: [Text], text: Str, neighbors: Neighbors = Neighbors {}) -> List<Text> {
+  divisions = best_divisions(listed, text, neighbors)
   var found = List<Text>(), start = 0
   for end in 1..=text.size {
     if divisions.all(division => cuts(division).has(end)) {
@@ -108,8 +116,13 @@ fn with_parts(phrases: [List<Text>], division: [Text]) -> List<Text> {
 }
 
 // Returns what the best divisions come out as, once each, and those with shorter words first.
-pub fn readings(listed: [Text], phrases: [List<Text>], text: Str) -> List<List<Text>> {
-  Set.of(best_divisions(listed, text).map(division => with_parts(phrases, division)))
+pub fn readings(
+  listed: [Text],
+  phrases: [List<Text>],
+  text: Str,
+  neighbors: Neighbors = Neighbors {},
+) -> List<List<Text>> {
+  Set.of(best_divisions(listed, text, neighbors).map(division => with_parts(phrases, division)))
     .keys()
     .sorted_by(division => cuts(division))
 }
@@ -146,4 +159,17 @@ pub fn broken_word(listed: [Text], taught: [Text], line: Str, next_line: Str) ->
 
   found.retain(word => listed.has(word) and not taught.has(word))
   found.first_where(word => found.all(other => other.char_count() <= word.char_count()))
+}
+
+// Cuts `line` into its instructions and the text between them, and says which each stretch is.
+pub fn stretches(instructions: [Text], line: Str) -> List<(Bool, Text)> {
+  var characters = line.char_list().map(character => (false, character))
+  for skipped in 0..characters.size {
+    rest = line[line.first_chars(skipped).size..]
+    for instruction in instructions.filter(it => rest.starts_with(it)) {
+      for at in 0..instruction.char_count() { characters[skipped + at].0 = true }
+    }
+  }
+
+  characters.chunks_by(it => it.0).map(run => (run[0].0, Text.from_chars(run.map(it => it.1))))
 }
