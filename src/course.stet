@@ -15,9 +15,9 @@ pub type Course {
   pub readonly plan: Plan,
   pub readonly texts: List<LessonText>,
   pub readonly syllabus: Syllabus,
+  pub readonly instructions: Instructions,
   lexicon: Lexicon,
   phrases: Phrases,
-  instructions: Instructions,
 }
 
 // Every week's vocabulary joins the dictionary, so a text is divided the same way in any week.

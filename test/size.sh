@@ -73,3 +73,17 @@ printf 'phrase: 哈+哈\nweek:\ntext: a.txt\n' > tangled/plan.txt
 printf '哈' >> tangled/a.txt
 expect_summary tangled "Passages: 1 untaught, 0 uncertain."
 [ "$(grep -c 'however' report)" = 0 ] || { echo "tangled: two divisions are shown"; exit 1; }
+
+# The first course's texts, with 100,000 instructions that no text has, and one that's in every line.
+mv ruled quizzes
+grep -v '^ *phrase:' quizzes/plan.txt > plan
+awk 'NR <= 100000 { print "instruction:", $1 "题" }' quizzes/dictionary.txt >> plan
+echo 'instruction: 东西。' >> plan
+mv plan quizzes/plan.txt
+expect_summary quizzes "Passages: 0 untaught, 0 uncertain."
+
+# The line of a million characters, where an instruction overlaps itself at every one.
+printf 'instruction: 哈哈哈哈哈哈哈哈哈哈\nweek:\ntext: a.txt\n' > tangled/plan.txt
+printf '茶' >> tangled/a.txt
+expect_summary tangled "Passages: 1 untaught, 0 uncertain."
+[ "$(sed -n '2s/哈//gp' report)" = '  a.txt:1: {}[茶]' ] || { echo "tangled: wrong braces"; exit 1; }
