@@ -1,10 +1,12 @@
 // A whole course, with its files read.
 
+import ./characters
 import ./division { Passage }
 import ./instructions { Instructions }
 import ./lexicon { Lexicon }
 import ./line_break { BrokenWord }
 import ./phrases { Phrases }
+import ./piece { rejoined }
 import ./plan { Plan }
 import ./syllabus { Syllabus, WeekNumber, is_seen_by, is_taught_by }
 import ./verdict { Judgment }
@@ -44,6 +46,11 @@ pub fn Course.new(
       word.chars.remaining() == spelling
         and (dictionary.has(word) or is_taught_by(result.plan, word, result.plan.weeks.size))
     }
+  }
+
+  claim every spelling: List<Char> {
+    result.instructions.has(spelling)
+      == any listed in result.plan.instructions { listed.chars.remaining() == spelling }
   }
 
   syllabus = Syllabus(plan)
@@ -87,15 +94,45 @@ pub fn Course.passages(self, line: Str) -> List<Passage> {
 // A part of a line, as the report shows it.
 pub type Span = instruction(Text) | passage(Judgment)
 
+spec fn Span.written(self) -> [u8] {
+  match self {
+    :instruction(text) => text.bytes
+    :passage(judgment) => rejoined(judgment.division)
+  }
+}
+
 // Marks and notes go by `spans`. Review goes by `reviewed`, which are the passages of the whole
 // line, so that an instruction can't change which words are used.
 pub data CheckedLine { spans: List<Span>, reviewed: List<Passage> }
 
 fn Course.judge(self, passages: [Passage], week: WeekNumber) -> List<Span> {
+  claim result.flat_map(span => span.written())
+    == passages.flat_map(passage => passage.written.bytes)
+
   passages.map(passage => Span.passage(verdict.judge(passage, @syllabus, week)))
 }
 
 pub fn Course.check_line(self, line: Str, week: WeekNumber) -> CheckedLine {
+  spec text = characters.spelled(characters.glyphs(line))
+  claim result.spans.flat_map(span => span.written()) == line.bytes
+
+  // What goes unjudged is just the line's instructions.
+  claim every written: Text {
+    (any span in result.spans { span == :instruction(written) })
+      == any stretch in @instructions.stretches(line) {
+        stretch.role is :instruction and written.bytes == line.bytes[stretch.start..stretch.end]
+      }
+  }
+
+  // Instructions play no part in review, or in a line that has none.
+  claim result.reviewed == division.passages(@lexicon, @phrases, line)
+  claim if every at in 0..text.size { not @instructions.cover(text, at) } {
+    result.spans.size == result.reviewed.size and every at, passage in result.reviewed {
+      result.spans[at] is :passage(judgment)
+        and identical(judgment, verdict.judge(passage, @syllabus, week))
+    }
+  }
+
   reviewed = @passages(line)
   stretches = @instructions.stretches(line)
   if not stretches.any(stretch => stretch.role is :instruction) {
@@ -103,7 +140,16 @@ pub fn Course.check_line(self, line: Str, week: WeekNumber) -> CheckedLine {
   }
 
   var spans = List<Span>()
-  for stretch in stretches {
+  for at, stretch in stretches {
+    invariant spans.flat_map(span => span.written())
+      == stretches[..at].flat_map(done => line.bytes[done.start..done.end])
+
+    invariant every other: Text {
+      (any span in spans { span == :instruction(other) }) == any done in stretches[..at] {
+        done.role is :instruction and other.bytes == line.bytes[done.start..done.end]
+      }
+    }
+
     written = line[stretch.start..stretch.end]
     if stretch.role is :instruction {
       spans.push(:instruction(written))
