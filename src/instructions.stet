@@ -29,14 +29,7 @@ pub fn Instructions.new(listed: [Text]) -> Instructions {
   }
 
   var spellings = Lexicon.new()
-  for at, instruction in listed {
-    invariant every spelling: List<Char> {
-      spellings.has(spelling) == any added in listed[..at] { added.chars.remaining() == spelling }
-    }
-
-    spellings.add(instruction)
-  }
-
+  for instruction in listed { spellings.add(instruction) }
   Instructions { spellings }
 }
 
@@ -59,9 +52,6 @@ fn Instructions.find(self, text: [Char]) -> List<Role> {
     }
 
     invariant roles.size == at
-    invariant every done, role in roles {
-      role == if @cover(text, done) { :instruction } else { :ordinary }
-    }
 
     sizes = @spellings.word_sizes(text[at..])
     prove every end in at + 1..=text.size { sizes.has(end - at) == @has(text[at..end]) }
@@ -103,6 +93,7 @@ fn set_cut_runs_apart(text: [Char], edit roles: List<Role>) {
       if is_inside_run(text, place) and roles[place] is :ordinary { roles[place - 1] is :ordinary }
     }
 
+    // The first loop dealt with what follows an instruction, and this one with what precedes it.
     invariant every done in at..text.size {
       if is_inside_run(text, done) and roles[done - 1] is :ordinary { roles[done] is :ordinary }
     }
@@ -152,6 +143,7 @@ pub fn Instructions.stretches(self, line: Str) -> List<Stretch> {
 
   var found = List<Stretch>()
   for at, glyph in glyphs {
+    // The stretches so far fill the glyphs that have been passed, and meet where the role changes.
     invariant (found.last()?.end else 0) == if at == 0 { 0 } else { glyphs[at - 1].end }
     invariant every stretch in found {
       at > 0 and stretch.start < stretch.end <= glyphs[at - 1].end

@@ -19,9 +19,7 @@ spec fn is_shorter(part: Text, whole: Text) -> Bool { part.char_count() < whole.
 proof fn parts_spell_whole(phrase: Phrase) {
   claim are_parts_of(phrase.whole(), phrase.parts)
 
-  prove every part in phrase.parts { part.chars.remaining().size > 0 } by {
-    prove not part.is_empty()
-  }
+  prove every part in phrase.parts { part.chars.remaining().size > 0 }
 
   prove every at, part in phrase.parts { is_shorter(part, phrase.whole()) } by {
     prove phrase.parts == phrase.parts[..at] + [part] + phrase.parts[at + 1..]
