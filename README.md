@@ -35,7 +35,7 @@ Passages: 3 untaught, 1 uncertain.
 Taught words: 4 never used again, 0 too long without review.
 ```
 
-`|` divides words, `[…]` marks an untaught passage, and `[?…]` an uncertain one, whose equally good divisions disagree about whether it's known. To settle one, put a space in the text where you mean it to divide.
+`|` divides words, `[…]` marks an untaught passage, and `[?…]` an uncertain one, whose equally good divisions disagree about whether it's known. To settle one, put a space in the text where you mean it to divide. `{…}` is one of your [instructions](#instructions).
 
 A line break always divides words. If the end of one line and the start of the next spell an untaught word, you get a warning on standard error, which doesn't change the report or the exit code:
 
@@ -111,8 +111,32 @@ These candidates are the words that the report calls never taught, and that can 
 
 `--phrases` exits with 1 if there's a candidate. Otherwise it prints nothing, and exits with 0. Warnings and refusals are as usual, and `--all` and `--max-gap` change nothing.
 
+## Instructions
+
+If you explain a quiz's instructions aloud, list them anywhere in plan.txt, one on each line. They apply to the whole course:
+
+```text
+instruction: 选词填空
+instruction: 对 / 错  # true or false
+```
+
+An instruction is all that stands before any `#`, with its punctuation and inner spaces, and without the spaces around it. Where a text's line has one, that stretch gets no marks or notes, and adds nothing to the counts of passages or to `--phrases`. Its words are still marked anywhere else:
+
+```text
+  a.txt:1: {选词填空}：我|喝|[茶]。{对 / 错}
+    茶: never taught; unfamiliar character 茶
+  a.txt:3: [对]，我|喝。
+    对: never taught; unfamiliar character 对
+```
+
+- If its line is shown, for another mark or by `--all`, it's in braces, undivided and as the text has it. Instructions that overlap or touch share one pair.
+- It has to be all on one line. Look-alikes and full-width forms match, and characters that take up no room are ignored, as in words. Its spaces have to match exactly, so a full-width space isn't an ordinary one.
+- It teaches nothing, makes no character familiar, and lists no word. A taught word in it still counts as a use, so the two review lists don't change. Nor do the warnings.
+- A repeat is fine, and so is one that no text has. One with no Chinese character is refused, with exit code 2 and its line.
+
 ## Limits
 
+- An instruction applies wherever a line has its characters, even in a reading or inside a longer word, and the text on each side is divided by itself. With `instruction: 对`, 对面 is `{对}面`, and passes once 面 is known. So list the whole of an instruction, as in `对 / 错`.
 - A ruling applies wherever its characters are divided as that entry, whatever they mean there. Once you rule `个+人`, the real word 个人 passes too.
 - A phrase is read just as you cut it. With `买+东+西`, 买东西 passes without 东西, so write `买+东西`, even if `--phrases` offers the other.
 - A word with a space in it, or one that's spread over three lines, isn't noticed. In a text, the rarer line breaks, such as U+2028, count as spaces.
@@ -120,24 +144,30 @@ These candidates are the words that the report calls never taught, and that can 
 
 ## What's proved, and what's tested
 
-Proved, for every input on which the program doesn't stop with an internal error. The numbers are those of the rules in NOTES.md. In 1, 4, 5 and 6, a division's phrases have been replaced by their parts.
-1. **Rejoining.** A line's passages rejoin into exactly that line, and each division that's chosen to be shown rejoins into exactly its passage. No piece is empty.
+Proved, for every input on which the program doesn't stop with an internal error. The numbers are those of the rules in NOTES.md. In 1, 4, 5 and 6, a division's phrases have been replaced by their parts. In 3 and 7, the text on each side of an instruction is divided by itself for marks and notes.
+1. **Rejoining.** A line's passages, along with any instructions, rejoin into exactly that line, and each division that's chosen to be shown rejoins into exactly its passage. No piece is empty.
 2. **Known words.** A word counts as known in a week exactly if the plan lists that whole word by then. The word that's looked up is what's written, with its characters in their standard forms and those that take up no room left out. Only a piece with no Chinese character passes without being taught.
 3. **Best divisions.** The divisions that are found for a line are exactly its best ones, as src/best_division.stet defines them. They depend on which words the dictionary and the plan list, and not on when any is taught or on your phrases.
 4. **Uncertain passages.** A passage is judged known if all of its divisions have only known words, untaught if none does, and otherwise uncertain. An uncertain one comes with two of its divisions: one that's known, and one that isn't. No passage comes with the same division twice.
 5. **Untaught words.** The words that are picked out in a passage are exactly the untaught words of its divisions. A word's unfamiliar characters are exactly its Chinese characters that aren't in any word taught by then, once each.
 6. **Review.** A passage counts as a use of a word exactly if every one of its divisions has that whole word. Given the weeks that use a word, it's found never to come up again exactly if no later week uses it (or, for the last week's words, if that week doesn't). Its gaps are exactly the whole runs of later weeks that have no use and are too long, in order and once each.
-7. **Numbers and Latin words.** In the divisions that are found, before phrases are replaced, no piece of two or more characters begins or ends between two digits or two letters.
+7. **Numbers and Latin words.** In the divisions that are found, before phrases are replaced, no piece of two or more characters begins or ends between two digits or two letters. If an instruction cuts a number or a Latin word, the rest of that is kept apart from the text beside it.
 8. **Broken words.** Given a text's lines in their standard spelling, a break is picked out exactly if a listed word that's neither known nor a phrase crosses it, once the first line's last spaces are dropped. The word has to keep rule 7 too. The one that's named is the longest, and of those the first. The breaks come in order, once each.
 9. **Phrases.** Given the plan's well-formed phrases, the rulings are exactly those. They're refused exactly if one spells a word of the plan, differs from an earlier one, or has a longer part that isn't listed. In every division, a phrase is replaced by exactly its parts, and those by theirs, so by 2 and 4 it passes only when they're all known.
 10. **Other words.** A word that you haven't ruled on stays in its divisions as it is, so by 5 it's still picked out if it's untaught.
 
+For **instructions** (rules 12 and 13), given those that were read from the plan:
+- A character is found to be in one exactly if it's in a stretch of its line that spells a whole instruction. Those that overlap or touch come out as one stretch, and only what's written in such a stretch goes unjudged.
+- A line that has none is divided whole, and each of its passages gets its usual judgment.
+- The passages that a line offers for review are always those of the whole line, divided by the dictionary's and the plan's words alone.
+
 The proofs stop short of the files and the report. These are only tested:
-- Reading the plan, the dictionary and the texts. That includes refusing a phrase that isn't Chinese words joined by +, or that has a + inside a number or a Latin word.
+- Reading the plan, the dictionary and the texts. That includes refusing a phrase that isn't Chinese words joined by +, or that has a + inside a number or a Latin word, and an instruction with no Chinese.
 - Which characters are Chinese or take up no room, and which are look-alikes of others.
 - That a passage ends at every place where all of the best divisions cut, that the divisions shown have the fewest and the most untaught words, how their ties are broken, and that a second is found whenever one comes out differently. These are compared with a slow version that lists every division, on words of up to eight characters.
 - Putting it all together: dividing each line by the course's words and judging it in its own week, writing the marks and notes without changing the text, the two review lists with their possible uses, printing the warnings for each week's texts, the counts and the exit code. The whole command is compared with a slow version on drawn courses.
 - All of `--phrases`, which is compared with a slow version that reads the report's notes. On drawn courses, its candidates are pasted into the plan and some are uncommented, to check rule 11 and that every other word keeps its notes and warnings.
-- Speed: a million characters with a 400,000-word dictionary take a second or two. A script runs that size, and fails if it takes over 25 seconds. It also runs it with 100,000 phrases. A single passage that's thousands of characters long takes longer for each different word that its divisions share.
+- Judging the text beside an instruction, writing the braces, and leaving instructions out of the counts and `--phrases`, which are compared with the slow version. Drawn courses are also run with and without instructions, to check that the other lines, the two review lists and the warnings are printed just the same.
+- Speed: a million characters with a 400,000-word dictionary take a second or two. A script runs that size, and fails if it takes over 25 seconds. It also runs it with 100,000 phrases, and with 100,000 instructions. A single passage that's thousands of characters long takes longer for each different word that its divisions share.
 
 Checked at run time: that no listed word is empty, that choosing a division never comes to a dead end, and the indexes and sums that aren't proved to be in range. If one of those checks fails, the program stops with an internal error.
