@@ -144,25 +144,31 @@ An instruction is all that stands before any `#`, with its punctuation and inner
 
 ## What's proved, and what's tested
 
-Proved, for every input on which the program doesn't stop with an internal error. The numbers are those of the rules in NOTES.md. In 1, 4, 5 and 6, a division's phrases have been replaced by their parts. In 3 and 7, the text on each side of an instruction is divided by itself for marks and notes.
-1. **Rejoining.** A line's passages, along with any instructions, rejoin into exactly that line, and each division that's chosen to be shown rejoins into exactly its passage. No piece is empty.
-2. **Known words.** A word counts as known in a week exactly if the plan lists that whole word by then. The word that's looked up is what's written, with its characters in their standard forms and those that take up no room left out. Only a piece with no Chinese character passes without being taught.
-3. **Best divisions.** The divisions that are found for a line are exactly its best ones, as src/best_division.stet defines them. They depend on which words the dictionary and the plan list, and not on when any is taught or on your phrases.
-4. **Uncertain passages.** A passage is judged known if all of its divisions have only known words, untaught if none does, and otherwise uncertain. An uncertain one comes with two of its divisions: one that's known, and one that isn't. No passage comes with the same division twice.
-5. **Untaught words.** The words that are picked out in a passage are exactly the untaught words of its divisions. A word's unfamiliar characters are exactly its Chinese characters that aren't in any word taught by then, once each.
-6. **Review.** A passage counts as a use of a word exactly if every one of its divisions has that whole word. Given the weeks that use a word, it's found never to come up again exactly if no later week uses it (or, for the last week's words, if that week doesn't). Its gaps are exactly the whole runs of later weeks that have no use and are too long, in order and once each.
-7. **Numbers and Latin words.** In the divisions that are found, before phrases are replaced, no piece of two or more characters begins or ends between two digits or two letters. If an instruction cuts a number or a Latin word, the rest of that is kept apart from the text beside it.
-8. **Broken words.** Given a text's lines in their standard spelling, a break is picked out exactly if a listed word that's neither known nor a phrase crosses it, once the first line's last spaces are dropped. The word has to keep rule 7 too. The one that's named is the longest, and of those the first. The breaks come in order, once each.
-9. **Phrases.** Given the plan's well-formed phrases, the rulings are exactly those. They're refused exactly if one spells a word of the plan, differs from an earlier one, or has a longer part that isn't listed. In every division, a phrase is replaced by exactly its parts, and those by theirs, so by 2 and 4 it passes only when they're all known.
-10. **Other words.** A word that you haven't ruled on stays in its divisions as it is, so by 5 it's still picked out if it's untaught.
+These rules are proved for every input, unless the program stops with an internal error. They're numbered as in NOTES.md. Each is about one step of the check: reading your files, joining the steps and printing the report are only tested.
 
-For **instructions** (rules 12 and 13), given those that were read from the plan:
-- A character is found to be in one exactly if it's in a stretch of its line that spells a whole instruction. Those that overlap or touch come out as one stretch, and only what's written in such a stretch goes unjudged.
-- A line that has none is divided whole, and each of its passages gets its usual judgment.
-- The passages that a line offers for review are always those of the whole line, divided by the dictionary's and the plan's words alone.
+A *division* is a way to cut a line into words and leftover characters. A *passage* is a stretch between two places where all of the best divisions cut.
 
-The proofs stop short of the files and the report. These are only tested:
-- Reading the plan, the dictionary and the texts. That includes refusing a phrase that isn't Chinese words joined by +, or that has a + inside a number or a Latin word, and an instruction with no Chinese.
+1. **Rejoining.** A line's divided words, along with any instructions, rejoin into exactly that line. If a passage has a second division to show, that rejoins exactly too.
+2. **Known words.** A word is known in a week exactly if the plan lists that whole word by then. Look-alikes match, and characters that take up no room are ignored. Outside an instruction, only what has no Chinese character passes without being taught.
+3. **Best divisions.** The divisions that are found are exactly those with the fewest pieces, and then the fewest Chinese characters that aren't a listed word. Neither the order of your lessons nor your phrases can change them.
+4. **Uncertain passages.** A passage is known if all of its best divisions have only known words, untaught if each has an untaught word, and otherwise uncertain. An uncertain one comes with two divisions: one that's known, and one that isn't. No passage comes with the same division twice.
+5. **Untaught words.** The words that are picked for a passage's notes are exactly the untaught words of its best divisions. A word's unfamiliar characters are exactly its Chinese characters that aren't in any word taught by then, once each.
+6. **Review.** A passage is a use of a word exactly if all of its best divisions have that whole word. A word is "never used again" exactly if no later week uses it (or, for the last week's words, if that week doesn't). Its gaps are exactly the runs of later weeks that go too long without a use, each in full, in order and once.
+7. **Numbers and Latin words.** No word of a best division begins or ends between two digits or two letters. For a phrase's parts, that's only tested.
+8. **Broken words.** A line break is picked for a warning exactly if it splits a listed word that's neither known nor a phrase, and that keeps rule 7. Spaces at the end of the first line don't matter. The longest such word is named, and of those the first. The breaks come in order, once each.
+9. **Phrases.** Each phrase that you've ruled on is replaced by exactly its parts, and those by theirs. Rules 1, 4, 5 and 6 go by the result, so it passes only when its parts are all known. Once read from the plan, your phrases are refused exactly if one spells a word of the plan, cuts an earlier phrase differently, or has an unlisted part of two or more characters.
+10. **Other words.** A word that you haven't ruled on stays whole in any best division that has it, so rule 5 still finds it. That doesn't cover a word inside a phrase, such as 东西 in `买+东+西`.
+
+For **instructions**, these parts of rules 12 and 13 are proved:
+- A character is found to be in an instruction exactly if it's in a stretch of the line that spells a whole one. Instructions that overlap or touch come out as one.
+- A line with no instruction is divided and judged just as if you'd listed none.
+- For review, every line is divided just as if you'd listed none.
+
+On a line that has an instruction, it's only tested that the rest of the line gets the right marks and notes.
+
+These are only tested too:
+- Reading the plan, the dictionary and the texts. The proofs go by the words that were read, so one that's missed in the dictionary can pass as its characters.
+- Refusing a phrase that isn't Chinese words joined by +, or that has a + inside a number or a Latin word, and an instruction with no Chinese. The same goes for the line and the reason that any refusal gives.
 - Which characters are Chinese or take up no room, and which are look-alikes of others.
 - That a passage ends at every place where all of the best divisions cut, that the divisions shown have the fewest and the most untaught words, how their ties are broken, and that a second is found whenever one comes out differently. These are compared with a slow version that lists every division, on words of up to eight characters.
 - Putting it all together: dividing each line by the course's words and judging it in its own week, writing the marks and notes without changing the text, the two review lists with their possible uses, printing the warnings for each week's texts, the counts and the exit code. The whole command is compared with a slow version on drawn courses.
