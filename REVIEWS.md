@@ -52,3 +52,68 @@ A refusal that's hard to understand:
 13. **An invisible character on a blank line of the plan, or before a label,** gets "expected week:, words:, …" for a line that looks right.
 
 The limits on 个+人, 买+东+西 and ⼾ are as README.md gives them, and the owner has already accepted those.
+
+## 2027-01-08, a second review, at b4daeba
+
+Two more bugs were found. The code hasn't changed since the first review, so its bug is still open too.
+
+### What I tried
+- By hand: dictionaries from spreadsheets and flash cards, and numbered or bulleted ones; labels in odd places in the plan; a textbook's ways of writing vocabulary; full-width signs and rare characters; odd file names and paths; links inside the course, and to it; one course inside another; and repeated or out-of-range options.
+- Rearranging: 1,000 drawn courses of up to 30 weeks, each in four orders, with `--max-gap` from 0 to 7. The early and never-taught words, the two review lists and the exit codes all matched answers that were worked out separately.
+- Size: 400,000 taught words over 200 weeks took 3 seconds. A dictionary of that size on one line, and a line with 100,000 notes, each took under a second.
+
+### Bug 1: a comma-separated row is taken for a saying, so an untaught word passes with no warning
+plan.txt:
+
+    known: 东 西 大 学
+    week:
+    text: a.txt
+
+a.txt is `东西`. dictionary.txt has the line `大,dà,big`, and then any one of these:
+
+    东西,dōng xi,名词,thing [noun]
+    東西,东西,dong1 xi5,thing/stuff/CL:個|个[ge4]
+    东西,dōng xi,thing,我买东西。,[sound:dongxi.mp3]
+
+**Right answer:** `[东西]`, with the note `never taught; new combination of familiar characters`, and exit code 1. README.md says that a line lists the words at its start, and that the rest, "from its pinyin or English on, is ignored, so put any Chinese definition after that". These lines do just that. The exception is a CC-CEDICT saying, which has two spellings with a space between them, and then pinyin in brackets. None of these is one.
+
+**What it did:** printed `Every word is known.`, gave no warning, and exited with 0. Each line gives the right answer once the space is taken out of its pinyin. Unlike the first review's bug, this loses even the line's first word.
+
+### Bug 2 (small): an instruction's ¥ doesn't match the full-width ￥
+plan.txt:
+
+    instruction: 写出价钱(¥)
+    week:
+    text: a.txt
+
+a.txt is `写出价钱（￥）`, and dictionary.txt is `大学`. The plan has U+00A5, and the text has its full-width form, U+FFE5.
+
+**Right answer:** `Every word is known.`, and exit code 0. The ticket and README.md both say of instructions that "full-width forms match".
+
+**What it did:** printed `[写]|[出]|[价]|[钱]（￥）` with four notes, and exited with 1. The full-width brackets do match, since `写出价钱（¥）` passes. ￡, ￠, ￦, ￢, ￣, ￤, ｟ and ｠ fail as ￥ does.
+
+### For the owner to decide
+I saw each of these, and don't count them as bugs. Their numbers follow the first review's.
+
+An untaught word can pass with no warning if:
+
+14. **A number or a dot touches the start of a dictionary's word.** A dictionary of `1东西` and `2大学`, or of `·东西` and `·大学`, is accepted, but lists neither 东西 nor 大学. With `1.` or `•` it's refused. `东西dong1xi5名词` doesn't list 东西 either.
+15. **`--dictionary` is given twice.** The first file's words are dropped.
+16. **A `known:` line stands under a later week.** Its words pass from week 1, even if that later week's `words:` has them too.
+17. **A slash is part of a vocabulary entry.** `words: 星期日/天` teaches 天 by itself, and `words: 见//面` teaches 见 and 面. README.md names only spaces and commas as separators.
+18. **The plan doesn't name its text,** as when a `text:` line is lost in rearranging. Nothing says that a file in the folder went unchecked.
+19. **It's broken across two lines of a Markdown quotation,** whose lines begin with `> `, or across a page break, where the second line begins with a form feed.
+
+A false mark or listing:
+
+20. **A dictionary numbers a word's senses.** With `会1` and `会2`, 我会2种 is `我|[会2]|种`, though 会 is known.
+21. **A quiz's option letter spells an entry.** With A菜 in the dictionary, the option `A菜` is marked, and isn't review of 菜.
+22. **Pinyin with no tone mark touches a word in the plan.** `words: 吗ma 你ni3` isn't refused, and teaches neither 吗 nor 你.
+23. **An instruction's pinyin is encoded differently.** `instruction: 填空 tiánkòng` doesn't match a text whose tone marks are separate characters, though the two look the same.
+
+Refusals and size:
+
+24. **A `text:` line can't have a `#` note,** which is read as part of the file's name. So `--phrases >> plan.txt` gets the plan refused if it ended with a `text:` line and no line break.
+25. **A picture is embedded in a Markdown reading,** as one line of base64. A 4 MB picture took 5 seconds and 2 GB of memory, and a 10 MB one took 12 seconds and 5 GB.
+
+README.md's limit on one very long passage holds as it says. A contrived one, of overlapping phrases, took 1 second at 4,000 characters and 23 at 16,000. I found no real text like it.
