@@ -880,6 +880,75 @@ test "an instruction's edge divides a word for marks, but not for review" with s
   })
 }
 
+test "an instruction that cuts a word is ordinary text" with scenarios {
+  with_course(() => {
+    write_course(
+      "known: 这 是 例 子 反 误\ninstruction: 例\ninstruction: 对 / 错\nweek:\ntext: a.txt\n",
+      "例子\n反对\n错误\n",
+      "这是例子\n反对 / 错误\n例：这是例子。对 / 错\n",
+    )
+    expect run_command("c --all") == CommandResult {
+      exit_code: 1,
+      stdout: """
+        Week 1
+          a.txt:1: 这|是|[例子]
+            例子: never taught; new combination of familiar characters
+          a.txt:2: [反对] / [错误]
+            反对: never taught; unfamiliar character 对
+            错误: never taught; unfamiliar character 错
+          a.txt:3: \{例}：这|是|[例子]。\{对 / 错}
+            例子: never taught; new combination of familiar characters
+
+        Passages: 4 untaught, 0 uncertain.
+        Taught words: 0 never used again, 0 too long without review.
+
+        """,
+    }
+  })
+}
+
+test "so is one that cuts an uncertain passage, a taught word or a phrase" with scenarios {
+  with_course(() => {
+    write_course(
+      "known: 研究 生命 对不起 看 书\ninstruction: 研究\ninstruction: 对\ninstruction: 请看\n"
+        + "phrase: 看+书\nweek:\ntext: a.txt\n",
+      "研究生\n命\n看书\n",
+      "研究生命\n对不起，对。\n研究：生命\n请看书\n请看：书\n",
+    )
+    expect run_command("c --all") == CommandResult {
+      exit_code: 1,
+      stdout: """
+        Week 1
+          a.txt:1: [?研究|生命]
+            uncertain: known as 研究|生命, but not as 研究生|命
+              研究生: never taught; new combination of familiar characters
+              命: never taught; familiar character, new as a word by itself
+          a.txt:2: 对不起，\{对}。
+          a.txt:3: \{研究}：生命
+          a.txt:4: [请]|看|书
+            请: never taught; unfamiliar character 请
+          a.txt:5: \{请看}：书
+
+        Passages: 1 untaught, 1 uncertain.
+        Taught words: 0 never used again, 0 too long without review.
+
+        """,
+    }
+  })
+}
+
+test "--phrases offers a word that an instruction cuts" with scenarios {
+  with_course(() => {
+    write_course(
+      "known: 例 子 句\ninstruction: 例\ninstruction: 例句\nweek:\ntext: a.txt\n",
+      "例子\n例句\n",
+      "例句：例子\n例：例句\n",
+    )
+    expect run_command("c --phrases")
+      == CommandResult { exit_code: 1, stdout: "# phrase: 例+子  # 1 line, first at a.txt:1\n" }
+  })
+}
+
 test "no word is found inside a number or a Latin word that an instruction cuts" with scenarios {
   with_course(() => {
     write_course(
