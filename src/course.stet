@@ -124,6 +124,16 @@ pub fn Course.check_line(self, line: Str, week: WeekNumber) -> CheckedLine {
       }
   }
 
+  // What's outside braces is one of the whole line's passages, in its place and judged as usual.
+  claim every index, span in result.spans {
+    span is :instruction(_) or any at, passage in result.reviewed {
+      result.spans[..index].sum(it => it.written().size)
+          == result.reviewed[..at].sum(it => it.written.size)
+        and span is :passage(judgment)
+        and identical(judgment, verdict.judge(passage, @syllabus, week))
+    }
+  }
+
   // Instructions play no part in review, or in a line that has none.
   claim result.reviewed == division.passages(@lexicon, @phrases, line)
   claim if every at in 0..text.size { not @instructions.cover(text, at) } {

@@ -255,12 +255,11 @@ fn Course.listed(self) -> List<Text> {
 }
 
 // Returns what each of a text's passages may be read as, those with shorter words first.
-fn Course.divide(self, text: Str, neighbors: Neighbors = Neighbors {}) -> List<List<List<Text>>> {
+fn Course.divide(self, text: Str) -> List<List<List<Text>>> {
   listed = @listed()
-  passages = model.passages(listed, text, neighbors)
+  passages = model.passages(listed, text)
   List.filled_by(passages.size, at => {
-    before = neighbors.before + passages[..at].join("")
-    after = passages[at + 1..].join("") + neighbors.after
+    (before, after) = (passages[..at].join(""), passages[at + 1..].join(""))
     model.readings(listed, @phrases, passages[at], Neighbors { before, after })
   })
 }
@@ -332,16 +331,18 @@ fn Course.mark_passages(
 
 // Returns the marked line, and the notes below it.
 fn Course.mark(self, line: Str, week: Int, edit counts: Counts) -> (Text, List<Text>) {
-  var marked = "", notes = List<List<Text>>(), before = ""
-  for (is_instruction, text) in model.stretches(@instructions, line) {
-    if is_instruction {
-      marked.add("\{" + text + "}")
+  passages = @divide(line)
+  written = passages.map(divisions => divisions[0].join(""))
+  var marked = "", notes = List<List<Text>>(), first = 0
+  for run in model.in_instructions(@instructions, written).chunks_by(it => it) {
+    end = first + run.size
+    if run[0] {
+      marked.add("\{" + written[first..end].join("") + "}")
     } else {
-      passages = @divide(text, Neighbors { before, after: line[before.size + text.size..] })
-      marked.add(@mark_passages(passages, week, edit counts, edit notes))
+      marked.add(@mark_passages(passages[first..end], week, edit counts, edit notes))
     }
 
-    before.add(text)
+    first = end
   }
 
   (marked, notes.flat_map(lines => lines))

@@ -87,8 +87,8 @@ pub fn cuts(division: [Text]) -> List<Int> {
 }
 
 // Cuts `text` wherever all of its best divisions do.
-pub fn passages(listed: [Text], text: Str, neighbors: Neighbors = Neighbors {}) -> List<Text> {
-  divisions = best_divisions(listed, text, neighbors)
+pub fn passages(listed: [Text], text: Str) -> List<Text> {
+  divisions = best_divisions(listed, text)
   var found = List<Text>(), start = 0
   for end in 1..=text.size {
     if divisions.all(division => cuts(division).has(end)) {
@@ -161,15 +161,15 @@ pub fn broken_word(listed: [Text], taught: [Text], line: Str, next_line: Str) ->
   found.first_where(word => found.all(other => other.char_count() <= word.char_count()))
 }
 
-// Cuts `line` into its instructions and the text between them, and says which each stretch is.
-pub fn stretches(instructions: [Text], line: Str) -> List<(Bool, Text)> {
-  var characters = line.char_list().map(character => (false, character))
-  for skipped in 0..characters.size {
-    rest = line[line.first_chars(skipped).size..]
-    for instruction in instructions.filter(it => rest.starts_with(it)) {
-      for at in 0..instruction.char_count() { characters[skipped + at].0 = true }
+// Says which of a line's passages are in a run of whole passages that spells an instruction.
+pub fn in_instructions(instructions: [Text], passages: [Text]) -> List<Bool> {
+  var found = List.filled(passages.size, false)
+  for first in 0..passages.size {
+    for end in first + 1..=passages.size {
+      if not instructions.has(passages[first..end].join("")) { continue }
+      for at in first..end { found[at] = true }
     }
   }
 
-  characters.chunks_by(it => it.0).map(run => (run[0].0, Text.from_chars(run.map(it => it.1))))
+  found
 }
