@@ -1,7 +1,6 @@
 # Notes
 
 ## Open questions about the spec
-- **What if a word runs across the edge of an instruction?** The edge divides it, as a space would, and what's outside is checked by itself. With `instruction: 填空`, 填空题 is `{填空}题`, and passes once 题 is known. With `instruction: 对`, 对不起 is `{对}不|[起]` if 起 is untaught, even though 对不起 has been taught. The alternative is to ignore an instruction that cuts a word, which would bring back its marks whenever it happens to spell one with its neighbor.
 - **Should a full-width space (U+3000) match an instruction's ordinary space?** It doesn't: each space has to be the same character. A text that's spaced the other way keeps its marks until I list that spelling too.
 
 ## Rules that must always hold
@@ -16,7 +15,7 @@
 9. A phrase passes only in weeks when all of its parts are known, and only if I've ruled on it.
 10. A ruling never hides any other untaught word, and rule 1 still holds.
 11. Pasting the candidates from `--phrases` into the plan changes no answer, and the plan is still accepted once I uncomment any of them.
-12. A line that has none of my instructions is reported exactly as if I'd listed none.
+12. Everything outside braces is divided, marked and given notes just as if I'd listed no instructions, even on a line that has one.
 13. Listing an instruction never changes the two review lists.
 
 ## Other rules
@@ -51,7 +50,6 @@
 - A candidate's count is that of the report's text lines that have a note on it, in each week that checks them, and is written with no commas. The highest comes first, and ties go in the order of their first notes. A line that only shows two divisions isn't a note on their words.
 - `--phrases` exits with 1 if there's a candidate, and otherwise prints nothing and exits with 0. Warnings and refusals are as usual, and `--all` and `--max-gap` change nothing.
 - An `instruction:` line may stand anywhere in the plan, and applies to the whole course. It gives one instruction: all that's before any `#`, without the spaces around it. One with no Chinese character is refused. A repeat is fine, and so is one that no text has.
-- An instruction is found wherever one line of a text has its standard spelling, spaces and punctuation included, even inside a longer word or number. A full-width ＃ begins no note, so it's the way to match a text's #.
+- An instruction is found wherever one line of a text has its standard spelling, spaces and punctuation included, and it both begins and ends at the edge of a passage. Each occurrence is judged by itself, and one that doesn't count is ordinary text. A digit or a letter that's in no listed word is a passage by itself, so an instruction may cut a number or a Latin word, as in `{第1}2[月]`. A full-width ＃ begins no note, so it's the way to match a text's #.
 - That stretch gets no marks or notes, and adds nothing to the counts of passages or to `--phrases`. It's shown in braces, undivided and as it's written, with no `|` beside a brace. Instructions that overlap or touch share one pair. A character that takes up no room stays on the same side of a brace as the one before it.
-- For marks and notes, the text on each side of an instruction is divided by itself. Review and warnings go by the whole line, as if I'd listed no instruction.
 - An instruction teaches nothing, makes no character familiar, and lists no word.

@@ -129,6 +129,7 @@ An instruction is all that stands before any `#`, with its punctuation and inner
     对: never taught; unfamiliar character 对
 ```
 
+- A line is divided as if you'd listed no instructions, and one counts only where it both begins and ends at the edge of a passage. So it never counts inside a word, a ruled phrase or a stretch whose best divisions differ. There it's ordinary text: with `instruction: 例`, 例：这是例子 is `{例}：这|是|[例子]`.
 - If its line is shown, for another mark or by `--all`, it's in braces, undivided and as the text has it. Instructions that overlap or touch share one pair.
 - It has to be all on one line. Look-alikes and full-width forms match, and characters that take up no room are ignored, as in words. Its spaces have to match exactly, so a full-width space isn't an ordinary one.
 - It teaches nothing, makes no character familiar, and lists no word. A taught word in it still counts as a use, so the two review lists don't change. Nor do the warnings.
@@ -136,7 +137,8 @@ An instruction is all that stands before any `#`, with its punctuation and inner
 
 ## Limits
 
-- An instruction applies wherever a line has its characters, even in a reading or inside a longer word, and the text on each side is divided by itself. With `instruction: 对`, 对面 is `{对}面`, and passes once 面 is known. So list the whole of an instruction, as in `对 / 错`.
+- An instruction applies wherever whole passages spell it, even in a reading. With `instruction: 对`, the 对 in 对，我喝 passes. So list the whole of an instruction, as in `对 / 错`.
+- An instruction keeps its marks where it forms a word with its neighbor, as 选词填空 does in 选词填空气. Put a space or a colon between them.
 - A ruling applies wherever its characters are divided as that entry, whatever they mean there. Once you rule `个+人`, the real word 个人 passes too.
 - A phrase is read just as you cut it. With `买+东+西`, 买东西 passes without 东西, so write `买+东西`, even if `--phrases` offers the other.
 - A word with a space in it, or one that's spread over three lines, isn't noticed. In a text, the rarer line breaks, such as U+2028, count as spaces.
@@ -159,21 +161,19 @@ A *division* is a way to cut a line into words and leftover characters. A *passa
 9. **Phrases.** Each phrase that you've ruled on is replaced by exactly its parts, and those by theirs. Rules 1, 4, 5 and 6 go by the result, so it passes only when its parts are all known. Once read from the plan, your phrases are refused exactly if one spells a word of the plan, cuts an earlier phrase differently, or has an unlisted part of two or more characters.
 10. **Other words.** A word that you haven't ruled on stays whole in any best division that has it, so rule 5 still finds it. That doesn't cover a word inside a phrase, such as 东西 in `买+东+西`.
 
-For **instructions**, these parts of rules 12 and 13 are proved:
-- A character is found to be in an instruction exactly if it's in a stretch of the line that spells a whole one. Instructions that overlap or touch come out as one.
-- A line with no instruction is divided and judged just as if you'd listed none.
+For **instructions**, rule 12 and part of rule 13 are proved:
+- A passage is left unjudged exactly if it's in a run of whole passages that spells an instruction. Instructions that overlap or touch come out as one.
+- Every other passage is divided and judged just as if you'd listed none, and keeps its place, even on a line that has one.
 - For review, every line is divided just as if you'd listed none.
 
-On a line that has an instruction, it's only tested that the rest of the line gets the right marks and notes.
-
-These are only tested too:
+These are only tested:
 - Reading the plan, the dictionary and the texts. The proofs go by the words that were read, so one that's missed in the dictionary can pass as its characters.
 - Refusing a phrase that isn't Chinese words joined by +, or that has a + inside a number or a Latin word, and an instruction with no Chinese. The same goes for the line and the reason that any refusal gives.
 - Which characters are Chinese or take up no room, and which are look-alikes of others.
 - That a passage ends at every place where all of the best divisions cut, that the divisions shown have the fewest and the most untaught words, how their ties are broken, and that a second is found whenever one comes out differently. These are compared with a slow version that lists every division, on words of up to eight characters.
 - Putting it all together: dividing each line by the course's words and judging it in its own week, writing the marks and notes without changing the text, the two review lists with their possible uses, printing the warnings for each week's texts, the counts and the exit code. The whole command is compared with a slow version on drawn courses.
 - All of `--phrases`, which is compared with a slow version that reads the report's notes. On drawn courses, its candidates are pasted into the plan and some are uncommented, to check rule 11 and that every other word keeps its notes and warnings.
-- Judging the text beside an instruction, writing the braces, and leaving instructions out of the counts and `--phrases`, which are compared with the slow version. Drawn courses are also run with and without instructions, to check that the other lines, the two review lists and the warnings are printed just the same.
+- Writing the braces, and leaving instructions out of the counts and `--phrases`, which are compared with the slow version. Drawn courses are also run with and without instructions, to check that the other lines, the two review lists and the warnings are printed just the same.
 - Speed: a million characters with a 400,000-word dictionary take a second or two. A script runs that size, and fails if it takes over 25 seconds. It also runs it with 100,000 phrases, and with 100,000 instructions. A single passage that's thousands of characters long takes longer for each different word that its divisions share.
 
-Checked at run time: that no listed word is empty, that choosing a division never comes to a dead end, and the indexes and sums that aren't proved to be in range. If one of those checks fails, the program stops with an internal error.
+Checked at run time: that no listed word or passage is empty, that choosing a division never comes to a dead end, and the indexes and sums that aren't proved to be in range. If one of those checks fails, the program stops with an internal error.

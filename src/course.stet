@@ -87,9 +87,7 @@ pub fn Course.new(
   Course { plan, texts, syllabus, lexicon, phrases, instructions }
 }
 
-pub fn Course.passages(self, line: Str) -> List<Passage> {
-  division.passages(@lexicon, @phrases, line)
-}
+fn Course.passages(self, line: Str) -> List<Passage> { division.passages(@lexicon, @phrases, line) }
 
 // A part of a line, as the report shows it.
 pub type Span = instruction(Text) | passage(Judgment)
@@ -101,70 +99,96 @@ spec fn Span.written(self) -> [u8] {
   }
 }
 
-// Marks and notes go by `spans`. Review goes by `reviewed`, which are the passages of the whole
-// line, so that an instruction can't change which words are used.
+// Marks and notes go by `spans`. Review goes by `reviewed`, which are all of the line's passages,
+// so that an instruction can't change which words are used.
 pub data CheckedLine { spans: List<Span>, reviewed: List<Passage> }
 
-fn Course.judge(self, passages: [Passage], week: WeekNumber) -> List<Span> {
-  claim result.flat_map(span => span.written())
-    == passages.flat_map(passage => passage.written.bytes)
+fn standard_glyphs(passage: Passage) -> List<Char> {
+  claim result == characters.spelled(characters.glyphs(passage.written))
 
-  passages.map(passage => Span.passage(verdict.judge(passage, @syllabus, week)))
+  characters.glyphs(passage.written).map(glyph => glyph.standard)
+}
+
+// `spans[index]` is `passages[at]`, in the same place on the line and judged as usual.
+spec fn Course.shows(
+  self,
+  spans: [Span],
+  index: Int,
+  passages: [Passage],
+  at: Int,
+  week: WeekNumber,
+) -> Bool {
+  0 <= index < spans.size
+    and 0 <= at < passages.size
+    and spans[..index].sum(it => it.written().size) == passages[..at].sum(it => it.written.size)
+    and spans[index] is :passage(judgment)
+    and identical(judgment, verdict.judge(passages[at], @syllabus, week))
 }
 
 pub fn Course.check_line(self, line: Str, week: WeekNumber) -> CheckedLine {
-  spec text = characters.spelled(characters.glyphs(line))
+  spec passages = division.passages(@lexicon, @phrases, line)
+  spec spellings = passages.map(passage => standard_glyphs(passage))
   claim result.spans.flat_map(span => span.written()) == line.bytes
 
-  // What goes unjudged is just the line's instructions.
-  claim every written: Text {
-    (any span in result.spans { span == :instruction(written) })
-      == any stretch in @instructions.stretches(line) {
-        stretch.role is :instruction and written.bytes == line.bytes[stretch.start..stretch.end]
-      }
-  }
-
-  // What's outside braces is one of the whole line's passages, in its place and judged as usual.
+  // What's outside braces is exactly the whole line's passages that aren't in an instruction.
   claim every index, span in result.spans {
-    span is :instruction(_) or any at, passage in result.reviewed {
-      result.spans[..index].sum(it => it.written().size)
-          == result.reviewed[..at].sum(it => it.written.size)
-        and span is :passage(judgment)
-        and identical(judgment, verdict.judge(passage, @syllabus, week))
+    span is :instruction(_) or any at in 0..passages.size {
+      not @instructions.cover(spellings, at) and @shows(result.spans, index, passages, at, week)
     }
   }
 
+  claim every at in 0..passages.size {
+    @instructions.cover(spellings, at)
+      or any index in 0..result.spans.size { @shows(result.spans, index, passages, at, week) }
+  }
+
+  // Instructions that overlap or touch come out as one.
+  claim every index in 1..result.spans.size {
+    result.spans[index - 1] is :passage(_) or result.spans[index] is :passage(_)
+  }
+
   // Instructions play no part in review, or in a line that has none.
-  claim result.reviewed == division.passages(@lexicon, @phrases, line)
-  claim if every at in 0..text.size { not @instructions.cover(text, at) } {
-    result.spans.size == result.reviewed.size and every at, passage in result.reviewed {
+  claim result.reviewed == passages
+  claim if every at in 0..passages.size { not @instructions.cover(spellings, at) } {
+    result.spans.size == passages.size and every at, passage in passages {
       result.spans[at] is :passage(judgment)
         and identical(judgment, verdict.judge(passage, @syllabus, week))
     }
   }
 
   reviewed = @passages(line)
-  stretches = @instructions.stretches(line)
-  if not stretches.any(stretch => stretch.role is :instruction) {
-    return CheckedLine { spans: @judge(reviewed, week), reviewed }
-  }
-
+  is_covered = @instructions.find(reviewed.map(passage => standard_glyphs(passage)))
   var spans = List<Span>()
-  for at, stretch in stretches {
-    invariant spans.flat_map(span => span.written())
-      == stretches[..at].flat_map(done => line.bytes[done.start..done.end])
-
-    invariant every other: Text {
-      (any span in spans { span == :instruction(other) }) == any done in stretches[..at] {
-        done.role is :instruction and other.bytes == line.bytes[done.start..done.end]
+  for at, passage in reviewed {
+    invariant spans.flat_map(it => it.written()) == reviewed[..at].flat_map(it => it.written.bytes)
+    invariant spans.sum(it => it.written().size) == reviewed[..at].sum(it => it.written.size)
+    invariant every index, span in spans {
+      span is :instruction(_) or any done in 0..at {
+        not is_covered[done] and @shows(spans, index, reviewed, done, week)
       }
     }
 
-    written = line[stretch.start..stretch.end]
-    if stretch.role is :instruction {
-      spans.push(:instruction(written))
+    invariant every done in 0..at {
+      is_covered[done] or any index in 0..spans.size { @shows(spans, index, reviewed, done, week) }
+    }
+
+    invariant every index in 1..spans.size {
+      spans[index - 1] is :passage(_) or spans[index] is :passage(_)
+    }
+
+    invariant if every done in 0..at { not is_covered[done] } {
+      spans.size == at and every done in 0..at {
+        spans[done] is :passage(judgment)
+          and identical(judgment, verdict.judge(reviewed[done], @syllabus, week))
+      }
+    }
+
+    if not is_covered[at] {
+      spans.push(:passage(verdict.judge(passage, @syllabus, week)))
+    } else if edit spans.last() is some(:instruction(written)) {
+      written.add(passage.written)
     } else {
-      spans.append(@judge(@passages(written), week))
+      spans.push(:instruction(passage.written))
     }
   }
 

@@ -1,8 +1,19 @@
-// Returns the line's stretches, with each instruction in angle brackets.
-fn cut(listed: [Text], line: Str) -> List<Text> {
-  Instructions(listed).stretches(line).map(stretch => {
-    written = line[stretch.start..stretch.end]
-    if stretch.role is :instruction { "<{written}>" } else { "{written}" }
+import ./course { Course }
+import ./phrases { Phrases }
+import ./plan
+
+// Returns the line's instructions in angle brackets, and the text between them.
+fn cut(listed: [Text], line: Str, dictionary: [Text] = []) -> List<Text> {
+  plan_text = listed.map(instruction => "instruction: {instruction}\n").join("") + "week:"
+  spans =
+    Course(plan.parse(plan_text), Set.of(dictionary), Phrases.empty(), []).check_line(line, 1).spans
+  spans.chunks_by(span => span is :instruction(_)).map(run => {
+    run
+      .map(span => match span {
+        :instruction(written) => "<{written}>"
+        :passage(judgment) => judgment.division.map(piece => piece.written).join("")
+      })
+      .join("")
   })
 }
 
@@ -31,8 +42,15 @@ test "look-alikes match, and an invisible character stays with the one before it
     == ["\u{200b}", "<１\u{200b}⼈：\u{323}>", "我"]
 }
 
-test "the rest of a number or a Latin word that's cut is a stretch of its own" {
-  expect cut(["第1"], "第12３T恤") == ["<第1>", "2３", "T恤"]
-  expect cut(["A题"], "卡拉3OKA题") == ["卡拉3", "OK", "<A题>"]
+test "each digit or letter is a passage, so an instruction may cut a number or a Latin word" {
+  expect cut(["第1"], "第12３T恤") == ["<第1>", "2３T恤"]
+  expect cut(["A题"], "卡拉3OKA题") == ["卡拉3OK", "<A题>"]
   expect cut(["第1", "4题"], "第1234题") == ["<第1>", "23", "<4题>"]
+}
+
+test "each occurrence counts or not by itself, even if another begins or ends with it" {
+  expect cut(["选词", "选词填"], "选词填空", ["填空"]) == ["<选词>", "填空"]
+  expect cut(["选词填", "空题"], "选词填空题", ["填空"]) == ["选词填空题"]
+  expect cut(["选词填空", "空题"], "选词填空题", ["填空"]) == ["<选词填空>", "题"]
+  expect cut(["填", "填空"], "填空", ["填空"]) == ["<填空>"]
 }

@@ -858,7 +858,7 @@ test "an instruction adds nothing to --phrases" with scenarios {
   })
 }
 
-test "an instruction's edge divides a word for marks, but not for review" with scenarios {
+test "an instruction's edge divides no word, for marks or for review" with scenarios {
   with_course(() => {
     write_course(
       "instruction: 选词填空\nweek:\nwords: 空气 选词\ntext: a.txt\n",
@@ -869,8 +869,8 @@ test "an instruction's edge divides a word for marks, but not for review" with s
       exit_code: 1,
       stdout: """
         Week 1
-          a.txt:1: \{选词填空}[气]
-            气: never taught; familiar character, new as a word by itself
+          a.txt:1: 选词|[填]|空气
+            填: never taught; unfamiliar character 填
 
         Passages: 1 untaught, 0 uncertain.
         Taught words: 0 never used again, 0 too long without review.

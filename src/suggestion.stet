@@ -2,7 +2,6 @@
 
 import ./course { Course, LessonText }
 import ./lexicon { Lexicon }
-import ./verdict
 
 // `line_count` is how many of the report's text lines have a note on the word.
 pub data Mentions { line_count: Int = 0, first_place: Text }
@@ -11,12 +10,8 @@ pub data Suggestion { parts: List<Text>, mentions: Mentions }
 // Returns the words that the report's notes on `line` call never taught, in their order.
 fn never_taught_in(course: Course, text: LessonText, line: Str) -> Set<Text> {
   var words = Set<Text>()
-  for stretch in course.instructions.stretches(line) {
-    if stretch.role is :instruction { continue }
-
-    for passage in course.passages(line[stretch.start..stretch.end]) {
-      words.add_all(verdict.judge(passage, course.syllabus, text.week).untaught_words)
-    }
+  for span in course.check_line(line, text.week).spans {
+    if span is :passage(judgment) { words.add_all(judgment.untaught_words) }
   }
 
   words.retain(word => not course.syllabus.words.has(word))

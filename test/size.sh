@@ -82,8 +82,12 @@ echo 'instruction: 东西。' >> plan
 mv plan quizzes/plan.txt
 expect_summary quizzes "Passages: 0 untaught, 0 uncertain."
 
-# The line of a million characters, where an instruction overlaps itself at every one.
+# The line of a million characters, where an instruction overlaps itself at every one. It counts
+# nowhere while they're all one passage, and then at every other one.
 printf 'instruction: 哈哈哈哈哈哈哈哈哈哈\nweek:\ntext: a.txt\n' > tangled/plan.txt
 printf '茶' >> tangled/a.txt
+expect_summary tangled "Passages: 2 untaught, 0 uncertain."
+[ "$(grep -c '[{}]' report)" = 0 ] || { echo "tangled: braces inside a passage"; exit 1; }
+awk 'BEGIN { for (n = 0; n < 1000000; n++) printf "哈"; printf "茶" }' > tangled/a.txt
 expect_summary tangled "Passages: 1 untaught, 0 uncertain."
 [ "$(sed -n '2s/哈//gp' report)" = '  a.txt:1: {}[茶]' ] || { echo "tangled: wrong braces"; exit 1; }
