@@ -306,6 +306,37 @@ test "half of a saying in CC-CEDICT isn't a word, but each half of a plain line 
   })
 }
 
+test "a spreadsheet's row isn't a saying, and lists its word" with scenarios {
+  with_course(() => {
+    write_course(
+      "known: 东 西 大 学 生 好好 学习\nweek:\ntext: a.txt\n",
+      """
+        大,dà,big
+        东西,dōng xi,名词,thing [noun]
+        大學,大学,da4 xue2,university/CL:個|个[ge4]
+        学生,xué sheng,student,我是学生。,[sound:xuesheng.mp3]
+        好好學習，天天向上 好好学习，天天向上 [hao3 hao3 xue2 xi2 , tian1 tian1 xiang4 shang4] /study hard and improve every day/
+        """,
+      "东西，大学，学生\n好好学习\n",
+    )
+    expect run_command("c --all") == CommandResult {
+      exit_code: 1,
+      stdout: """
+        Week 1
+          a.txt:1: [东西]，[大学]，[学生]
+            东西: never taught; new combination of familiar characters
+            大学: never taught; new combination of familiar characters
+            学生: never taught; new combination of familiar characters
+          a.txt:2: 好好|学习
+
+        Passages: 3 untaught, 0 uncertain.
+        Taught words: 0 never used again, 0 too long without review.
+
+        """,
+    }
+  })
+}
+
 fn break_warning(place: Str, word: Str, week: Int) -> Text {
   "untaught: warning: {place}: {word} may be broken across lines, and isn't known in week {week}\n"
 }
