@@ -62,3 +62,34 @@ test words_listed_by {
   "东，西 南，北 [dong1"         => "东 西 南 北"
   "东西,dōng xi,thing [noun]"    => "东西"
 }
+
+// What may follow a row's words, first and then later.
+const first_cells: List<Text> = ["dōngxi", "dōng xi", "DONG1 XI5", "thing", "a thing", "n 東西"]
+
+const later_cells: List<Text> = [
+  "",
+  "n",
+  "名词",
+  "東西",
+  "12",
+  "我买东西。",
+  "名词 东西",
+  "thing [noun]",
+  "n [HSK1]",
+  "CL:個|个[ge4]",
+  "[sound:a.mp3]",
+]
+
+test "a row lists exactly the words before its pinyin or English, whatever follows that" {
+  words: List<Text> = each(["东西"], ["東西", "东西"], ["T恤"])
+  separator = each(",", "，", ", ", "\t")
+  expected = parse_dictionary(words.join(" "))
+  for first in first_cells {
+    for second in later_cells {
+      for third in later_cells {
+        row = (words + [first, second, third]).join(separator)
+        expect (row, parse_dictionary(row)) == (row, expected)
+      }
+    }
+  }
+}
