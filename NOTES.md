@@ -36,7 +36,7 @@
 - Any of Unicode's line breaks ends a line of the plan or the dictionary. A text's lines are numbered by LF, CR and CR LF alone. Its rarer line breaks are spaces, and get no warning.
 - A `words:` or `known:` line with anything but Chinese words before its `#` is refused. A pattern such as 因为…所以… teaches each of its words.
 - Chinese that follows a dictionary's word is another word, even if it's meant as a definition, or as an example with no 。 at its end. Lines that begin with no word get a warning, and a dictionary with no words is refused.
-- The exception is a saying in CC-CEDICT's format: two spellings, each with Chinese and a comma (， or , but not 、) inside it, and then pinyin in square brackets. Its line lists no word, and gets no warning.
+- The exception is a saying in CC-CEDICT's format: two spellings, each with Chinese and a comma (， or , but not 、) inside it, and then pinyin in square brackets. The two differ only in which Chinese characters they have, and any part between commas that has no Chinese has no small letters either. Its line lists no word, and gets no warning.
 - In the dictionary, a note with no Chinese may follow a word with no space, as in 大学(dàxué). Capitals are part of the word, as in 卡拉OK. Other letters or digits list it both with and without them, so 打call lists 打 too.
 - A text with no Chinese characters gets a warning. One that's outside the course's folder is refused, even if a link inside leads to it. One that a week names twice, by any names, is checked once.
 - The report shows control characters and direction marks, apart from tabs, as U+FFFD.

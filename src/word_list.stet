@@ -35,6 +35,8 @@ pub fn is_word(field: Str) -> Bool {
   })
 }
 
+fn has_lower_case(text: Str) -> Bool { text.chars.any(it => unicode.is_lower(it)) }
+
 // Returns the words that a dictionary's field lists, where a note may follow with no space, as in
 // 大学(dàxué). Capitals are part of a word, as in 卡拉OK. Other letters and digits may be, as in
 // 打call, or may be pinyin, as in 大学daxue, so such a field lists the word with and without them.
@@ -49,12 +51,20 @@ fn listed_words(field: Str) -> List<Text> {
   whole = stem + ending
   if not is_word(whole) { return [stem] }
 
-  is_in_capitals = ending[0] is 'A'..='Z' and not ending.chars.any(it => unicode.is_lower(it))
+  is_in_capitals = ending[0] is 'A'..='Z' and not has_lower_case(ending)
   if is_in_capitals { [whole] } else { [stem, whole] }
 }
 
+// A part may be only capitals or digits, as in OK,好吗, but not pinyin or English.
 fn spells_saying(spelling: Str) -> Bool {
-  spelling.trim_chars(",").has(',') and characters.has_chinese(spelling)
+  spelling.trim_chars(",").has(',')
+    and characters.has_chinese(spelling)
+    and spelling.split(',').all(part => characters.has_chinese(part) or not has_lower_case(part))
+}
+
+// Traditional and simplified spellings have the same outline: only their Chinese characters differ.
+fn outline(spelling: Str) -> List<Char> {
+  spelling.chars.map(it => if characters.is_chinese(it) { '字' } else { it })
 }
 
 // CC-CEDICT gives a saying as two spellings, each with a comma inside it, and then pinyin in square
@@ -64,7 +74,7 @@ fn is_saying(standard_line: Str) -> Bool {
   (pinyin, some(_)) = rest.cut(']') else return false
   unicode.words(spellings) is [traditional, simplified]
     and spells_saying(traditional)
-    and spells_saying(simplified)
+    and outline(simplified) == outline(traditional)
     and pinyin.chars.any(it => unicode.is_letter(it))
     and not characters.has_chinese(pinyin)
 }

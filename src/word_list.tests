@@ -61,6 +61,8 @@ test words_listed_by {
   "东，西 南，北 [1]"            => "东 西 南 北"
   "东，西 南，北 [dong1"         => "东 西 南 北"
   "东西,dōng xi,thing [noun]"    => "东西"
+  "东西,大学 老师们,书 [noun]"   => "东西 大学 老师们 书"
+  "东西,n 東西,n [HSK1]"         => "东西"
 }
 
 // What may follow a row's words, first and then later.
