@@ -337,6 +337,61 @@ test "a spreadsheet's row isn't a saying, and lists its word" with scenarios {
   })
 }
 
+fn unread_warning(lines: Str, first: Int) -> Text {
+  "untaught: warning: couldn't read all of the Chinese on {lines} of the dictionary, "
+    + "first at line {first}\n"
+}
+
+test "a dictionary's words are read after a bar, or after Chinese in brackets" with scenarios {
+  with_course(() => {
+    write_course(
+      "known: 东 西 大 学 生 再 见 火 车\nweek:\ntext: a.txt\n",
+      "學生 | 学生 | xuésheng\n再見｜再见\n大学、爸爸（爸）、东西\n大学 一点(儿) 火车\n",
+      "学生，再见\n东西，火车\n",
+    )
+    expect run_command("c") == CommandResult {
+      exit_code: 1,
+      stdout: """
+        Week 1
+          a.txt:1: [学生]，[再见]
+            学生: never taught; new combination of familiar characters
+            再见: never taught; new combination of familiar characters
+          a.txt:2: [东西]，[火车]
+            东西: never taught; new combination of familiar characters
+            火车: never taught; new combination of familiar characters
+
+        Passages: 4 untaught, 0 uncertain.
+        Taught words: 0 never used again, 0 too long without review.
+
+        """,
+      stderr: unread_warning("2 lines", 3),
+    }
+  })
+}
+
+test "Chinese that a dictionary's line leaves unlisted gets a warning, and no more" with scenarios {
+  with_course(() => {
+    (last_line, lines) = each(("大学、学生。\n", "2 lines"), ("", "1 line"))
+    write_course(
+      "known: 东 西 学 生\nweek:\ntext: a.txt\n",
+      "# 词典\n大学 dàxué 高等学校。\n一点(儿) 东西\n東西 (东西) dōngxi\n{last_line}",
+      "东西，学生\n",
+    )
+    expect run_command("c --all") == CommandResult {
+      stdout: """
+        Week 1
+          a.txt:1: 东|西，学|生
+
+        Passages: 0 untaught, 0 uncertain.
+        Taught words: 0 never used again, 0 too long without review.
+
+        """,
+      stderr: "untaught: warning: skipped 1 line of the dictionary with no Chinese word at the "
+        + "start, first at line 3\n{unread_warning(lines, 4)}",
+    }
+  })
+}
+
 fn break_warning(place: Str, word: Str, week: Int) -> Text {
   "untaught: warning: {place}: {word} may be broken across lines, and isn't known in week {week}\n"
 }
