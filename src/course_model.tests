@@ -183,8 +183,8 @@ fn draw_entry(edit rng: random.Rng, word: Str) -> Text {
   // Nobody could tell where a word's own letters or digits end, if more followed at once.
   needs_space =
     word.bytes.last() is some('T' | '3') and note.bytes.first() is some('0'..='9' | 'D' | 'd')
-  gap = if needs_space { " " } else { ["", "", " ", "\t", ","][rng.below(5)] }
-  "{["", "", "東 ", "東，", "東，北 "][rng.below(5)]}{word}{gap}{note}"
+  gap = if needs_space { " " } else { ["", "", " ", "\t", ",", "|"][rng.below(6)] }
+  "{["", "", "東 ", "東，", "東，北 ", "東|", "東 ｜ "][rng.below(7)]}{word}{gap}{note}"
 }
 
 // Returns CC-CEDICT's line for a saying, whose parts are short enough for a text to have them.

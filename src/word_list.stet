@@ -79,8 +79,13 @@ fn is_saying(standard_line: Str) -> Bool {
     and not characters.has_chinese(pinyin)
 }
 
-// A skipped line is one that isn't blank, a comment or a saying, but doesn't begin with a word.
-pub data Dictionary { words: Set<Text>, skipped_line_numbers: List<Int> }
+// A skipped line is one that isn't blank, a comment or a saying, but doesn't begin with a word. A
+// partly read one does begin with a word, but leaves Chinese unlisted before any pinyin or English.
+pub data Dictionary {
+  words: Set<Text>,
+  skipped_line_numbers: List<Int>,
+  partly_read_line_numbers: List<Int> = [],
+}
 
 // Takes the words that each line begins with, and ignores the rest, such as pinyin, a frequency or
 // a definition. That reads CC-CEDICT's two spellings as well as plain lists.

@@ -1,3 +1,5 @@
+import random
+
 test "Chinese and English punctuation both separate words" {
   expect fields(" 你，好、我; 他\u{3000}她/它") == ["你", "好", "我", "他", "她", "它"]
   expect fields("因为……所以...") == ["因为", "所以"]
@@ -35,7 +37,11 @@ test "a word's own letters are kept, and those that may be pinyin are left off t
 
 test "an example sentence isn't a word, and nor is part of a field that has more Chinese" {
   dictionary = parse_dictionary("学生 我是学生。\n好 你好吗？\n书(shū) 杂志\n一点(儿)")
-  expect dictionary == Dictionary { words: Set.of(["学生", "好", "书"]), skipped_line_numbers: [4] }
+  expect dictionary == Dictionary {
+    words: Set.of(["学生", "好", "书"]),
+    skipped_line_numbers: [4],
+    partly_read_line_numbers: [1, 2],
+  }
 }
 
 test "a saying in CC-CEDICT's format lists no word, and isn't counted as skipped" {
@@ -94,4 +100,84 @@ test "a row lists exactly the words before its pinyin or English, whatever follo
       }
     }
   }
+}
+
+// After an entry, a line's words go on, or have ended, or its pinyin or English has begun.
+type Next = words | no_words | notes
+
+// A dictionary's entry, where _ stands for a word of its own. `lists` is what it adds if it's read.
+table Entry    | written: Str       | lists: Str | starts_in_chinese: Bool | next: Next {
+  word         | "_"                | "_"        | true                    | :words
+  initial      | "T_"               | "T_"       | true                    | :words
+  capitals     | "_OK"              | "_OK"      | true                    | :words
+  variant      | "_（儿）"          | ""         | true                    | :words
+  variants     | "T_(儿、子 头)"    | ""         | true                    | :words
+  bracketed    | "(_)"              | ""         | true                    | :words
+  nested       | "(_(儿) 子)"       | ""         | true                    | :words
+  unclosed     | "_(儿"             | ""         | true                    | :no_words
+  sentence     | "T_。"             | ""         | true                    | :no_words
+  label        | "[_]"              | ""         | true                    | :no_words
+  numbered     | "_(1)"             | "_"        | true                    | :no_words
+  number       | "12"               | ""         | false                   | :no_words
+  zhuyin       | "ㄉㄚ"             | ""         | false                   | :no_words
+  with_pinyin  | "_dōngxi"          | "_"        | true                    | :notes
+  with_note    | "_(dong xi，名词)" | "_"        | true                    | :notes
+  run_together | "T_xù名词"         | ""         | true                    | :notes
+  pinyin       | "ài_"              | ""         | false                   | :notes
+  english      | "n(_)"             | ""         | false                   | :notes
+}
+
+// Writes `entries` on one line, and returns it with what a dictionary of that line has to be.
+fn line_of(entries: [Entry], separator: Str) -> (Text, Dictionary) {
+  var written = List<Text>(), words = Set<Text>(), next = Next.words, loses_chinese = false
+  for at, entry in entries {
+    word = ["东西", "大学", "老师"][at]
+    written.push(entry.written.replace("_", word))
+    if next is :notes { continue }
+
+    if next is :words and not entry.lists.is_empty() {
+      words.add(entry.lists.replace("_", word))
+    } else if entry.starts_in_chinese {
+      loses_chinese = true
+    }
+
+    if entry.next is not :words { next = entry.next }
+  }
+
+  var expected = Dictionary { words, skipped_line_numbers: [] }
+  if loses_chinese { expected.partly_read_line_numbers.push(1) }
+  if entries[0].lists.is_empty() {
+    expected = Dictionary { words: Set(), skipped_line_numbers: [1] }
+  }
+
+  (written.join(separator), expected)
+}
+
+test "a line of any three entries lists the right words, and is counted if it loses Chinese" {
+  separator = each(" ", "、", "|", " ｜ ")
+  for first in Entry.all {
+    for second in Entry.all {
+      for third in Entry.all {
+        (line, expected) = line_of([first, second, third], separator)
+        expect (line, parse_dictionary(line)) == (line, expected)
+      }
+    }
+  }
+}
+
+// Each Chinese character is used once, and Latin letters only as part of a word.
+test "no Chinese before a line's pinyin is dropped in silence, whatever's around it" (seed: u64) {
+  var rng = random.new(seed)
+  signs = " \t、，|｜()（）[]【】。！：-#·12".char_list()
+  chinese = "一二三四五六七八".char_list().first_items(1 + rng.below(8))
+  var line = ""
+  for character in chinese {
+    line.add("{["", "", "", "T", "pH"][rng.below(5)]}{character}")
+    for _ in 0..rng.below(3) { line.push_char(signs[rng.below(signs.size)]) }
+  }
+
+  dictionary = parse_dictionary(line + ["", " dōng 东", "(east)东"][rng.below(3)])
+  is_lost = chinese.any(character => not dictionary.words.any(it => it.contains("{character}")))
+  expect dictionary.skipped_line_numbers + dictionary.partly_read_line_numbers
+    == if is_lost { [1] } else { [] }
 }
