@@ -2,6 +2,8 @@
 
 ## Open questions about the spec
 - **Should a full-width space (U+3000) match an instruction's ordinary space?** It doesn't: each space has to be the same character. A text that's spaced the other way keeps its marks until I list that spelling too.
+- **Is a `#` note at the end of a dictionary's line a comment?** It isn't: only a line that begins with `#` is. So `大学 # 高等学校` gets the warning about unread Chinese. The alternative would drop that Chinese in silence.
+- **Is pinyin with no tone mark, written straight after a dictionary's word, where its pinyin begins?** It isn't, since 大学da4xue2 can't be told from 打call. So Chinese after it is still listed, or else gets the warning. A space before the pinyin settles it.
 
 ## Rules that must always hold
 1. The divided words, along with any instructions, rejoin into exactly the text that I wrote, look-alikes included.
@@ -17,6 +19,7 @@
 11. Pasting the candidates from `--phrases` into the plan changes no answer, and the plan is still accepted once I uncomment any of them.
 12. Everything outside braces is divided, marked and given notes just as if I'd listed no instructions, even on a line that has one.
 13. Listing an instruction never changes the two review lists.
+14. Chinese that stands before a dictionary line's pinyin or English is never dropped without a warning, except in a comment or a saying.
 
 ## Other rules
 - The best divisions have the fewest words, and then the fewest characters that aren't a listed word. A dictionary's frequencies are ignored.
@@ -36,7 +39,8 @@
 - Any of Unicode's line breaks ends a line of the plan or the dictionary. A text's lines are numbered by LF, CR and CR LF alone. Its rarer line breaks are spaces, and get no warning.
 - A `words:` or `known:` line with anything but Chinese words before its `#` is refused. A pattern such as 因为…所以… teaches each of its words.
 - Chinese that follows a dictionary's word is another word, even if it's meant as a definition, or as an example with no 。 at its end. Lines that begin with no word get a warning, and a dictionary with no words is refused.
-- The exception is a saying in CC-CEDICT's format: two spellings, each with Chinese and a comma (， or , but not 、) inside it, and then pinyin in square brackets. The two differ only in which Chinese characters they have, and any part between commas that has no Chinese has no small letters either. Its line lists no word, and gets no warning.
+- Round brackets in the dictionary may hold separators, as in 爸爸（爸、爹）. If they're never closed, nothing after them is listed. Pinyin or English inside them ends the line, as it does anywhere. Digits, signs and other scripts aren't pinyin or English, so `大学 12 东西` lists only 大学, and gets the warning about unread Chinese.
+- A saying in CC-CEDICT's format is two spellings, each with Chinese and a comma (， or , but not 、) inside it, and then pinyin in square brackets. The two differ only in which Chinese characters they have, and any part between commas that has no Chinese has no small letters either. Its line lists no word, and gets no warning.
 - In the dictionary, a note with no Chinese may follow a word with no space, as in 大学(dàxué). Capitals are part of the word, as in 卡拉OK. Other letters or digits list it both with and without them, so 打call lists 打 too.
 - A text with no Chinese characters gets a warning. One that's outside the course's folder is refused, even if a link inside leads to it. One that a week names twice, by any names, is checked once.
 - The report shows control characters and direction marks, apart from tabs, as U+FFFD.

@@ -69,7 +69,7 @@ text: texts/greetings.txt
 
 `known:` is for names, and for words that students have before the course. They're never listed for review. A week may have any number of `words:` and `text:` lines, or none. Separate words with spaces or commas.
 
-**dictionary.txt** has one or more words at the start of each line. The rest of the line, from its pinyin or English on, is ignored, so put any Chinese definition after that. CC-CEDICT's format is read too, with both of its spellings, but its sayings with a comma, such as 好好学习，天天向上, list no word. Use a full dictionary: the checker can't tell that 大学 is a word unless the dictionary or the plan lists it, and would read it as 大 and 学.
+**dictionary.txt** has one or more words at the start of each line, separated by spaces, commas, `|` or `｜`. An entry with Chinese in round brackets, such as 一点(儿), lists nothing, but the words after it are read. The rest of the line, from its pinyin or English on, is ignored, so put any Chinese definition after that. CC-CEDICT's format is read too, with both of its spellings, but its sayings with a comma, such as 好好学习，天天向上, list no word. Use a full dictionary: the checker can't tell that 大学 is a word unless the dictionary or the plan lists it, and would read it as 大 and 学.
 
 ## Phrases
 
@@ -137,6 +137,10 @@ An instruction is all that stands before any `#`, with its punctuation and inner
 
 ## Limits
 
+- A dictionary's line that begins with no word, even with 一点(儿), is skipped whole, with a warning. On other lines, the checker doesn't guess at what it can't read: `東西 (东西) dōngxi` and `大学、学生。` list only their first words. If any line leaves Chinese unlisted before its first pinyin or English, as those do, you get one more warning, which doesn't change the report or the exit code. Comments and sayings don't count. Until you mend those lines, their unlisted words can pass as their characters.
+
+      untaught: warning: couldn't read all of the Chinese on 2 lines of the dictionary, first at line 3
+
 - An instruction applies wherever whole passages spell it, even in a reading. With `instruction: 对`, the 对 in 对，我喝 passes. So list the whole of an instruction, as in `对 / 错`.
 - An instruction keeps its marks where it forms a word with its neighbor, as 选词填空 does in 选词填空气. Put a space or a colon between them.
 - A ruling applies wherever its characters are divided as that entry, whatever they mean there. Once you rule `个+人`, the real word 个人 passes too.
@@ -167,7 +171,7 @@ For **instructions**, rule 12 and part of rule 13 are proved:
 - For review, every line is divided just as if you'd listed none.
 
 These are only tested:
-- Reading the plan, the dictionary and the texts. The proofs go by the words that were read, so one that's missed in the dictionary can pass as its characters.
+- Reading the plan, the dictionary and the texts. The proofs go by the words that were read, so one that's missed in the dictionary can pass as its characters. Rule 14, that you're then warned, is tested on drawn lines, and on every line of three entries from 18 kinds.
 - Refusing a phrase that isn't Chinese words joined by +, or that has a + inside a number or a Latin word, and an instruction with no Chinese. The same goes for the line and the reason that any refusal gives.
 - Which characters are Chinese or take up no room, and which are look-alikes of others.
 - That a passage ends at every place where all of the best divisions cut, that the divisions shown have the fewest and the most untaught words, how their ties are broken, and that a second is found whenever one comes out differently. These are compared with a slow version that lists every division, on words of up to eight characters.

@@ -89,6 +89,11 @@ fn read_dictionary(options: Options) -> Set<Text> {
     )
   }
 
+  if dictionary.partly_read_line_numbers.first() is some(first) {
+    lines = dictionary.partly_read_line_numbers.size.with_noun("line")
+    warn("couldn't read all of the Chinese on {lines} of the dictionary, first at line {first}")
+  }
+
   dictionary.words
 }
 

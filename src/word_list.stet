@@ -29,10 +29,12 @@ fn split_fields(standard_line: Str) -> List<Text> {
 }
 
 // Besides Chinese characters, a word may have the others in T恤, 3D打印 or 卡尔·马克思.
+fn may_be_in_word(character: Char) -> Bool {
+  characters.is_chinese(character) or character is 'A'..='Z' | 'a'..='z' | '0'..='9' | '·'
+}
+
 pub fn is_word(field: Str) -> Bool {
-  characters.has_chinese(field) and field.chars.all(character => {
-    characters.is_chinese(character) or character is 'A'..='Z' | 'a'..='z' | '0'..='9' | '·'
-  })
+  characters.has_chinese(field) and field.chars.all(character => may_be_in_word(character))
 }
 
 fn has_lower_case(text: Str) -> Bool { text.chars.any(it => unicode.is_lower(it)) }
@@ -79,12 +81,70 @@ fn is_saying(standard_line: Str) -> Bool {
     and not characters.has_chinese(pinyin)
 }
 
+fn is_accented_letter(character: Char) -> Bool {
+  character > 'z' and unicode.is_letter(character) and unicode.script(character) is :latin
+}
+
+// Says whether `field` has Chinese before any pinyin or English, and whether it has either of
+// those. Plain letters that touch Chinese aren't taken for them, since they may be part of a word.
+fn find_chinese_and_pinyin(field: Str) -> (Bool, Bool) {
+  (plain, accented) = unicode.split_prefix_where(field, it => not is_accented_letter(it))
+  var has_chinese = false
+  for run in unicode.split_where(plain, it => not may_be_in_word(it)) {
+    if characters.has_chinese(run) {
+      has_chinese = true
+    } else if run.bytes.any(it => it.is_letter()) {
+      return (has_chinese, true)
+    }
+  }
+
+  (has_chinese, not accented.is_empty())
+}
+
+// An entry's round brackets, which may stay open over several fields, as in 爸爸(爸、爹).
+type Brackets { open_count: Size = 0, have_chinese: Bool = false }
+
+fn Brackets.read(edit self, field: Str) {
+  if @open_count == 0 { @have_chinese = false }
+  for character in field.chars {
+    if character == '(' { @open_count += 1 }
+    if @open_count == 0 { continue }
+    if character == ')' { @open_count -= 1 }
+    if characters.is_chinese(character) { @have_chinese = true }
+  }
+}
+
 // A skipped line is one that isn't blank, a comment or a saying, but doesn't begin with a word. A
 // partly read one does begin with a word, but leaves Chinese unlisted before any pinyin or English.
 pub data Dictionary {
   words: Set<Text>,
   skipped_line_numbers: List<Int>,
   partly_read_line_numbers: List<Int> = [],
+}
+
+// The line's words end at the first entry that's neither just a word nor has Chinese in round
+// brackets. From there to any pinyin or English, it's only searched for Chinese that would be lost.
+fn Dictionary.add_line(edit self, standard_line: Str, line_number: Int) {
+  var is_listing = true, brackets = Brackets {}, loses_chinese = false
+  for at, field in split_fields(standard_line.replace("|", ",")) {
+    words = if is_listing and brackets.open_count == 0 { listed_words(field) } else { [] }
+    if at == 0 and words.is_empty() {
+      @skipped_line_numbers.push(line_number)
+      return
+    }
+
+    @words.extend(words)
+    if not words.is_empty() and is_word(field) { continue }
+
+    (has_chinese, has_pinyin) = find_chinese_and_pinyin(field)
+    if has_chinese and words.is_empty() { loses_chinese = true }
+    if has_pinyin { break }
+
+    brackets.read(field)
+    if brackets.open_count == 0 and not brackets.have_chinese { is_listing = false }
+  }
+
+  if loses_chinese { @partly_read_line_numbers.push(line_number) }
 }
 
 // Takes the words that each line begins with, and ignores the rest, such as pinyin, a frequency or
@@ -95,14 +155,7 @@ pub fn parse_dictionary(text: Str) -> Dictionary {
     if unicode.trim(line).starts_with("#") { continue }
 
     standard_line = characters.standard_spelling(line)
-    if is_saying(standard_line) { continue }
-
-    for at, field in split_fields(standard_line) {
-      words = listed_words(field)
-      if at == 0 and words.is_empty() { dictionary.skipped_line_numbers.push(index + 1) }
-      dictionary.words.extend(words)
-      if not is_word(field) { break }
-    }
+    if not is_saying(standard_line) { dictionary.add_line(standard_line, index + 1) }
   }
 
   dictionary

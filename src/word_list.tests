@@ -168,7 +168,7 @@ test "a line of any three entries lists the right words, and is counted if it lo
 // Each Chinese character is used once, and Latin letters only as part of a word.
 test "no Chinese before a line's pinyin is dropped in silence, whatever's around it" (seed: u64) {
   var rng = random.new(seed)
-  signs = " \t、，|｜()（）[]【】。！：-#·12".char_list()
+  signs = " \t、，|｜()（）[]【】。！：-#·12①Ⅱ".char_list()
   chinese = "一二三四五六七八".char_list().first_items(1 + rng.below(8))
   var line = ""
   for character in chinese {

@@ -91,3 +91,16 @@ expect_summary tangled "Passages: 2 untaught, 0 uncertain."
 awk 'BEGIN { for (n = 0; n < 1000000; n++) printf "哈"; printf "茶" }' > tangled/a.txt
 expect_summary tangled "Passages: 1 untaught, 0 uncertain."
 [ "$(sed -n '2s/哈//gp' report)" = '  a.txt:1: {}[茶]' ] || { echo "tangled: wrong braces"; exit 1; }
+
+# 400,000 lines that are only partly read, and one that has a word after 400,000 bracketed entries.
+mkdir bracketed
+printf 'known: 东 西\nweek:\ntext: a.txt\n' > bracketed/plan.txt
+echo '东西' > bracketed/a.txt
+awk 'BEGIN {
+  for (n = 0; n < 400000; n++) print "大學 | 大学 | 一点(儿) | dàxué"
+  printf "大学"
+  for (n = 0; n < 400000; n++) printf "、爸爸（爸、爹）"
+  print "、东西"
+}' > bracketed/dictionary.txt
+expect_summary bracketed "Passages: 1 untaught, 0 uncertain." 2> warnings
+grep -q 'Chinese on 400,001 lines' warnings || { cat warnings; exit 1; }
