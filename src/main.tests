@@ -120,6 +120,19 @@ test "an empty dictionary is refused, and doubtful files get a warning" with sce
   })
 }
 
+const only_one_dictionary = "--dictionary may be given only once"
+
+test "a second dictionary is refused" with scenarios {
+  with_course(() => {
+    write_course("known: 东 西\nweek:\ntext: a.txt\n", "大学\n", "东西\n")
+    write_file("x.txt", "东西\n")
+    write_file("y.txt", "大学\n")
+    result = run_command("c --dictionary x.txt -d y.txt")
+    expect (result.exit_code, result.stdout) == (2, "")
+    expect result.stderr.contains(only_one_dictionary)
+  })
+}
+
 test "a word may go unused for three weeks, or as many as --max-gap says" with scenarios {
   with_course(() => {
     write_file("c/plan.txt", "known: 我 买\n{directions}{"week:\n".repeat(3)}{shopping}")
