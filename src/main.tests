@@ -133,6 +133,27 @@ test "a second dictionary is refused" with scenarios {
   })
 }
 
+test "a dictionary that's named is used, or else the command is refused" with scenarios {
+  with_course(() => {
+    write_course("known: 东 西\nweek:\ntext: a.txt\n", "大学\n", "东西\n")
+    write_file("x.txt", "东西\n")
+    write_file("y.txt", "大学\n")
+    spellings: List<Text> = ["--dictionary ", "--dictionary=", "-d ", "-d"]
+    first = "{spellings[each(0..4)]}x.txt"
+
+    // Any other option may still be repeated.
+    rest = each("c", "--phrases c --phrases", "--all --max-gap 1 c --all --max-gap 2")
+    expect run_command("{first} {rest}").exit_code == 1
+    for second in spellings {
+      for file in ["x.txt", "y.txt", "gone.txt", "y.txt -d x.txt"] {
+        result = run_command("{first} {rest} {second}{file}")
+        expect (result.exit_code, result.stdout) == (2, "")
+        expect result.stderr.contains(only_one_dictionary)
+      }
+    }
+  })
+}
+
 test "a word may go unused for three weeks, or as many as --max-gap says" with scenarios {
   with_course(() => {
     write_file("c/plan.txt", "known: 我 买\n{directions}{"week:\n".repeat(3)}{shopping}")
