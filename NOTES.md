@@ -43,6 +43,7 @@
 - A saying in CC-CEDICT's format is two spellings, each with Chinese and a comma (， or , but not 、) inside it, and then pinyin in square brackets. The two differ only in which Chinese characters they have, and any part between commas that has no Chinese has no small letters either. Its line lists no word, and gets no warning.
 - In the dictionary, a note with no Chinese may follow a word with no space, as in 大学(dàxué). Capitals are part of the word, as in 卡拉OK. Other letters or digits list it both with and without them, so 打call lists 打 too.
 - A text with no Chinese characters gets a warning. One that's outside the course's folder is refused, even if a link inside leads to it. One that a week names twice, by any names, is checked once.
+- A second `--dictionary` is refused even if it names the same file. Other options may be repeated, and the last `--max-gap` counts.
 - The report shows control characters and direction marks, apart from tabs, as U+FFFD.
 - A `phrase:` line may stand anywhere in the plan, and applies to the whole course. Its phrases are separated as words are, and ＋ is +.
 - The best divisions and the passages are found without regard to phrases. Then each phrase in a division is replaced by its parts, and so is a part that's a phrase. Verdicts, notes, review and the divisions that are shown all go by the result, and divisions that come out the same count as one.

@@ -47,7 +47,7 @@ If you meant the break, as in a list, leave a blank line there or start the seco
 |-|-|
 | `--all` | shows how every line is divided, and not only the lines with marks |
 | `--max-gap WEEKS` | sets how many weeks in a row a taught word may go unused (3 by default) |
-| `--dictionary FILE` | uses this dictionary in place of the course's dictionary.txt |
+| `--dictionary FILE` | uses this dictionary in place of the course's dictionary.txt. `-d` is the same option, and a second one is refused, with exit code 2 |
 | `--phrases` | lists the words that may only be phrases, in place of the report (see [Phrases](#phrases)) |
 
 It exits with 0 if there's nothing to report, 1 if there is, and 2 if it couldn't read the course or print the report. It never changes your files.

@@ -14,10 +14,10 @@ import ./word_list
 // review. COURSE is a folder that has plan.txt and the texts that it names.
 data Options {
   course: cli.File,
-  dictionary: cli.File?,  // use this in place of COURSE/dictionary.txt
-  max_gap: Size = 3,      // how many weeks in a row a taught word may go unused
-  all: Bool,              // show how every line is divided, even if its words are all known
-  phrases: Bool,          // in place of the report, list the words that may only be phrases
+  dictionary: List<cli.File>,  // use this in place of COURSE/dictionary.txt
+  max_gap: Size = 3,           // how many weeks in a row a taught word may go unused
+  all: Bool,                   // show how every line is divided, even if its words are all known
+  phrases: Bool,               // in place of the report, list the words that may only be phrases
 }
 
 Options is cli.Cli {
@@ -73,7 +73,7 @@ fn read_plan(folder: cli.File) -> Plan {
 // Without a dictionary, an untaught word made of taught ones would pass. So an empty one is
 // refused, and lines that couldn't be used are pointed out.
 fn read_dictionary(options: Options) -> Set<Text> {
-  dictionary = word_list.parse_dictionary(match options.dictionary {
+  dictionary = word_list.parse_dictionary(match options.dictionary.first() {
     some(file) => read_text(file.path(), file.text())
     none => read_in_course(options.course, "dictionary.txt")
   })
@@ -128,8 +128,21 @@ fn warn_of_broken_words(loaded: Course) {
   }
 }
 
+// `Options.dictionary` is a list only so that a second one is noticed, and the help mustn't invite
+// one. `reject_repeats` would refuse the other options' repeats too.
+fn report_usage(stop: cli.Error) -> u8 {
+  if stop.reason is not :help { return cli.report(stop) }
+
+  for line in stop.help { Console.print("{line}".trim_suffix(" (can be repeated)")) }
+  0
+}
+
 fn main() -> u8 {
-  options = cli.read<Options>("untaught") catch e { return cli.report(e) }
+  options = cli.read<Options>("untaught", prints_help: false) catch e { return report_usage(e) }
+  if options.dictionary.size > 1 {
+    return cli.report(cli.invalid("untaught", "--dictionary may be given only once"))
+  }
+
   loaded = read_course(options) catch e {
     return io.report(exit_trouble, "untaught: {system.unquoted_line(e.message)}")
   }

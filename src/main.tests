@@ -120,16 +120,14 @@ test "an empty dictionary is refused, and doubtful files get a warning" with sce
   })
 }
 
-const only_one_dictionary = "--dictionary may be given only once"
+const only_one_dictionary = "--dictionary may be given only once (see --help)"
 
 test "a second dictionary is refused" with scenarios {
   with_course(() => {
     write_course("known: 东 西\nweek:\ntext: a.txt\n", "大学\n", "东西\n")
     write_file("x.txt", "东西\n")
     write_file("y.txt", "大学\n")
-    result = run_command("c --dictionary x.txt -d y.txt")
-    expect (result.exit_code, result.stdout) == (2, "")
-    expect result.stderr.contains(only_one_dictionary)
+    expect run_command("c --dictionary x.txt -d y.txt") == refusal(only_one_dictionary)
   })
 }
 
@@ -146,11 +144,17 @@ test "a dictionary that's named is used, or else the command is refused" with sc
     expect run_command("{first} {rest}").exit_code == 1
     for second in spellings {
       for file in ["x.txt", "y.txt", "gone.txt", "y.txt -d x.txt"] {
-        result = run_command("{first} {rest} {second}{file}")
-        expect (result.exit_code, result.stdout) == (2, "")
-        expect result.stderr.contains(only_one_dictionary)
+        expect run_command("{first} {rest} {second}{file}") == refusal(only_one_dictionary)
       }
     }
+  })
+}
+
+test "the help doesn't offer a second dictionary" with scenarios {
+  with_course(() => {
+    result = run_command(each("--help", "-h"))
+    expect (result.exit_code, result.stderr) == (0, "")
+    expect result.stdout.contains("FILE  use this in place of COURSE/dictionary.txt\n")
   })
 }
 
