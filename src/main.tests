@@ -944,6 +944,32 @@ test "an instruction matches its look-alikes, and is shown as it's written" with
   })
 }
 
+test "an instruction matches full-width signs, and any of three spaces" with scenarios {
+  with_course(() => {
+    write_course(
+      "instruction: 写出价钱(¥)\ninstruction: 换成￡\ninstruction: 对 / 错\nweek:\ntext: a.txt\n",
+      "价钱\n",
+      "写出价钱（￥）\n换成£\n对\u{3000}/\u{a0}错\n对  / 错\n",
+    )
+    expect run_command("c --all") == CommandResult {
+      exit_code: 1,
+      stdout: """
+        Week 1
+          a.txt:1: \{写出价钱（￥）}
+          a.txt:2: \{换成£}
+          a.txt:3: \{对\u{3000}/\u{a0}错}
+          a.txt:4: [对]  / [错]
+            对: never taught; unfamiliar character 对
+            错: never taught; unfamiliar character 错
+
+        Passages: 2 untaught, 0 uncertain.
+        Taught words: 0 never used again, 0 too long without review.
+
+        """,
+    }
+  })
+}
+
 test "an instruction needs its spaces and one line, and stops no warning" with scenarios {
   with_course(() => {
     write_course(
