@@ -1,3 +1,4 @@
+import unicode
 import ./course { Course }
 import ./phrases { Phrases }
 import ./plan
@@ -40,6 +41,36 @@ test "its spaces and punctuation have to match" {
 test "look-alikes match, and an invisible character stays with the one before it" {
   expect cut(["1人:"], "\u{200b}１\u{200b}⼈：\u{323}我")
     == ["\u{200b}", "<１\u{200b}⼈：\u{323}>", "我"]
+}
+
+// Which forms there are, and what each stands for, comes from Unicode's tables. Its ordinary form
+// is the first character that has the same NFKC form.
+test "every full-width form matches an ordinary one, whichever the plan has" {
+  ordinary_forms =
+    List.filled_by(0x3000, code => Char(u32(code))).group_by(it => unicode.nfkc("{it}"))
+  var unmatched = List<Char>()
+  for code in 0xff00..=0xffef {
+    wide = Char(u32(code))
+
+    // An ordinary # would begin a note in the plan.
+    if unicode.char_width(wide) != 2 or wide == '＃' { continue }
+
+    ordinary = (ordinary_forms.get(unicode.nfkc("{wide}")) else never)[0]
+    for (listed, written) in [(wide, ordinary), (ordinary, wide)] {
+      if cut(["对{listed}错"], "对{written}错") != ["<对{written}错>"] {
+        unmatched.push_unique(wide)
+      }
+    }
+  }
+
+  expect unmatched == []
+}
+
+test "a full-width space, a no-break space and an ordinary one match, one for one" {
+  (listed, written) = (each(" ", "\u{3000}", "\u{a0}"), each(" ", "\u{3000}", "\u{a0}"))
+  expect cut(["对{listed}错"], "对{written}错") == ["<对{written}错>"]
+  expect cut(["对{listed}错"], "对 {written}错") == ["对 {written}错"]
+  expect cut(["对 {listed}错"], "对{written}错") == ["对{written}错"]
 }
 
 test "each digit or letter is a passage, so an instruction may cut a number or a Latin word" {
