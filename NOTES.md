@@ -1,7 +1,6 @@
 # Notes
 
 ## Open questions about the spec
-- **Should a full-width space (U+3000) match an instruction's ordinary space?** It doesn't: each space has to be the same character. A text that's spaced the other way keeps its marks until I list that spelling too.
 - **Is a `#` note at the end of a dictionary's line a comment?** It isn't: only a line that begins with `#` is. So `大学 # 高等学校` gets the warning about unread Chinese. The alternative would drop that Chinese in silence.
 - **Is pinyin with no tone mark, written straight after a dictionary's word, where its pinyin begins?** It isn't, since 大学da4xue2 can't be told from 打call. So Chinese after it is still listed, or else gets the warning. A space before the pinyin settles it.
 
@@ -34,7 +33,7 @@
 - A passage is the stretch between two places where all of the best divisions cut. If it has more than two, those with the fewest and the most untaught words are shown, and the notes cover the untaught words of them all.
 - A character is familiar once any word that has it is taught. It's still untaught as a word by itself.
 - A Chinese character that's left over, and is in neither the dictionary nor the plan, is a word that's never taught. Punctuation, digits and Latin letters are never marked, unless they're part of a listed word such as T恤.
-- Simplified and traditional spellings are different words. Kangxi radicals, compatibility characters and full-width letters match their standard forms, and characters that take up no room are ignored: invisible ones, control characters, and marks such as emphasis dots.
+- Simplified and traditional spellings are different words. Kangxi radicals, compatibility characters and full-width forms match their standard forms, and characters that take up no room are ignored: invisible ones, control characters, and marks such as emphasis dots.
 - These radicals also match the character after them, in texts, the plan and the dictionary: ⺠民 ⻁虎 ⻄西 ⻅见 ⻆角 ⻉贝 ⻋车 ⻑長 ⻓长 ⻔门 ⻘青 ⻙韦 ⻚页 ⻛风 ⻜飞 ⻝食 ⻢马 ⻣骨 ⻤鬼 ⻥鱼 ⻦鸟 ⻧卤 ⻨麦 ⻩黄 ⻬齐 ⻮齿 ⻰龙. ・ (U+30FB) and ‧ (U+2027) match ·, so like it they're part of a word, and don't separate the words of a list.
 - Any of Unicode's line breaks ends a line of the plan or the dictionary. A text's lines are numbered by LF, CR and CR LF alone. Its rarer line breaks are spaces, and get no warning.
 - A `words:` or `known:` line with anything but Chinese words before its `#` is refused. A pattern such as 因为…所以… teaches each of its words.

@@ -131,7 +131,7 @@ An instruction is all that stands before any `#`, with its punctuation and inner
 
 - A line is divided as if you'd listed no instructions, and one counts only where it both begins and ends at the edge of a passage. So it never counts inside a word, a ruled phrase or a stretch whose best divisions differ. There it's ordinary text: with `instruction: 例`, 例：这是例子 is `{例}：这|是|[例子]`.
 - If its line is shown, for another mark or by `--all`, it's in braces, undivided and as the text has it. Instructions that overlap or touch share one pair.
-- It has to be all on one line. Look-alikes and full-width forms match, and characters that take up no room are ignored, as in words. Its spaces have to match exactly, so a full-width space isn't an ordinary one.
+- It has to be all on one line. Look-alikes and full-width forms match, and characters that take up no room are ignored, as in words. So ￥ matches ¥. A full-width space (U+3000), a no-break space (U+00A0) and an ordinary one all match each other, but the number of spaces has to be the same.
 - It teaches nothing, makes no character familiar, and lists no word. A taught word in it still counts as a use, so the two review lists don't change. Nor do the warnings.
 - A repeat is fine, and so is one that no text has. One with no Chinese character is refused, with exit code 2 and its line.
 

@@ -86,13 +86,30 @@ table imitated_character(look_alike: Char) -> Char? {
   else       => none
 }
 
+// The full-width signs that aren't forms of ASCII, and two spaces. NFKC won't do for these, since
+// it makes two characters of ￣.
+table ordinary_sign(sign: Char) -> Char? {
+  '\u{a0}' or '\u{3000}' => ' '
+  '｟'                   => '⦅'
+  '｠'                   => '⦆'
+  '￠'                   => '¢'
+  '￡'                   => '£'
+  '￢'                   => '¬'
+  '￣'                   => '¯'
+  '￤'                   => '¦'
+  '￥'                   => '¥'
+  '￦'                   => '₩'
+  else                   => none
+}
+
 // Text that's copied from a PDF often has a look-alike in place of a character, such as the radical
-// ⼈ (U+2F08) for 人. Those, and full-width letters, are compared in their standard forms.
+// ⼈ (U+2F08) for 人. Those, and full-width forms, are compared in their standard forms.
 fn standard_form(character: Char) -> Char {
   claim if character is '\u{4e00}'..='\u{9fff}' { result == character }
 
   if character is '\u{4e00}'..='\u{9fff}' { return character }
   if imitated_character(character) is some(imitated) { return imitated }
+  if ordinary_sign(character) is some(ordinary) { return ordinary }
   if not is_chinese(character) and character is not '\u{ff01}'..='\u{ff5e}' { return character }
   if unicode.nfkc("{character}").char_list() is [standard] { standard } else { character }
 }

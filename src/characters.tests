@@ -59,8 +59,9 @@ test "every look-alike matches its character, and no other character changes" {
     if is_ignored(character) { continue }
 
     var expected = "{listed.get(character) else character}"
-    is_full_width = 0xff01 <= code <= 0xff5e
-    if unicode.script(character) is :han or is_full_width { expected = unicode.nfkc(expected) }
+    has_ordinary_form = code is 0xff01..=0xff60 | 0xffe0..=0xffe6 | 0x3000 | 0xa0
+    if unicode.script(character) is :han or has_ordinary_form { expected = unicode.nfkc(expected) }
+    if character == '￣' { expected = "\u{af}" }  // NFKC takes this apart too.
     if standard_spelling("{character}") != expected { misjudged.push(character) }
   }
 
