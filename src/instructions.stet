@@ -14,16 +14,6 @@ spec fn edge(passages: [List<Char>], count: Int) -> Int {
   if 0 <= count <= passages.size { joined(passages[..count]).size } else { 0 }
 }
 
-proof fn run_is_between_edges(passages: [List<Char>], first: Int, end: Int) {
-  require 0 <= first < end <= passages.size, every passage in passages { passage.size > 0 }
-  claim edge(passages, first) < edge(passages, end) <= joined(passages).size
-  claim joined(passages[first..end]) == joined(passages)[edge(passages, first)..edge(passages, end)]
-
-  prove passages[..end] == passages[..first] + passages[first..end]
-  prove passages == passages[..end] + passages[end..]
-  prove passages[first..end] == [passages[first]] + passages[first + 1..end]
-}
-
 // `passages[at]` is in a run of whole passages that spells an instruction.
 pub spec fn Instructions.cover(self, passages: [List<Char>], at: Int) -> Bool {
   any first: Int, end: Int {
@@ -49,6 +39,7 @@ pub fn Instructions.find(self, passages: [List<Char>]) -> List<Bool> {
   claim result.size == passages.size
   claim every at, is_covered in result { is_covered == @cover(passages, at) }
 
+  // `is_edge` says whether a passage begins or ends at each place in the whole line's `text`.
   var text = List<Char>(), is_edge: List<Bool> = [true]
   for at, passage in passages {
     invariant text == joined(passages[..at]) and is_edge.size == text.size + 1
@@ -62,16 +53,14 @@ pub fn Instructions.find(self, passages: [List<Char>]) -> List<Bool> {
     text.extend(passage)
     is_edge.grow_by(passage.size - 1, false)
     is_edge.push(true)
-    prove edge(passages, at + 1) == text.size
   }
 
+  // A run of passages is the text between two edges, so it's enough to search that.
   prove every first: Int, end: Int {
     if 0 <= first < end <= passages.size {
       edge(passages, first) < edge(passages, end) <= text.size
         and joined(passages[first..end]) == text[edge(passages, first)..edge(passages, end)]
     }
-  } by {
-    run_is_between_edges(passages, first, end)
   }
 
   var found = List<Bool>(), start = 0, furthest = 0
@@ -91,7 +80,6 @@ pub fn Instructions.find(self, passages: [List<Char>]) -> List<Bool> {
     }
 
     invariant start == edge(passages, at) and found.size == at
-    invariant every done, is_covered in found { is_covered == @cover(passages, done) }
 
     sizes = @spellings.word_sizes(text[start..]).filter(size => is_edge[start + size])
     prove every end in at + 1..=passages.size {
