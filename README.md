@@ -137,7 +137,7 @@ An instruction is all that stands before any `#`, with its punctuation and inner
 
 ## Limits
 
-- A dictionary's line that begins with no word, even with 一点(儿), is skipped whole, with a warning. On other lines, the checker doesn't guess at what it can't read: `東西 (东西) dōngxi` and `大学、学生。` list only their first words. If any line leaves Chinese unlisted before its first pinyin or English, as those do, you get one more warning, which doesn't change the report or the exit code. Comments and sayings don't count. Until you mend those lines, their unlisted words can pass as their characters.
+- A dictionary's line that begins with no word, even with 一点(儿), is skipped whole, with a warning. On other lines, the checker doesn't guess at what it can't read: `東西 (东西) dōngxi` and `大学、学生。` list only their first words. If any line leaves Chinese unlisted before its first pinyin or English, as those do, and as `大学 一点(儿) 东西` does, you get one more warning, which doesn't change the report or the exit code. Comments and sayings don't count. Until you mend those lines, their unlisted words can pass as their characters.
 
       untaught: warning: couldn't read all of the Chinese on 2 lines of the dictionary, first at line 3
 
@@ -165,7 +165,7 @@ A *division* is a way to cut a line into words and leftover characters. A *passa
 9. **Phrases.** Each phrase that you've ruled on is replaced by exactly its parts, and those by theirs. Rules 1, 4, 5 and 6 go by the result, so it passes only when its parts are all known. Once read from the plan, your phrases are refused exactly if one spells a word of the plan, cuts an earlier phrase differently, or has an unlisted part of two or more characters.
 10. **Other words.** A word that you haven't ruled on stays whole in any best division that has it, so rule 5 still finds it. That doesn't cover a word inside a phrase, such as 东西 in `买+东+西`.
 
-For **instructions**, rule 12 and part of rule 13 are proved:
+For **instructions**, these parts of rules 12 and 13 are proved:
 - A passage is left unjudged exactly if it's in a run of whole passages that spells an instruction. Instructions that overlap or touch come out as one.
 - Every other passage is divided and judged just as if you'd listed none, and keeps its place, even on a line that has one.
 - For review, every line is divided just as if you'd listed none.
@@ -177,7 +177,7 @@ These are only tested:
 - That a passage ends at every place where all of the best divisions cut, that the divisions shown have the fewest and the most untaught words, how their ties are broken, and that a second is found whenever one comes out differently. These are compared with a slow version that lists every division, on words of up to eight characters.
 - Putting it all together: dividing each line by the course's words and judging it in its own week, writing the marks and notes without changing the text, the two review lists with their possible uses, printing the warnings for each week's texts, the counts and the exit code. The whole command is compared with a slow version on drawn courses.
 - All of `--phrases`, which is compared with a slow version that reads the report's notes. On drawn courses, its candidates are pasted into the plan and some are uncommented, to check rule 11 and that every other word keeps its notes and warnings.
-- Writing the braces, and leaving instructions out of the counts and `--phrases`, which are compared with the slow version. Drawn courses are also run with and without instructions, to check that the other lines, the two review lists and the warnings are printed just the same.
-- Speed: a million characters with a 400,000-word dictionary take a second or two. A script runs that size, and fails if it takes over 25 seconds. It also runs it with 100,000 phrases, and with 100,000 instructions. A single passage that's thousands of characters long takes longer for each different word that its divisions share.
+- Writing the braces and the marks and notes beside them, and leaving instructions out of the counts and `--phrases`, which are compared with the slow version. Drawn courses are also run with and without instructions, to check that the other lines, the two review lists and the warnings are printed just the same.
+- Speed: a million characters with a 400,000-word dictionary take a second or two. A script runs that size, and fails if it takes over 25 seconds. It also runs it with 100,000 phrases, with 100,000 instructions, and with 400,000 lines of a dictionary that are only partly read. A single passage that's thousands of characters long takes longer for each different word that its divisions share.
 
 Checked at run time: that no listed word or passage is empty, that choosing a division never comes to a dead end, and the indexes and sums that aren't proved to be in range. If one of those checks fails, the program stops with an internal error.
