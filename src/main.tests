@@ -3,25 +3,31 @@ import random
 import server/scenarios { CommandResult, read_file, run_command, write_file }
 import ./course_model
 
-const shopping = "week: Shopping\nwords: 东西\ntext: shop.txt\n"
-const directions = "week: Directions\nwords: 东 西\ntext: map.txt\n"
+fn with_empty_disk(scene: fn()) { scenarios.run(main, autostart: false, scene) }
 
-fn with_course(scene: fn()) {
-  files: [(Str, [u8])] = [
-    ("c/dictionary.txt", "东西\n研究生\n命\n"),
-    ("c/plan.txt", "known: 我 买 研究 生命\n{directions}{shopping}"),
-    ("c/map.txt", "东，西。\n"),
-    ("c/shop.txt", "东，西，\n我买东西。\n"),
-  ]
-  scenarios.run(main, autostart: false, files: files, scene)
+// Writes a course in the folder c. Its texts are a.txt and b.txt.
+fn write_course(plan_text: Str, dictionary: Str, a: Str = "", b: Str = "") {
+  write_file("c/plan.txt", plan_text)
+  write_file("c/dictionary.txt", dictionary)
+  write_file("c/a.txt", a)
+  write_file("c/b.txt", b)
 }
 
 fn refusal(message: Str) -> CommandResult {
   CommandResult { exit_code: 2, stderr: "untaught: {message}\n" }
 }
 
+const directions = "week: Directions\nwords: 东 西\ntext: a.txt\n"
+const shopping = "week: Shopping\nwords: 东西\ntext: b.txt\n"
+
+// Writes a course that has the texts for `directions` and `shopping`, and these weeks.
+fn write_weeks(weeks: Str) {
+  write_course("known: 我 买\n{weeks}", "东西\n", "东，西。\n", "东，西，\n我买东西。\n")
+}
+
 test "a course with nothing to report exits with 0" with scenarios {
-  with_course(() => {
+  with_empty_disk(() => {
+    write_weeks(directions + shopping)
     expect run_command("c") == CommandResult {
       stdout: """
         Week 1: Directions
@@ -39,13 +45,13 @@ test "a course with nothing to report exits with 0" with scenarios {
 }
 
 test "swapping two weeks makes words early" with scenarios {
-  with_course(() => {
-    write_file("c/plan.txt", "known: 我 买\n{shopping}{directions}")
+  with_empty_disk(() => {
+    write_weeks(shopping + directions)
     expect run_command("c") == CommandResult {
       exit_code: 1,
       stdout: """
         Week 1: Shopping
-          shop.txt:1: [东]，[西]，
+          b.txt:1: [东]，[西]，
             东: early, taught in week 2; familiar character, new as a word by itself
             西: early, taught in week 2; familiar character, new as a word by itself
 
@@ -64,30 +70,35 @@ test "swapping two weeks makes words early" with scenarios {
 }
 
 test "an uncertain passage is a finding, and control characters aren't printed" with scenarios {
-  with_course(() => {
-    write_file("c/map.txt", "\u{feff}东\r\n\u{1b}\t研究生命\r\n")
+  with_empty_disk(() => {
+    write_course(
+      "known: 研究 生命\nweek:\nwords: 东\ntext: a.txt\n",
+      "研究生\n命\n",
+      "\u{feff}东\r\n\u{1b}\t研究生命\r\n",
+    )
     result = run_command("c")
     expect result.exit_code == 1
-    expect result.stdout.contains("  map.txt:2: \u{fffd}\t[?研究|生命]\n")
+    expect result.stdout.contains("  a.txt:2: \u{fffd}\t[?研究|生命]\n")
     expect result.stdout.contains("Passages: 0 untaught, 1 uncertain.")
   })
 }
 
 test "a bad plan is refused" with scenarios {
-  with_course(() => {
+  with_empty_disk(() => {
     expect run_command("none/") == refusal("none/plan.txt: no such file or folder")
-    write_file("c/plan.txt", "week:\nwords: 好 hǎo")
+    write_course("week:\nwords: 好 hǎo", "东西\n")
     expect run_command("c")
       == refusal("plan.txt:2: \"hǎo\" isn't a Chinese word. Put any pinyin or notes after a #")
   })
 }
 
 test "a text that can't be read is refused" with scenarios {
-  with_course(() => {
+  with_empty_disk(() => {
+    write_course("week:\ntext: a.txt", "东西\n")
     in_gbk: List<u8> = [0xb6, 0xab]
-    write_file("c/map.txt", in_gbk)
+    write_file("c/a.txt", in_gbk)
     expect run_command("c")
-      == refusal("c/map.txt: it isn't UTF-8 text. Save it as plain text, in UTF-8")
+      == refusal("c/a.txt: it isn't UTF-8 text. Save it as plain text, in UTF-8")
     write_file("c/plan.txt", "week:\ntext: gone.txt")
     expect run_command("c") == refusal("c/gone.txt: no such file or folder")
     write_file("c/plan.txt", "week:\ntext: ../secret")
@@ -96,26 +107,26 @@ test "a text that can't be read is refused" with scenarios {
 }
 
 test "a week checks a text once, however its name is spelled" with scenarios {
-  with_course(() => {
-    write_file("c/plan.txt", "week:\ntext: map.txt\nweek:\ntext: map.txt\n")
+  with_empty_disk(() => {
+    write_course("week:\ntext: a.txt\nweek:\ntext: a.txt\n", "东西\n", "东，西。\n")
     once = run_command("c")
-    expect once.stdout.count("  map.txt:1: ") == 2
-    again = each("map.txt", "./map.txt", ".//map.txt")
-    write_file("c/plan.txt", "week:\ntext: map.txt\ntext: {again}\nweek:\ntext: map.txt\n")
+    expect once.stdout.count("  a.txt:1: ") == 2
+    again = each("a.txt", "./a.txt", ".//a.txt")
+    write_file("c/plan.txt", "week:\ntext: a.txt\ntext: {again}\nweek:\ntext: a.txt\n")
     expect run_command("c") == once
   })
 }
 
 test "an empty dictionary is refused, and doubtful files get a warning" with scenarios {
-  with_course(() => {
+  with_empty_disk(() => {
+    write_course("week:\ntext: a.txt\ntext: b.txt\n", "东西\n", "east", "东西\n")
     write_file("words.csv", "word,pinyin\n")
     expect run_command("c -d words.csv")
       == refusal("no line of the dictionary begins with a Chinese word")
     write_file("words.csv", "word,pinyin\n东西,dōngxi\n")
-    write_file("c/map.txt", "east")
     expect run_command("c -d words.csv").stderr.lines() == [
       "untaught: warning: skipped 1 line of the dictionary with no Chinese word at the start, first at line 1",
-      "untaught: warning: map.txt has no Chinese characters",
+      "untaught: warning: a.txt has no Chinese characters",
     ]
   })
 }
@@ -123,7 +134,7 @@ test "an empty dictionary is refused, and doubtful files get a warning" with sce
 const only_one_dictionary = "--dictionary may be given only once (see --help)"
 
 test "a second dictionary is refused" with scenarios {
-  with_course(() => {
+  with_empty_disk(() => {
     write_course("known: 东 西\nweek:\ntext: a.txt\n", "大学\n", "东西\n")
     write_file("x.txt", "东西\n")
     write_file("y.txt", "大学\n")
@@ -132,7 +143,7 @@ test "a second dictionary is refused" with scenarios {
 }
 
 test "a dictionary that's named is used, or else the command is refused" with scenarios {
-  with_course(() => {
+  with_empty_disk(() => {
     write_course("known: 东 西\nweek:\ntext: a.txt\n", "大学\n", "东西\n")
     write_file("x.txt", "东西\n")
     write_file("y.txt", "大学\n")
@@ -151,7 +162,7 @@ test "a dictionary that's named is used, or else the command is refused" with sc
 }
 
 test "the help doesn't offer a second dictionary" with scenarios {
-  with_course(() => {
+  with_empty_disk(() => {
     result = run_command(each("--help", "-h"))
     expect (result.exit_code, result.stderr) == (0, "")
     expect result.stdout.contains("FILE  use this in place of COURSE/dictionary.txt\n")
@@ -159,11 +170,11 @@ test "the help doesn't offer a second dictionary" with scenarios {
 }
 
 test "a word may go unused for three weeks, or as many as --max-gap says" with scenarios {
-  with_course(() => {
-    write_file("c/plan.txt", "known: 我 买\n{directions}{"week:\n".repeat(3)}{shopping}")
+  with_empty_disk(() => {
+    write_weeks(directions + "week:\n".repeat(3) + shopping)
     expect run_command("c").exit_code == 0
     expect run_command("c --max-gap 2").exit_code == 1
-    write_file("c/plan.txt", "known: 我 买\n{directions}{"week:\n".repeat(4)}{shopping}")
+    write_weeks(directions + "week:\n".repeat(4) + shopping)
     expect run_command("c").exit_code == 1
     expect run_command("c --max-gap 4").exit_code == 0
     expect run_command("c --max-gap=-1").exit_code == 2
@@ -171,58 +182,62 @@ test "a word may go unused for three weeks, or as many as --max-gap says" with s
 }
 
 test "--all shows the known lines too, which aren't findings" with scenarios {
-  with_course(() => {
+  with_empty_disk(() => {
+    write_weeks(directions + shopping)
     result = run_command("c --all")
     expect result.exit_code == 0
     expect result.stdout.contains(
-      "Week 2: Shopping\n  shop.txt:1: 东，西，\n  shop.txt:2: 我|买|东西。\n\n"
+      "Week 2: Shopping\n  b.txt:1: 东，西，\n  b.txt:2: 我|买|东西。\n\n"
     )
   })
 }
 
 test "a line keeps the spaces at both of its ends" with scenarios {
-  with_course(() => {
+  with_empty_disk(() => {
     space = each("  ", "\t", "\u{3000}\u{3000}")
-    write_file("c/map.txt", "{space}我买东西{space}\n")
-    expect run_command("c").stdout.lines()[1] == "  map.txt:1: {space}我|买|[东西]{space}"
+    write_course("known: 我 买\nweek:\ntext: a.txt\n", "东西\n", "{space}我买东西{space}\n")
+    expect run_command("c").stdout.lines()[1] == "  a.txt:1: {space}我|买|[东西]{space}"
   })
 }
 
 test "a lone CR ends a line" with scenarios {
-  with_course(() => {
-    write_file("c/dictionary.txt", "命,mìng\r西东,xīdōng\r")
-    write_file("c/map.txt", "东\r西东\r")
-    expect run_command("c").stdout.contains("  map.txt:2: [西东]\n")
+  with_empty_disk(() => {
+    write_course("known: 东 西\nweek:\ntext: a.txt\n", "命,mìng\r西东,xīdōng\r", "东\r西东\r")
+    expect run_command("c").stdout.contains("  a.txt:2: [西东]\n")
   })
 }
 
 test "a line separator doesn't hide the rest of the plan or the dictionary" with scenarios {
-  with_course(() => {
-    write_file("c/dictionary.txt", "命,mìng\u{2028}西东,xīdōng")
-    write_file("c/plan.txt", "known: 东 西\nweek:\n# The quiz\u{2028}text: map.txt")
-    write_file("c/map.txt", "西东")
-    expect run_command("c").stdout.lines()[1] == "  map.txt:1: [西东]"
+  with_empty_disk(() => {
+    write_course(
+      "known: 东 西\nweek:\n# The quiz\u{2028}text: a.txt",
+      "命,mìng\u{2028}西东,xīdōng",
+      "西东",
+    )
+    expect run_command("c").stdout.lines()[1] == "  a.txt:1: [西东]"
   })
 }
 
 test "a dictionary's word counts even if its pinyin follows with no space" with scenarios {
-  with_course(() => {
-    write_file("c/dictionary.txt", each("西东xi1dong1", "西東 西东[xi1 dong1]"))
-    write_file("c/map.txt", "西东")
+  with_empty_disk(() => {
+    entry = each("西东xi1dong1", "西東 西东[xi1 dong1]")
+    write_course("known: 东 西\nweek:\ntext: a.txt\n", entry, "西东")
     result = run_command("c")
-    expect (result.stdout.lines()[1], result.stderr) == ("  map.txt:1: [西东]", "")
+    expect (result.stdout.lines()[1], result.stderr) == ("  a.txt:1: [西东]", "")
   })
 }
 
 test "a look-alike matches its character, whichever file it's in" with scenarios {
-  with_course(() => {
+  with_empty_disk(() => {
     (listed, written) = (each("人", "\u{2f08}"), each("人", "\u{200b}\u{2f08}"))
-    write_file("c/dictionary.txt", "大{listed}\n")
-    write_file("c/plan.txt", "known: 大\nweek:\nwords: {listed}\ntext: map.txt\n")
-    write_file("c/map.txt", "大{written}，{written}\n")
+    write_course(
+      "known: 大\nweek:\nwords: {listed}\ntext: a.txt\n",
+      "大{listed}\n",
+      "大{written}，{written}\n",
+    )
     expect run_command("c").stdout.lines() == [
       "Week 1",
-      "  map.txt:1: [大{written}]，{written}",
+      "  a.txt:1: [大{written}]，{written}",
       "    大人: never taught; new combination of familiar characters",
       "",
       "Passages: 1 untaught, 0 uncertain.",
@@ -232,23 +247,25 @@ test "a look-alike matches its character, whichever file it's in" with scenarios
 }
 
 test "emphasis dots or a stray backspace don't hide a word" with scenarios {
-  with_course(() => {
+  with_empty_disk(() => {
     (written, shown) =
       each(("东\u{323}西\u{323}", "东\u{323}西\u{323}"), ("东\u{8}西", "东\u{fffd}西"))
-    write_file("c/map.txt", written)
+    write_course("week:\nwords: 东 西\ntext: a.txt\nweek:\nwords: 东西\n", "东西\n", written)
     expect run_command("c").stdout.lines()[1..3] == [
-      "  map.txt:1: [{shown}]",
+      "  a.txt:1: [{shown}]",
       "    东西: early, taught in week 2; new combination of familiar characters",
     ]
   })
 }
 
 test "a word isn't found inside a number or a Latin word" with scenarios {
-  with_course(() => {
-    write_file("c/plan.txt", "known: 超 快\nweek:\nwords: 2月\ntext: a.txt\nweek:\ntext: b.txt\n")
-    write_file("c/dictionary.txt", "月\nB超\n")
-    write_file("c/a.txt", "2月\n")
-    write_file("c/b.txt", "12月\nUSB超快\n")
+  with_empty_disk(() => {
+    write_course(
+      "known: 超 快\nweek:\nwords: 2月\ntext: a.txt\nweek:\ntext: b.txt\n",
+      "月\nB超\n",
+      "2月\n",
+      "12月\nUSB超快\n",
+    )
     expect run_command("c --all") == CommandResult {
       exit_code: 1,
       stdout: """
@@ -272,10 +289,12 @@ test "a word isn't found inside a number or a Latin word" with scenarios {
 }
 
 test "a word may begin or end between a digit and a letter, but not two letters" with scenarios {
-  with_course(() => {
-    write_file("c/plan.txt", "known: 卡 拉\nweek:\ntext: a.txt\n")
-    write_file("c/dictionary.txt", "T恤\n卡拉OK\n")
-    write_file("c/a.txt", "3T恤\n卡拉OK2\n卡拉OKＡＹ\n")
+  with_empty_disk(() => {
+    write_course(
+      "known: 卡 拉\nweek:\ntext: a.txt\n",
+      "T恤\n卡拉OK\n",
+      "3T恤\n卡拉OK2\n卡拉OKＡＹ\n",
+    )
     expect run_command("c --all") == CommandResult {
       exit_code: 1,
       stdout: """
@@ -295,10 +314,12 @@ test "a word may begin or end between a digit and a letter, but not two letters"
 }
 
 test "radicals and name dots from a PDF match, and are shown as they're written" with scenarios {
-  with_course(() => {
-    write_file("c/plan.txt", "known: 东 西 再见 长 ⻔ 马克‧吐温\nweek:\ntext: a.txt\n")
-    write_file("c/dictionary.txt", each("东西\n", "东⻄\n"))
-    write_file("c/a.txt", "⻢克・吐温，再⻅！\n⻓门\n东⻄\n")
+  with_empty_disk(() => {
+    write_course(
+      "known: 东 西 再见 长 ⻔ 马克‧吐温\nweek:\ntext: a.txt\n",
+      each("东西\n", "东⻄\n"),
+      "⻢克・吐温，再⻅！\n⻓门\n东⻄\n",
+    )
     expect run_command("c --all") == CommandResult {
       exit_code: 1,
       stdout: """
@@ -317,16 +338,15 @@ test "radicals and name dots from a PDF match, and are shown as they're written"
 }
 
 test "half of a saying in CC-CEDICT isn't a word, but each half of a plain line is" with scenarios {
-  with_course(() => {
-    write_file("c/plan.txt", "known: 我 好好 学习 东 西 大 学\nweek:\ntext: a.txt\n")
-    write_file(
-      "c/dictionary.txt",
+  with_empty_disk(() => {
+    write_course(
+      "known: 我 好好 学习 东 西 大 学\nweek:\ntext: a.txt\n",
       """
         好好學習，天天向上 好好学习，天天向上 [hao3 hao3 xue2 xi2 , tian1 tian1 xiang4 shang4] /study hard and improve every day/
         东西，大学
         """,
+      "我好好学习。\n东西，大学\n",
     )
-    write_file("c/a.txt", "我好好学习。\n东西，大学\n")
     expect run_command("c --all") == CommandResult {
       exit_code: 1,
       stdout: """
@@ -345,7 +365,7 @@ test "half of a saying in CC-CEDICT isn't a word, but each half of a plain line 
 }
 
 test "a spreadsheet's row isn't a saying, and lists its word" with scenarios {
-  with_course(() => {
+  with_empty_disk(() => {
     write_course(
       "known: 东 西 大 学 生 好好 学习\nweek:\ntext: a.txt\n",
       """
@@ -381,7 +401,7 @@ fn unread_warning(lines: Str, first: Int) -> Text {
 }
 
 test "a dictionary's words are read after a bar, or after Chinese in brackets" with scenarios {
-  with_course(() => {
+  with_empty_disk(() => {
     write_course(
       "known: 东 西 大 学 生 再 见 火 车\nweek:\ntext: a.txt\n",
       "學生 | 学生 | xuésheng\n再見｜再见\n大学、爸爸（爸）、东西\n大学 一点(儿) 火车\n",
@@ -408,7 +428,7 @@ test "a dictionary's words are read after a bar, or after Chinese in brackets" w
 }
 
 test "Chinese that a dictionary's line leaves unlisted gets a warning, and no more" with scenarios {
-  with_course(() => {
+  with_empty_disk(() => {
     (last_line, lines) = each(("大学、学生。\n", "2 lines"), ("", "1 line"))
     write_course(
       "known: 东 西 学 生\nweek:\ntext: a.txt\n",
@@ -435,13 +455,16 @@ fn break_warning(place: Str, word: Str, week: Int) -> Text {
 }
 
 test "an untaught word that's broken across lines gets a warning, and no mark" with scenarios {
-  with_course(() => {
+  with_empty_disk(() => {
     (text, warnings) = each(
       ("我买东\n西。\n", break_warning("a.txt:1", "东西", 1)),
       ("东\n\n西\n东\n\u{3000}西\n东 西\n", ""),
     )
-    write_file("c/plan.txt", "known: 我 买 东 西\nweek:\ntext: a.txt\n")
-    write_file("c/a.txt", text.replace("\n", each("\n", "\r\n", "\r")))
+    write_course(
+      "known: 我 买 东 西\nweek:\ntext: a.txt\n",
+      "东西\n",
+      text.replace("\n", each("\n", "\r\n", "\r")),
+    )
     expect run_command("c") == CommandResult {
       stdout: """
         Week 1
@@ -457,10 +480,12 @@ test "an untaught word that's broken across lines gets a warning, and no mark" w
 }
 
 test "a break's warning names its longest untaught word" with scenarios {
-  with_course(() => {
-    write_file("c/plan.txt", "known: 我 是 大 学 生\nweek:\ntext: a.txt\nweek:\nwords: 大学生\n")
-    write_file("c/dictionary.txt", "大学\n")
-    write_file("c/a.txt", "我是我。\n我是大 \n学生。\n")
+  with_empty_disk(() => {
+    write_course(
+      "known: 我 是 大 学 生\nweek:\ntext: a.txt\nweek:\nwords: 大学生\n",
+      "大学\n",
+      "我是我。\n我是大 \n学生。\n",
+    )
     expect run_command("c --all") == CommandResult {
       exit_code: 1,
       stdout: """
@@ -485,11 +510,14 @@ test "a break's warning names its longest untaught word" with scenarios {
 }
 
 test "a break gets a warning in each week until it's taught, in the report's order" with scenarios {
-  with_course(() => {
+  with_empty_disk(() => {
     both = "week:\ntext: b.txt\ntext: a.txt\ntext: ./b.txt\n"
-    write_file("c/plan.txt", "{both}week:\ntext: a.txt\n{both}words: 东西\n")
-    write_file("c/a.txt", "西东\n西")
-    write_file("c/b.txt", "东\n西东\n西东")
+    write_course(
+      "{both}week:\ntext: a.txt\n{both}words: 东西\n",
+      "东西\n",
+      "西东\n西",
+      "东\n西东\n西东",
+    )
     expect run_command("c").stderr
       == break_warning("b.txt:1", "东西", 1)
         + break_warning("b.txt:2", "东西", 1)
@@ -498,16 +526,8 @@ test "a break gets a warning in each week until it's taught, in the report's ord
   })
 }
 
-// Writes a course whose texts are a.txt and b.txt.
-fn write_course(plan_text: Str, dictionary: Str, a: Str, b: Str = "") {
-  write_file("c/plan.txt", plan_text)
-  write_file("c/dictionary.txt", dictionary)
-  write_file("c/a.txt", a)
-  write_file("c/b.txt", b)
-}
-
 test "a bad phrase is refused, with its line and the reason" with scenarios {
-  with_course(() => {
+  with_empty_disk(() => {
     write_course(
       "known: 你 好\nphrase: 你+好\nweek:\ntext: a.txt\nweek:\nwords: 你好\n",
       "你好\n",
@@ -533,7 +553,7 @@ test "a bad phrase is refused, with its line and the reason" with scenarios {
 }
 
 test "a phrase is read as its parts, and is a use of each" with scenarios {
-  with_course(() => {
+  with_empty_disk(() => {
     write_course(
       "known: 我 买 东 西\nphrase: 不+是 看+书  # plain enough\n"
         + "week:\nwords: 不 是 看\ntext: a.txt\nweek:\nwords: 书\ntext: b.txt\n",
@@ -562,7 +582,7 @@ test "a phrase is read as its parts, and is a use of each" with scenarios {
 }
 
 test "a part may be a phrase, and a phrase teaches nothing and lists no word" with scenarios {
-  with_course(() => {
+  with_empty_disk(() => {
     write_course(
       "known: 二 五 喝 大 学\nweek:\nphrase: 二十＋五，二+十、喝+茶\ntext: a.txt\n"
         + "week:\nwords: 十\ntext: b.txt\nphrase: 二+十 大+学\n",
@@ -592,7 +612,7 @@ test "a part may be a phrase, and a phrase teaches nothing and lists no word" wi
 }
 
 test "divisions that come out the same count as one, and others still disagree" with scenarios {
-  with_course(() => {
+  with_empty_disk(() => {
     write_course(
       "known: 四 二\nphrase: 这+个 四+十 十+二\n"
         + "week:\nwords: 这 个 人\ntext: a.txt\nweek:\nwords: 十\ntext: b.txt\n",
@@ -626,7 +646,7 @@ test "divisions that come out the same count as one, and others still disagree" 
 }
 
 test "a phrase that's broken across lines gets no warning, but its part does" with scenarios {
-  with_course(() => {
+  with_empty_disk(() => {
     write_course(
       "known: 我 不 想 要 买 东 西\nphrase: 不+想 买+东西\nweek:\ntext: a.txt\n",
       "不想\n想要\n买东西\n东西\n",
@@ -652,7 +672,7 @@ test "a phrase that's broken across lines gets no warning, but its part does" wi
 }
 
 test "--phrases lists the candidates, with the most used first" with scenarios {
-  with_course(() => {
+  with_empty_disk(() => {
     write_course(
       "known: 我 不 是 东 西 大 学 生 大学 学生 水 二 五\nphrase: 二十+五\n"
         + "week:\ntext: a.txt\nweek:\nwords: 们 十 不是\ntext: a.txt\ntext: b.txt\n",
@@ -674,7 +694,7 @@ test "--phrases lists the candidates, with the most used first" with scenarios {
 }
 
 test "--phrases prints nothing if there's no candidate, whatever else is untaught" with scenarios {
-  with_course(() => {
+  with_empty_disk(() => {
     write_course(
       "known: 不 是 水\n# phrase: 东+西  # 1 line, first at a.txt:1\n"
         + "phrase: 不+是  # 1 line, first at a.txt:1\nweek:\ntext: a.txt\n",
@@ -686,10 +706,9 @@ test "--phrases prints nothing if there's no candidate, whatever else is untaugh
 }
 
 test "--phrases warns and refuses as usual, and prints no control character" with scenarios {
-  with_course(() => {
-    write_file("c/plan.txt", "known: 东 西\nweek:\ntext: #\u{1b}.txt\ntext: a.txt\n")
+  with_empty_disk(() => {
+    write_course("known: 东 西\nweek:\ntext: #\u{1b}.txt\ntext: a.txt\n", "东西\n", "东\n西")
     write_file("c/#\u{1b}.txt", "东西\n".repeat(1000))
-    write_file("c/a.txt", "东\n西")
     expect run_command("c --phrases") == CommandResult {
       exit_code: 1,
       stdout: "# phrase: 东+西  # 1000 lines, first at #\u{fffd}.txt:1\n",
@@ -726,22 +745,22 @@ fn expect_model_agrees(
 }
 
 test "a drawn course gets the model's report and exit code" (seed: u64) with scenarios {
-  with_course(() => { _ = expect_model_agrees(seed) })
+  with_empty_disk(() => { _ = expect_model_agrees(seed) })
 }
 
 test "so does a drawn course with phrases" (seed: u64) with scenarios {
-  with_course(() => { _ = expect_model_agrees(seed, has_phrases: true) })
+  with_empty_disk(() => { _ = expect_model_agrees(seed, has_phrases: true) })
 }
 
 test "so does a drawn course with instructions" (seed: u64, has_phrases: Bool) with scenarios {
-  with_course(() => {
+  with_empty_disk(() => {
     _ = expect_model_agrees(seed, has_phrases, has_instructions: true)
   })
 }
 
 // The exit code only shows that a kind of finding counts if a course has no other kind.
 test "so do courses with no findings, and with each kind by itself" with scenarios {
-  with_course(() => {
+  with_empty_disk(() => {
     var kinds_seen = Set<(Bool, Bool, Bool, Bool)>()
     for seed in 0..300 {
       found = expect_model_agrees(u64(seed))
@@ -785,11 +804,11 @@ fn expect_model_candidates(seed: u64, has_instructions: Bool) {
 }
 
 test "a drawn course gets the model's candidates" (seed: u64) with scenarios {
-  with_course(() => expect_model_candidates(seed, has_instructions: false))
+  with_empty_disk(() => expect_model_candidates(seed, has_instructions: false))
 }
 
 test "so does one that has instructions" (seed: u64) with scenarios {
-  with_course(() => expect_model_candidates(seed, has_instructions: true))
+  with_empty_disk(() => expect_model_candidates(seed, has_instructions: true))
 }
 
 // Returns each note on a word and each warning, without those that are about one of `ruled`.
@@ -830,7 +849,7 @@ fn expect_candidates_can_be_pasted(edit rng: random.Rng) -> Int {
 }
 
 test "candidates may be pasted and uncommented, and hide no other untaught word" with scenarios {
-  with_course(() => {
+  with_empty_disk(() => {
     var rng = random.new(1), ruling_count = 0
     for _ in 0..200 { ruling_count += expect_candidates_can_be_pasted(edit rng) }
     expect ruling_count >= 100
@@ -838,7 +857,7 @@ test "candidates may be pasted and uncommented, and hide no other untaught word"
 }
 
 test "an instruction with no Chinese is refused, with its line and the reason" with scenarios {
-  with_course(() => {
+  with_empty_disk(() => {
     write_course(
       "known: 我\nweek:\ninstruction: True / False  # 对 / 错\ntext: a.txt\n",
       "我\n",
@@ -850,7 +869,7 @@ test "an instruction with no Chinese is refused, with its line and the reason" w
 }
 
 test "an instruction gets no marks, but its words do anywhere else" with scenarios {
-  with_course(() => {
+  with_empty_disk(() => {
     write_course(
       "known: 我 喝\ninstruction: 选词填空\nweek:\ntext: a.txt\n"
         + "instruction: 对 / 错  # true or false\n",
@@ -875,7 +894,7 @@ test "an instruction gets no marks, but its words do anywhere else" with scenari
 }
 
 test "instructions that overlap or touch share one pair of braces" with scenarios {
-  with_course(() => {
+  with_empty_disk(() => {
     write_course(
       "known: 我 你\ninstruction: 第一题\ninstruction: 选词\ninstruction: 词填空\n"
         + "instruction: 选词\ninstruction: 听写\nweek:\ntext: a.txt\n",
@@ -897,7 +916,7 @@ test "instructions that overlap or touch share one pair of braces" with scenario
 }
 
 test "a taught word in an instruction is still a use" with scenarios {
-  with_course(() => {
+  with_empty_disk(() => {
     write_course(
       "instruction: 请看书回答\nphrase: 看+书\nweek:\nwords: 看 茶\n"
         + "text: a.txt\nweek:\nwords: 书\ntext: a.txt\n",
@@ -925,7 +944,7 @@ test "a taught word in an instruction is still a use" with scenarios {
 }
 
 test "an instruction matches its look-alikes, and is shown as it's written" with scenarios {
-  with_course(() => {
+  with_empty_disk(() => {
     write_course(
       "known: 我\ninstruction: 第1题:两人一组\nweek:\ntext: a.txt\n",
       "一组\n",
@@ -945,7 +964,7 @@ test "an instruction matches its look-alikes, and is shown as it's written" with
 }
 
 test "an instruction matches full-width signs, and any of three spaces" with scenarios {
-  with_course(() => {
+  with_empty_disk(() => {
     write_course(
       "instruction: 写出价钱(¥)\ninstruction: 换成￡\ninstruction: 对 / 错\nweek:\ntext: a.txt\n",
       "价钱\n",
@@ -971,7 +990,7 @@ test "an instruction matches full-width signs, and any of three spaces" with sce
 }
 
 test "an instruction needs its spaces and one line, and stops no warning" with scenarios {
-  with_course(() => {
+  with_empty_disk(() => {
     write_course(
       "known: 填 空\ninstruction: 对 / 错\ninstruction: 请填空\nweek:\ntext: a.txt\n",
       "填空\n",
@@ -997,7 +1016,7 @@ test "an instruction needs its spaces and one line, and stops no warning" with s
 }
 
 test "an instruction adds nothing to --phrases" with scenarios {
-  with_course(() => {
+  with_empty_disk(() => {
     write_course(
       "known: 我 看 书 写 字\ninstruction: 请看书，写字。\nweek:\ntext: a.txt\n",
       "看书\n写字\n",
@@ -1009,7 +1028,7 @@ test "an instruction adds nothing to --phrases" with scenarios {
 }
 
 test "an instruction's edge divides no word, for marks or for review" with scenarios {
-  with_course(() => {
+  with_empty_disk(() => {
     write_course(
       "instruction: 选词填空\nweek:\nwords: 空气 选词\ntext: a.txt\n",
       "空气\n",
@@ -1031,7 +1050,7 @@ test "an instruction's edge divides no word, for marks or for review" with scena
 }
 
 test "an instruction that cuts a word is ordinary text" with scenarios {
-  with_course(() => {
+  with_empty_disk(() => {
     write_course(
       "known: 这 是 例 子 反 误\ninstruction: 例\ninstruction: 对 / 错\nweek:\ntext: a.txt\n",
       "例子\n反对\n错误\n",
@@ -1058,7 +1077,7 @@ test "an instruction that cuts a word is ordinary text" with scenarios {
 }
 
 test "so is one that cuts an uncertain passage, a taught word or a phrase" with scenarios {
-  with_course(() => {
+  with_empty_disk(() => {
     write_course(
       "known: 研究 生命 对不起 看 书\ninstruction: 研究\ninstruction: 对\ninstruction: 请看\n"
         + "phrase: 看+书\nweek:\ntext: a.txt\n",
@@ -1088,7 +1107,7 @@ test "so is one that cuts an uncertain passage, a taught word or a phrase" with 
 }
 
 test "--phrases offers a word that an instruction cuts" with scenarios {
-  with_course(() => {
+  with_empty_disk(() => {
     write_course(
       "known: 例 子 句\ninstruction: 例\ninstruction: 例句\nweek:\ntext: a.txt\n",
       "例子\n例句\n",
@@ -1100,7 +1119,7 @@ test "--phrases offers a word that an instruction cuts" with scenarios {
 }
 
 test "no word is found inside a number or a Latin word that an instruction cuts" with scenarios {
-  with_course(() => {
+  with_empty_disk(() => {
     write_course(
       "known: 2月 T恤 卡拉OK 卡\ninstruction: 第1\ninstruction: A题\nweek:\ntext: a.txt\n",
       "月\n",
@@ -1127,7 +1146,7 @@ fn report_without(report: Str, places: [Text]) -> List<Text> {
 }
 
 test "listing instructions changes no other line, no review list and no warning" with scenarios {
-  with_course(() => {
+  with_empty_disk(() => {
     var rng = random.new(1), changed_count = 0
     for _ in 0..200 {
       var drawn = write_course_with_candidates(edit rng)
