@@ -721,18 +721,37 @@ test "--phrases warns and refuses as usual, and prints no control character" wit
   })
 }
 
+// With candidates, a course has words for --phrases to find, and half of the time, some phrases.
+type CourseKind = plain | with_phrases | with_candidates
+
+fn write_drawn_course(
+  edit rng: random.Rng,
+  kind: CourseKind,
+  has_instructions: Bool = false,
+) -> course_model.Course {
+  var drawn = course_model.draw(edit rng)
+  match kind {
+    :plain => {}
+    :with_phrases => drawn.draw_phrases(edit rng)
+    :with_candidates => {
+      if rng.below(2) == 0 { drawn.draw_phrases(edit rng) } else { drawn.leave_out_words(edit rng) }
+      drawn.draw_compounds(edit rng)
+    }
+  }
+
+  if has_instructions { drawn.draw_instructions(edit rng) }
+  for (name, contents) in drawn.files(edit rng) { write_file("c/{name}", contents) }
+  drawn
+}
+
 // Runs the command on a drawn course, and returns what the model counted in it.
 fn expect_model_agrees(
   seed: u64,
-  has_phrases: Bool = false,
+  kind: CourseKind,
   has_instructions: Bool = false,
 ) -> course_model.Counts {
   var rng = random.new(seed)
-  var drawn = course_model.draw(edit rng)
-  if has_phrases { drawn.draw_phrases(edit rng) }
-  if has_instructions { drawn.draw_instructions(edit rng) }
-  for (name, contents) in drawn.files(edit rng) { write_file("c/{name}", contents) }
-
+  drawn = write_drawn_course(edit rng, kind, has_instructions)
   expected = drawn.outcome()
   all = if drawn.shows_all_lines { " --all" } else { "" }
   expect run_command("c --max-gap {drawn.max_gap}{all}") == CommandResult {
@@ -745,16 +764,17 @@ fn expect_model_agrees(
 }
 
 test "a drawn course gets the model's report and exit code" (seed: u64) with scenarios {
-  with_empty_disk(() => { _ = expect_model_agrees(seed) })
+  with_empty_disk(() => { _ = expect_model_agrees(seed, :plain) })
 }
 
 test "so does a drawn course with phrases" (seed: u64) with scenarios {
-  with_empty_disk(() => { _ = expect_model_agrees(seed, has_phrases: true) })
+  with_empty_disk(() => { _ = expect_model_agrees(seed, :with_phrases) })
 }
 
 test "so does a drawn course with instructions" (seed: u64, has_phrases: Bool) with scenarios {
   with_empty_disk(() => {
-    _ = expect_model_agrees(seed, has_phrases, has_instructions: true)
+    kind: CourseKind = if has_phrases { :with_phrases } else { :plain }
+    _ = expect_model_agrees(seed, kind, has_instructions: true)
   })
 }
 
@@ -763,7 +783,7 @@ test "so do courses with no findings, and with each kind by itself" with scenari
   with_empty_disk(() => {
     var kinds_seen = Set<(Bool, Bool, Bool, Bool)>()
     for seed in 0..300 {
-      found = expect_model_agrees(u64(seed))
+      found = expect_model_agrees(u64(seed), :plain)
       kinds_seen.add(
         (found.untaught > 0, found.uncertain > 0, found.never_again > 0, found.overdue > 0)
       )
@@ -779,22 +799,9 @@ test "so do courses with no findings, and with each kind by itself" with scenari
   })
 }
 
-// Writes a drawn course that has words for --phrases to find, and half of the time, some phrases.
-fn write_course_with_candidates(
-  edit rng: random.Rng,
-  has_instructions: Bool = false,
-) -> course_model.Course {
-  var drawn = course_model.draw(edit rng)
-  if rng.below(2) == 0 { drawn.draw_phrases(edit rng) } else { drawn.leave_out_words(edit rng) }
-  drawn.draw_compounds(edit rng)
-  if has_instructions { drawn.draw_instructions(edit rng) }
-  for (name, contents) in drawn.files(edit rng) { write_file("c/{name}", contents) }
-  drawn
-}
-
 fn expect_model_candidates(seed: u64, has_instructions: Bool) {
   var rng = random.new(seed)
-  drawn = write_course_with_candidates(edit rng, has_instructions)
+  drawn = write_drawn_course(edit rng, :with_candidates, has_instructions)
   expected = drawn.suggestions()
   expect run_command("c --phrases") == CommandResult {
     exit_code: if expected.is_empty() { 0 } else { 1 },
@@ -830,7 +837,7 @@ fn other_findings(answer: CommandResult, ruled: [Text]) -> Set<Text> {
 
 // Pastes a drawn course's candidates into its plan, and then uncomments some. Returns how many.
 fn expect_candidates_can_be_pasted(edit rng: random.Rng) -> Int {
-  _ = write_course_with_candidates(edit rng)
+  _ = write_drawn_course(edit rng, :with_candidates)
   plan_text = read_file("c/plan.txt") else never
   (checked, offered) = (run_command("c"), run_command("c --phrases"))
   write_file("c/plan.txt", offered.stdout + plan_text + offered.stdout)
@@ -1149,7 +1156,7 @@ test "listing instructions changes no other line, no review list and no warning"
   with_empty_disk(() => {
     var rng = random.new(1), changed_count = 0
     for _ in 0..200 {
-      var drawn = write_course_with_candidates(edit rng)
+      var drawn = write_drawn_course(edit rng, :with_candidates)
       command = "c --all --max-gap {drawn.max_gap}"
       before = run_command(command)
       drawn.draw_instructions(edit rng)
