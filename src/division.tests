@@ -112,7 +112,7 @@ test "the passages hold exactly the model's best divisions" (
   expect_model_agrees(words.map(word => model.spell(word.letters)), model.spell(letters))
 }
 
-test "so they do with long words" (seed: u64) {
+test "the passages hold exactly the model's best divisions, even with long words" (seed: u64) {
   var rng = random.new(seed)
   for _ in 0..5 {
     sample = model.draw_sample(edit rng)

@@ -32,7 +32,7 @@ test "instructions that overlap, touch or contain each other are one stretch" {
   expect cut(["选词"], "选词 选词") == ["<选词>", " ", "<选词>"]
 }
 
-test "its spaces and punctuation have to match" {
+test "an instruction's spaces and punctuation have to match" {
   line = each("对/错", "对  / 错", "对\t/ 错", "对\u{2009}/ 错", "对 | 错")
   expect cut(["对 / 错"], line) == [line]
   expect cut(["填空"], "填 空") == ["填 空"]

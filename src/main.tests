@@ -767,11 +767,12 @@ test "a drawn course gets the model's report and exit code" (seed: u64) with sce
   with_empty_disk(() => { _ = expect_model_agrees(seed, :plain) })
 }
 
-test "so does a drawn course with phrases" (seed: u64) with scenarios {
+test "a drawn course with phrases gets the model's report" (seed: u64) with scenarios {
   with_empty_disk(() => { _ = expect_model_agrees(seed, :with_phrases) })
 }
 
-test "so does a drawn course with instructions" (seed: u64, has_phrases: Bool) with scenarios {
+test "a drawn course with instructions gets the model's report" (seed: u64, has_phrases: Bool)
+    with scenarios {
   with_empty_disk(() => {
     kind: CourseKind = if has_phrases { :with_phrases } else { :plain }
     _ = expect_model_agrees(seed, kind, has_instructions: true)
@@ -779,7 +780,7 @@ test "so does a drawn course with instructions" (seed: u64, has_phrases: Bool) w
 }
 
 // The exit code only shows that a kind of finding counts if a course has no other kind.
-test "so do courses with no findings, and with each kind by itself" with scenarios {
+test "courses with no findings, or with just one kind, get the model's exit code" with scenarios {
   with_empty_disk(() => {
     var kinds_seen = Set<(Bool, Bool, Bool, Bool)>()
     for seed in 0..300 {
@@ -814,7 +815,7 @@ test "a drawn course gets the model's candidates" (seed: u64) with scenarios {
   with_empty_disk(() => expect_model_candidates(seed, has_instructions: false))
 }
 
-test "so does one that has instructions" (seed: u64) with scenarios {
+test "a drawn course with instructions gets the model's candidates" (seed: u64) with scenarios {
   with_empty_disk(() => expect_model_candidates(seed, has_instructions: true))
 }
 
@@ -1083,7 +1084,7 @@ test "an instruction that cuts a word is ordinary text" with scenarios {
   })
 }
 
-test "so is one that cuts an uncertain passage, a taught word or a phrase" with scenarios {
+test "no instruction counts inside an uncertain passage, a taught word or a phrase" with scenarios {
   with_empty_disk(() => {
     write_course(
       "known: 研究 生命 对不起 看 书\ninstruction: 研究\ninstruction: 对\ninstruction: 请看\n"

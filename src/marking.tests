@@ -40,7 +40,7 @@ test "an uncertain passage shows both divisions" {
   ]
 }
 
-test "so does one that's untaught either way" {
+test "a passage that's untaught either way shows both divisions" {
   expect marked("东西南") == [
     "[东|西南]",
     "not known however it's divided: 东|西南 or 东西|南",
