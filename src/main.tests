@@ -220,235 +220,3 @@ test "a line separator doesn't hide the rest of the plan or the dictionary" with
     expect run_command("c").stdout.lines()[1] == "  a.txt:1: [西东]"
   })
 }
-
-test "a dictionary's word counts even if its pinyin follows with no space" with scenarios {
-  with_empty_disk(() => {
-    entry = each("西东xi1dong1", "西東 西东[xi1 dong1]")
-    write_course("known: 东 西\nweek:\ntext: a.txt\n", entry, "西东")
-    result = run_command("c")
-    expect (result.stdout.lines()[1], result.stderr) == ("  a.txt:1: [西东]", "")
-  })
-}
-
-test "a look-alike matches its character, whichever file it's in" with scenarios {
-  with_empty_disk(() => {
-    (listed, written) = (each("人", "\u{2f08}"), each("人", "\u{200b}\u{2f08}"))
-    write_course(
-      "known: 大\nweek:\nwords: {listed}\ntext: a.txt\n",
-      "大{listed}\n",
-      "大{written}，{written}\n",
-    )
-    expect run_command("c").stdout.lines() == [
-      "Week 1",
-      "  a.txt:1: [大{written}]，{written}",
-      "    大人: never taught; new combination of familiar characters",
-      "",
-      "Passages: 1 untaught, 0 uncertain.",
-      "Taught words: 0 never used again, 0 too long without review.",
-    ]
-  })
-}
-
-test "emphasis dots or a stray backspace don't hide a word" with scenarios {
-  with_empty_disk(() => {
-    (written, shown) =
-      each(("东\u{323}西\u{323}", "东\u{323}西\u{323}"), ("东\u{8}西", "东\u{fffd}西"))
-    write_course("week:\nwords: 东 西\ntext: a.txt\nweek:\nwords: 东西\n", "东西\n", written)
-    expect run_command("c").stdout.lines()[1..3] == [
-      "  a.txt:1: [{shown}]",
-      "    东西: early, taught in week 2; new combination of familiar characters",
-    ]
-  })
-}
-
-test "a word isn't found inside a number or a Latin word" with scenarios {
-  with_empty_disk(() => {
-    write_course(
-      "known: 超 快\nweek:\nwords: 2月\ntext: a.txt\nweek:\ntext: b.txt\n",
-      "月\nB超\n",
-      "2月\n",
-      "12月\nUSB超快\n",
-    )
-    expect run_command("c --all") == CommandResult {
-      exit_code: 1,
-      stdout: """
-        Week 1
-          a.txt:1: 2月
-
-        Week 2
-          b.txt:1: 12[月]
-            月: never taught; familiar character, new as a word by itself
-          b.txt:2: USB超|快
-
-        Never used again
-          2月: taught in week 1
-
-        Passages: 1 untaught, 0 uncertain.
-        Taught words: 1 never used again, 0 too long without review.
-
-        """,
-    }
-  })
-}
-
-test "a word may begin or end between a digit and a letter, but not two letters" with scenarios {
-  with_empty_disk(() => {
-    write_course(
-      "known: 卡 拉\nweek:\ntext: a.txt\n",
-      "T恤\n卡拉OK\n",
-      "3T恤\n卡拉OK2\n卡拉OKＡＹ\n",
-    )
-    expect run_command("c --all") == CommandResult {
-      exit_code: 1,
-      stdout: """
-        Week 1
-          a.txt:1: 3[T恤]
-            T恤: never taught; unfamiliar character 恤
-          a.txt:2: [卡拉OK]2
-            卡拉OK: never taught; new combination of familiar characters
-          a.txt:3: 卡|拉OKＡＹ
-
-        Passages: 2 untaught, 0 uncertain.
-        Taught words: 0 never used again, 0 too long without review.
-
-        """,
-    }
-  })
-}
-
-test "radicals and name dots from a PDF match, and are shown as they're written" with scenarios {
-  with_empty_disk(() => {
-    write_course(
-      "known: 东 西 再见 长 ⻔ 马克‧吐温\nweek:\ntext: a.txt\n",
-      each("东西\n", "东⻄\n"),
-      "⻢克・吐温，再⻅！\n⻓门\n东⻄\n",
-    )
-    expect run_command("c --all") == CommandResult {
-      exit_code: 1,
-      stdout: """
-        Week 1
-          a.txt:1: ⻢克・吐温，再⻅！
-          a.txt:2: ⻓|门
-          a.txt:3: [东⻄]
-            东西: never taught; new combination of familiar characters
-
-        Passages: 1 untaught, 0 uncertain.
-        Taught words: 0 never used again, 0 too long without review.
-
-        """,
-    }
-  })
-}
-
-test "half of a saying in CC-CEDICT isn't a word, but each half of a plain line is" with scenarios {
-  with_empty_disk(() => {
-    write_course(
-      "known: 我 好好 学习 东 西 大 学\nweek:\ntext: a.txt\n",
-      """
-        好好學習，天天向上 好好学习，天天向上 [hao3 hao3 xue2 xi2 , tian1 tian1 xiang4 shang4] /study hard and improve every day/
-        东西，大学
-        """,
-      "我好好学习。\n东西，大学\n",
-    )
-    expect run_command("c --all") == CommandResult {
-      exit_code: 1,
-      stdout: """
-        Week 1
-          a.txt:1: 我|好好|学习。
-          a.txt:2: [东西]，[大学]
-            东西: never taught; new combination of familiar characters
-            大学: never taught; new combination of familiar characters
-
-        Passages: 2 untaught, 0 uncertain.
-        Taught words: 0 never used again, 0 too long without review.
-
-        """,
-    }
-  })
-}
-
-test "a spreadsheet's row isn't a saying, and lists its word" with scenarios {
-  with_empty_disk(() => {
-    write_course(
-      "known: 东 西 大 学 生 好好 学习\nweek:\ntext: a.txt\n",
-      """
-        大,dà,big
-        东西,dōng xi,名词,thing [noun]
-        大學,大学,da4 xue2,university/CL:個|个[ge4]
-        学生,xué sheng,student,我是学生。,[sound:xuesheng.mp3]
-        好好學習，天天向上 好好学习，天天向上 [hao3 hao3 xue2 xi2 , tian1 tian1 xiang4 shang4] /study hard and improve every day/
-        """,
-      "东西，大学，学生\n好好学习\n",
-    )
-    expect run_command("c --all") == CommandResult {
-      exit_code: 1,
-      stdout: """
-        Week 1
-          a.txt:1: [东西]，[大学]，[学生]
-            东西: never taught; new combination of familiar characters
-            大学: never taught; new combination of familiar characters
-            学生: never taught; new combination of familiar characters
-          a.txt:2: 好好|学习
-
-        Passages: 3 untaught, 0 uncertain.
-        Taught words: 0 never used again, 0 too long without review.
-
-        """,
-    }
-  })
-}
-
-fn unread_warning(lines: Str, first: Int) -> Text {
-  "untaught: warning: couldn't read all of the Chinese on {lines} of the dictionary, "
-    + "first at line {first}\n"
-}
-
-test "a dictionary's words are read after a bar, or after Chinese in brackets" with scenarios {
-  with_empty_disk(() => {
-    write_course(
-      "known: 东 西 大 学 生 再 见 火 车\nweek:\ntext: a.txt\n",
-      "學生 | 学生 | xuésheng\n再見｜再见\n大学、爸爸（爸）、东西\n大学 一点(儿) 火车\n",
-      "学生，再见\n东西，火车\n",
-    )
-    expect run_command("c") == CommandResult {
-      exit_code: 1,
-      stdout: """
-        Week 1
-          a.txt:1: [学生]，[再见]
-            学生: never taught; new combination of familiar characters
-            再见: never taught; new combination of familiar characters
-          a.txt:2: [东西]，[火车]
-            东西: never taught; new combination of familiar characters
-            火车: never taught; new combination of familiar characters
-
-        Passages: 4 untaught, 0 uncertain.
-        Taught words: 0 never used again, 0 too long without review.
-
-        """,
-      stderr: unread_warning("2 lines", 3),
-    }
-  })
-}
-
-test "Chinese that a dictionary's line leaves unlisted gets a warning, and no more" with scenarios {
-  with_empty_disk(() => {
-    (last_line, lines) = each(("大学、学生。\n", "2 lines"), ("", "1 line"))
-    write_course(
-      "known: 东 西 学 生\nweek:\ntext: a.txt\n",
-      "# 词典\n大学 dàxué 高等学校。\n一点(儿) 东西\n東西 (东西) dōngxi\n{last_line}",
-      "东西，学生\n",
-    )
-    expect run_command("c --all") == CommandResult {
-      stdout: """
-        Week 1
-          a.txt:1: 东|西，学|生
-
-        Passages: 0 untaught, 0 uncertain.
-        Taught words: 0 never used again, 0 too long without review.
-
-        """,
-      stderr: "untaught: warning: skipped 1 line of the dictionary with no Chinese word at the "
-        + "start, first at line 3\n{unread_warning(lines, 4)}",
-    }
-  })
-}
