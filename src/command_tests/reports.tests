@@ -1,0 +1,101 @@
+// The report's layout and exit code, and the options that change them.
+
+import server/scenarios { CommandResult, run_command }
+import ../main { with_empty_disk, write_course }
+
+const directions = "week: Directions\nwords: 东 西\ntext: a.txt\n"
+const shopping = "week: Shopping\nwords: 东西\ntext: b.txt\n"
+
+// Writes a course that has the texts for `directions` and `shopping`, and these weeks.
+fn write_weeks(weeks: Str) {
+  write_course("known: 我 买\n{weeks}", "东西\n", "东，西。\n", "东，西，\n我买东西。\n")
+}
+
+test "a course with nothing to report exits with 0" with scenarios {
+  with_empty_disk(() => {
+    write_weeks(directions + shopping)
+    expect run_command("c") == CommandResult {
+      stdout: """
+        Week 1: Directions
+          Every word is known.
+
+        Week 2: Shopping
+          Every word is known.
+
+        Passages: 0 untaught, 0 uncertain.
+        Taught words: 0 never used again, 0 too long without review.
+
+        """,
+    }
+  })
+}
+
+test "swapping two weeks makes words early" with scenarios {
+  with_empty_disk(() => {
+    write_weeks(shopping + directions)
+    expect run_command("c") == CommandResult {
+      exit_code: 1,
+      stdout: """
+        Week 1: Shopping
+          b.txt:1: [东]，[西]，
+            东: early, taught in week 2; familiar character, new as a word by itself
+            西: early, taught in week 2; familiar character, new as a word by itself
+
+        Week 2: Directions
+          Every word is known.
+
+        Never used again
+          东西: taught in week 1
+
+        Passages: 2 untaught, 0 uncertain.
+        Taught words: 1 never used again, 0 too long without review.
+
+        """,
+    }
+  })
+}
+
+test "an uncertain passage is a finding, and control characters aren't printed" with scenarios {
+  with_empty_disk(() => {
+    write_course(
+      "known: 研究 生命\nweek:\nwords: 东\ntext: a.txt\n",
+      "研究生\n命\n",
+      "\u{feff}东\r\n\u{1b}\t研究生命\r\n",
+    )
+    result = run_command("c")
+    expect result.exit_code == 1
+    expect result.stdout.contains("  a.txt:2: \u{fffd}\t[?研究|生命]\n")
+    expect result.stdout.contains("Passages: 0 untaught, 1 uncertain.")
+  })
+}
+
+test "a word may go unused for three weeks, or as many as --max-gap says" with scenarios {
+  with_empty_disk(() => {
+    write_weeks(directions + "week:\n".repeat(3) + shopping)
+    expect run_command("c").exit_code == 0
+    expect run_command("c --max-gap 2").exit_code == 1
+    write_weeks(directions + "week:\n".repeat(4) + shopping)
+    expect run_command("c").exit_code == 1
+    expect run_command("c --max-gap 4").exit_code == 0
+    expect run_command("c --max-gap=-1").exit_code == 2
+  })
+}
+
+test "--all shows the known lines too, which aren't findings" with scenarios {
+  with_empty_disk(() => {
+    write_weeks(directions + shopping)
+    result = run_command("c --all")
+    expect result.exit_code == 0
+    expect result.stdout.contains(
+      "Week 2: Shopping\n  b.txt:1: 东，西，\n  b.txt:2: 我|买|东西。\n\n"
+    )
+  })
+}
+
+test "a line keeps the spaces at both of its ends" with scenarios {
+  with_empty_disk(() => {
+    space = each("  ", "\t", "\u{3000}\u{3000}")
+    write_course("known: 我 买\nweek:\ntext: a.txt\n", "东西\n", "{space}我买东西{space}\n")
+    expect run_command("c").stdout.lines()[1] == "  a.txt:1: {space}我|买|[东西]{space}"
+  })
+}
