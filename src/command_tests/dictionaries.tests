@@ -1,7 +1,17 @@
 // The layouts of a dictionary, and the warnings about lines that can't be read.
 
-import server/scenarios { CommandResult, run_command }
+import server/scenarios { CommandResult, run_command, write_file }
 import ../main { with_empty_disk, write_course }
+
+fn skipped_warning(lines: Str, first: Int) -> Text {
+  "untaught: warning: skipped {lines} of the dictionary with no Chinese word at the start, "
+    + "first at line {first}\n"
+}
+
+fn unread_warning(lines: Str, first: Int) -> Text {
+  "untaught: warning: couldn't read all of the Chinese on {lines} of the dictionary, "
+    + "first at line {first}\n"
+}
 
 test "a dictionary's word counts even if its pinyin follows with no space" with scenarios {
   with_empty_disk(() => {
@@ -70,11 +80,6 @@ test "a spreadsheet's row isn't a saying, and lists its word" with scenarios {
   })
 }
 
-fn unread_warning(lines: Str, first: Int) -> Text {
-  "untaught: warning: couldn't read all of the Chinese on {lines} of the dictionary, "
-    + "first at line {first}\n"
-}
-
 test "a dictionary's words are read after a bar, or after Chinese in brackets" with scenarios {
   with_empty_disk(() => {
     write_course(
@@ -119,8 +124,52 @@ test "Chinese that a dictionary's line leaves unlisted gets a warning, and no mo
         Taught words: 0 never used again, 0 too long without review.
 
         """,
-      stderr: "untaught: warning: skipped 1 line of the dictionary with no Chinese word at the "
-        + "start, first at line 3\n{unread_warning(lines, 4)}",
+      stderr: skipped_warning("1 line", 3) + unread_warning(lines, 4),
+    }
+  })
+}
+
+test "a dictionary's line goes on after a #, or toneless pinyin that touches" with scenarios {
+  with_empty_disk(() => {
+    write_course(
+      "known: 大 学 生 火 车 东 西\nweek:\ntext: a.txt\n",
+      "大学da4xue2 学生\n火车 # 东西\n",
+      "大学，学生，火车，东西\n",
+    )
+    expect run_command("c") == CommandResult {
+      exit_code: 1,
+      stdout: """
+        Week 1
+          a.txt:1: [大学]，[学生]，[火车]，东|西
+            大学: never taught; new combination of familiar characters
+            学生: never taught; new combination of familiar characters
+            火车: never taught; new combination of familiar characters
+
+        Passages: 3 untaught, 0 uncertain.
+        Taught words: 0 never used again, 0 too long without review.
+
+        """,
+      stderr: unread_warning("1 line", 2),
+    }
+  })
+}
+
+test "--dictionary replaces the course's own, and a heading is skipped" with scenarios {
+  with_empty_disk(() => {
+    write_course("known: 东 西 大 学\nweek:\ntext: a.txt\n", "大学\n", "东西，大学\n")
+    write_file("words.csv", "word,pinyin\n东西,dōngxi\n")
+    expect run_command("c -d words.csv") == CommandResult {
+      exit_code: 1,
+      stdout: """
+        Week 1
+          a.txt:1: [东西]，大|学
+            东西: never taught; new combination of familiar characters
+
+        Passages: 1 untaught, 0 uncertain.
+        Taught words: 0 never used again, 0 too long without review.
+
+        """,
+      stderr: skipped_warning("1 line", 1),
     }
   })
 }

@@ -1,6 +1,6 @@
 // Which files are read, where their lines end, and which are refused.
 
-import server/scenarios { run_command, write_file }
+import server/scenarios { CommandResult, run_command, write_file }
 import ../main { refusal, with_empty_disk, write_course }
 
 test "a bad plan is refused" with scenarios {
@@ -9,6 +9,14 @@ test "a bad plan is refused" with scenarios {
     write_course("week:\nwords: 好 hǎo", "东西\n")
     expect run_command("c")
       == refusal("plan.txt:2: \"hǎo\" isn't a Chinese word. Put any pinyin or notes after a #")
+  })
+}
+
+test "a bar doesn't separate the plan's words, as it does the dictionary's" with scenarios {
+  with_empty_disk(() => {
+    write_course("week:\nwords: 爸爸|爸\ntext: a.txt\n", "爸爸|爸\n", "爸爸\n")
+    expect run_command("c")
+      == refusal("plan.txt:2: \"爸爸|爸\" isn't a Chinese word. Put any pinyin or notes after a #")
   })
 }
 
@@ -23,6 +31,14 @@ test "a text that can't be read is refused" with scenarios {
     expect run_command("c") == refusal("c/gone.txt: no such file or folder")
     write_file("c/plan.txt", "week:\ntext: ../secret")
     expect run_command("c") == refusal("../secret: this isn't inside the course's folder")
+  })
+}
+
+test "a text outside the course's folder is refused, even if it exists" with scenarios {
+  with_empty_disk(() => {
+    write_course("known: 我\nweek:\ntext: ../a.txt\n", "我\n")
+    write_file("a.txt", "我\n")
+    expect run_command("c") == refusal("../a.txt: this isn't inside the course's folder")
   })
 }
 
@@ -41,6 +57,30 @@ test "a lone CR ends a line" with scenarios {
   with_empty_disk(() => {
     write_course("known: 东 西\nweek:\ntext: a.txt\n", "命,mìng\r西东,xīdōng\r", "东\r西东\r")
     expect run_command("c").stdout.contains("  a.txt:2: [西东]\n")
+  })
+}
+
+test "a text may mix its line endings, be named twice, or have no Chinese" with scenarios {
+  with_empty_disk(() => {
+    write_course(
+      "known: 我\nweek:\ntext: a.txt\ntext: ./a.txt\ntext: b.txt\n",
+      "茶\n",
+      "我\r\n我\r茶\n",
+      "Read aloud.\n",
+    )
+    expect run_command("c") == CommandResult {
+      exit_code: 1,
+      stdout: """
+        Week 1
+          a.txt:3: [茶]
+            茶: never taught; unfamiliar character 茶
+
+        Passages: 1 untaught, 0 uncertain.
+        Taught words: 0 never used again, 0 too long without review.
+
+        """,
+      stderr: "untaught: warning: b.txt has no Chinese characters\n",
+    }
   })
 }
 
@@ -66,6 +106,34 @@ test "an empty dictionary is refused, and doubtful files get a warning" with sce
       "untaught: warning: skipped 1 line of the dictionary with no Chinese word at the start, first at line 1",
       "untaught: warning: a.txt has no Chinese characters",
     ]
+  })
+}
+
+test "words pass unnoticed in the ways that README.md gives as limits" with scenarios {
+  with_empty_disk(() => {
+    write_course(
+      "week:\nwords: 星期日/天\ntext: a.txt\nweek:\nknown: 大 学 东 西\ntext: a.txt\n",
+      "大学\n东西HSK1\n",
+      "大(dà)学(xué)\n东西\n天，星期日\n",
+      "熊猫\n",
+    )
+    expect run_command("c --all") == CommandResult {
+      stdout: """
+        Week 1
+          a.txt:1: 大(dà)学(xué)
+          a.txt:2: 东|西
+          a.txt:3: 天，星期日
+
+        Week 2
+          a.txt:1: 大(dà)学(xué)
+          a.txt:2: 东|西
+          a.txt:3: 天，星期日
+
+        Passages: 0 untaught, 0 uncertain.
+        Taught words: 0 never used again, 0 too long without review.
+
+        """,
+    }
   })
 }
 
