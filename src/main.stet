@@ -5,10 +5,10 @@ import io
 import system
 import ./characters
 import ./course { Course, LessonText }
+import ./dictionary
 import ./phrases { Phrases }
 import ./plan { Plan }
 import ./report
-import ./word_list
 
 // Finds the words that a Mandarin course uses before it teaches them, and those that it doesn't
 // review. COURSE is a folder that has plan.txt and the texts that it names.
@@ -73,28 +73,28 @@ fn read_plan(folder: cli.File) -> Plan {
 // Without a dictionary, an untaught word made of taught ones would pass. So an empty one is
 // refused, and lines that couldn't be used are pointed out.
 fn read_dictionary(options: Options) -> Set<Text> {
-  dictionary = word_list.parse_dictionary(match options.dictionary.first() {
+  parsed = dictionary.parse(match options.dictionary.first() {
     some(file) => read_text(file.path(), file.text())
     none => read_in_course(options.course, "dictionary.txt")
   })
 
-  if dictionary.words.is_empty() {
+  if parsed.words.is_empty() {
     fail BadInput { message: "no line of the dictionary begins with a Chinese word" }
   }
 
-  if dictionary.skipped_line_numbers.first() is some(first) {
-    lines = dictionary.skipped_line_numbers.size.with_noun("line")
+  if parsed.skipped_line_numbers.first() is some(first) {
+    lines = parsed.skipped_line_numbers.size.with_noun("line")
     warn(
       "skipped {lines} of the dictionary with no Chinese word at the start, first at line {first}"
     )
   }
 
-  if dictionary.partly_read_line_numbers.first() is some(first) {
-    lines = dictionary.partly_read_line_numbers.size.with_noun("line")
+  if parsed.partly_read_line_numbers.first() is some(first) {
+    lines = parsed.partly_read_line_numbers.size.with_noun("line")
     warn("couldn't read all of the Chinese on {lines} of the dictionary, first at line {first}")
   }
 
-  dictionary.words
+  parsed.words
 }
 
 fn read_course(options: Options) -> Course {
