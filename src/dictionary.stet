@@ -1,4 +1,13 @@
 // Reads a dictionary, which may be a plain list, a spreadsheet's rows or CC-CEDICT.
+//
+// Latin letters may be part of a word, or may be pinyin or English. A word that's missed can pass
+// as its characters, so three functions each settle that doubt in the way that loses no word:
+// - `listed_words` lists a word both with and without the doubtful letters at its end.
+// - `spells_saying` takes any small letters between commas for pinyin or English, unless Chinese
+//   stands with them, since a row that's mistaken for a saying is dropped with no warning. It has
+//   to allow capitals, which real sayings have.
+// - `split_at_pinyin` takes only letters that no word could have, since what follows them is
+//   dropped with no warning. Those may be capitals, as in DONG1 XI5.
 
 import unicode
 import ./characters
@@ -52,34 +61,52 @@ fn is_accented_letter(character: Char) -> Bool {
   character > 'z' and unicode.is_letter(character) and unicode.script(character) is :latin
 }
 
-// Says whether `field` has Chinese before any pinyin or English, and whether it has either of
-// those. Plain letters that touch Chinese aren't taken for them, since they may be part of a word.
-fn find_chinese_and_pinyin(field: Str) -> (Bool, Bool) {
-  (plain, accented) = unicode.split_prefix_where(field, it => not is_accented_letter(it))
-  var has_chinese = false
-  for run in unicode.split_where(plain, it => not word_list.may_be_in_word(it)) {
-    if characters.has_chinese(run) {
-      has_chinese = true
-    } else if run.bytes.any(it => it.is_letter()) {
-      return (has_chinese, true)
-    }
+// Cuts `field` where its pinyin or English begins, or else at its end. That's at an accented
+// letter, or at a run that has plain letters and no Chinese.
+fn split_at_pinyin(field: Str) -> (Str, Str) {
+  (plain, _) = unicode.split_prefix_where(field, it => not is_accented_letter(it))
+  var at = 0
+  while at < plain.size {
+    (run, rest) = unicode.split_prefix_where(plain[at..], it => word_list.may_be_in_word(it))
+    if run.bytes.any(it => it.is_letter()) and not characters.has_chinese(run) { break }
+
+    (signs, _) = unicode.split_prefix_where(rest, it => not word_list.may_be_in_word(it))
+    at += run.size + signs.size
   }
 
-  (has_chinese, not accented.is_empty())
+  (field[..at], field[at..])
 }
 
-// An entry's round brackets, which may stay open over several fields, as in 爸爸(爸、爹).
+// Where a field stands in the part of a line that's before any pinyin or English.
+type Place =
+  | among_words            // it's listed, if it's a word
+  | in_brackets(Brackets)  // it's in an earlier field's round brackets, as 爹 is in 爸爸(爸、爹)
+  | past_words             // nothing more on the line is listed
+
 type Brackets { open_count: Size = 0, have_chinese: Bool = false }
 
-fn Brackets.read(edit self, field: Str) {
-  if @open_count == 0 { @have_chinese = false }
-  for character in field.chars {
-    if character == '(' { @open_count += 1 }
-    if @open_count == 0 { continue }
-    if character == ')' { @open_count -= 1 }
-    if characters.is_chinese(character) { @have_chinese = true }
+// Returns where the next field stands, after one that isn't just a word. Such an entry ends the
+// line's words, unless it has Chinese in round brackets.
+fn Place.after(self, field: Str) -> Place {
+  var brackets = match self {
+    :among_words => Brackets {}
+    :in_brackets(open) => open
+    :past_words => return :past_words
   }
+
+  for character in field.chars {
+    if character == '(' { brackets.open_count += 1 }
+    if brackets.open_count == 0 { continue }
+    if character == ')' { brackets.open_count -= 1 }
+    if characters.is_chinese(character) { brackets.have_chinese = true }
+  }
+
+  if brackets.open_count > 0 { return :in_brackets(brackets) }
+  if brackets.have_chinese { :among_words } else { :past_words }
 }
+
+// A bar separates a dictionary's fields, but not a plan's.
+fn is_separator(character: Char) -> Bool { word_list.is_separator(character) or character == '|' }
 
 // A skipped line is one that isn't blank, a comment or a saying, but doesn't begin with a word. A
 // partly read one does begin with a word, but leaves Chinese unlisted before any pinyin or English.
@@ -89,33 +116,30 @@ pub data Dictionary {
   partly_read_line_numbers: List<Int> = [],
 }
 
-// The line's words end at the first entry that's neither just a word nor has Chinese in round
-// brackets. From there to any pinyin or English, it's only searched for Chinese that would be lost.
 fn Dictionary.add_line(edit self, standard_line: Str, line_number: Int) {
-  var is_listing = true, brackets = Brackets {}, loses_chinese = false
-  for at, field in word_list.split_fields(standard_line.replace("|", ",")) {
-    words = if is_listing and brackets.open_count == 0 { listed_words(field) } else { [] }
+  var place = Place.among_words, loses_chinese = false
+  for at, field in word_list.split_fields(standard_line, is_separator) {
+    words = if place is :among_words { listed_words(field) } else { [] }
     if at == 0 and words.is_empty() {
       @skipped_line_numbers.push(line_number)
       return
     }
 
     @words.extend(words)
-    if not words.is_empty() and word_list.is_word(field) { continue }
+    if place is :among_words and word_list.is_word(field) { continue }
 
-    (has_chinese, has_pinyin) = find_chinese_and_pinyin(field)
-    if has_chinese and words.is_empty() { loses_chinese = true }
-    if has_pinyin { break }
+    (before_pinyin, pinyin) = split_at_pinyin(field)
+    if words.is_empty() and characters.has_chinese(before_pinyin) { loses_chinese = true }
+    if not pinyin.is_empty() { break }
 
-    brackets.read(field)
-    if brackets.open_count == 0 and not brackets.have_chinese { is_listing = false }
+    place = place.after(field)
   }
 
   if loses_chinese { @partly_read_line_numbers.push(line_number) }
 }
 
-// Takes the words that each line begins with, and ignores the rest, such as pinyin, a frequency or
-// a definition. That reads CC-CEDICT's two spellings as well as plain lists.
+// Takes the words that each line begins with, and records the lines that are skipped or only partly
+// read. Comments and sayings are ignored, and so is a line from its pinyin or English on.
 pub fn parse(text: Str) -> Dictionary {
   var dictionary = Dictionary { words: Set(), skipped_line_numbers: [] }
   for index, line in word_list.lines(text) {

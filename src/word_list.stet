@@ -14,19 +14,19 @@ fn is_line_break(character: Char) -> Bool {
   character is '\n'..='\r' | '\u{85}' | '\u{2028}' | '\u{2029}'
 }
 
-fn is_separator(character: Char) -> Bool {
+pub fn is_separator(character: Char) -> Bool {
   character.is_space() or character is ',' | ';' | '、' | '/' | '.' | '…'
 }
 
 // Splits a line at spaces and list punctuation, and puts each field in its standard spelling. A
 // pattern such as 因为…所以… gives one field for each of its words.
-pub fn fields(line: Str) -> List<Text> { split_fields(characters.standard_spelling(line)) }
+pub fn fields(line: Str) -> List<Text> {
+  standard_line = characters.standard_spelling(line)
+  split_fields(standard_line, is_separator).map(field => "{field}")
+}
 
-pub fn split_fields(standard_line: Str) -> List<Text> {
-  unicode
-    .split_where(standard_line, character => is_separator(character))
-    .filter(field => not field.is_empty())
-    .map(field => "{field}")
+pub fn split_fields(standard_line: Str, separates: fn(Char) -> Bool) -> List<Str> {
+  unicode.split_where(standard_line, separates).filter(field => not field.is_empty())
 }
 
 // Besides Chinese characters, a word may have the others in T恤, 3D打印 or 卡尔·马克思.
