@@ -25,7 +25,7 @@ pub type Course {
 // Every week's vocabulary joins the dictionary, so a text is divided the same way in any week.
 pub fn Course.new(
   take plan: Plan,
-  dictionary: Set<Text>,
+  take dictionary: Set<Text>,
   take phrases: Phrases,
   take texts: List<LessonText>,
 ) -> Course {
@@ -44,7 +44,7 @@ pub fn Course.new(
   claim every spelling: List<Char> {
     result.lexicon.has(spelling) == any word: Text {
       word.chars.remaining() == spelling
-        and (dictionary.has(word) or is_taught_by(result.plan, word, result.plan.weeks.size))
+        and ((old dictionary).has(word) or is_taught_by(result.plan, word, result.plan.weeks.size))
     }
   }
 
@@ -54,35 +54,7 @@ pub fn Course.new(
   }
 
   syllabus = Syllabus(plan)
-  var lexicon = Lexicon.new()
-  prove every word: Text {
-    syllabus.words.has(word) == is_taught_by(plan, word, plan.weeks.size)
-  } by {
-    prove syllabus.knows(word, plan.weeks.size) == is_taught_by(plan, word, plan.weeks.size)
-    if syllabus.words.get(word) is some(week) { prove syllabus.knows(word, week) }
-  }
-
-  for word in dictionary {
-    invariant every spelling: List<Char> {
-      lexicon.has(spelling)
-        == any added in dictionary { not _rest.has(added) and added.chars.remaining() == spelling }
-    }
-
-    lexicon.add(word)
-  }
-
-  for word, _ in syllabus.words {
-    invariant every spelling: List<Char> {
-      lexicon.has(spelling)
-        == ((any added in dictionary { added.chars.remaining() == spelling })
-          or any added, _ in syllabus.words {
-            not _rest.has(added) and added.chars.remaining() == spelling
-          })
-    }
-
-    lexicon.add(word)
-  }
-
+  lexicon = Lexicon(dictionary.into_list() + plan.words())
   instructions = Instructions(plan.instructions)
   Course { plan, texts, syllabus, lexicon, phrases, instructions }
 }

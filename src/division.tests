@@ -3,15 +3,9 @@ import unicode
 import ./helpers
 import ./model
 
-fn lexicon_of(words: [Text]) -> Lexicon {
-  var lexicon = Lexicon.new()
-  for word in words { lexicon.add(word) }
-  lexicon
-}
-
 // Returns two best divisions of `text`, which differ in each passage that has more than one.
 fn divided(words: Str, text: Str) -> (Text, Text) {
-  found = passages(lexicon_of(words.words().map(word => "{word}")), Phrases.empty(), text)
+  found = passages(Lexicon(words.words().map(word => "{word}")), Phrases.empty(), text)
   (divided_by(found, :longest_first), divided_by(found, :shortest_first))
 }
 
@@ -54,7 +48,7 @@ test "a space keeps two words apart" { expect divided("东 西 东西", "东 西
 // A reader sees a word unless something stands between its characters. Unicode has assigned nothing
 // between these two ranges.
 test "only a space, or a character that takes up room, keeps two words apart" {
-  lexicon = lexicon_of(["东", "西", "东西"])
+  lexicon = Lexicon(["东", "西", "东西"])
   var misjudged = List<Char>()
   for (first, last) in [(0, 0x3_ffff), (0xe_0000, 0xe_0fff)] {
     for code in first..=last {
@@ -76,7 +70,7 @@ test "a word may begin or end between any two characters but two digits or two l
   letters = "ABCDEFGHIJKLMNOPQRSTUVWXYZabcdefghijklmnopqrstuvwxyz"
   var misjudged = List<Text>()
   for edge in (digits + letters).char_list() {
-    lexicon = lexicon_of(["{edge}月", "月{edge}"])
+    lexicon = Lexicon(["{edge}月", "月{edge}"])
     for code in 0x21..=0x7e {
       other = Char(u8(code))
       full_width = Char.of(u32(code + 0xfee0)) else never
@@ -96,13 +90,13 @@ test "a word may begin or end between any two characters but two digits or two l
 
 test "any text rejoins" (before: Text, letters: model.Letters, after: Text, tie_break: TieBreak) {
   text = before + model.spell(letters) + after
-  pieces = passages(lexicon_of(["东西", "西南", "T南"]), Phrases.empty(), text)
+  pieces = passages(Lexicon(["东西", "西南", "T南"]), Phrases.empty(), text)
     .flat_map(passage => passage.lowest_scoring(tie_break, _ => 0))
   expect pieces.map(piece => piece.written).join("") == text
 }
 
 fn expect_model_agrees(listed: [Text], text: Str) {
-  helpers.expect_best_divisions(passages(lexicon_of(listed), Phrases.empty(), text), listed, text)
+  helpers.expect_best_divisions(passages(Lexicon(listed), Phrases.empty(), text), listed, text)
 }
 
 test "the passages hold exactly the model's best divisions" (

@@ -27,9 +27,7 @@ pub fn Instructions.new(listed: [Text]) -> Instructions {
     result.has(spelling) == any instruction in listed { instruction.chars.remaining() == spelling }
   }
 
-  var spellings = Lexicon.new()
-  for instruction in listed { spellings.add(instruction) }
-  Instructions { spellings }
+  Instructions { spellings: Lexicon(listed) }
 }
 
 // Says which of a line's passages are in an instruction, given their standard spellings. One that

@@ -1,5 +1,6 @@
-// The words that a text can be divided into. It doesn't record which of them have been taught, so
-// a division can't depend on that.
+// A set of spellings, and the search for those that start at a place in a text. It holds the words
+// that texts are divided into, the plan's words for --phrases, or the instructions. It doesn't
+// record which words have been taught, so a division can't depend on that.
 
 import ./characters { is_inside_run, may_be_word_edge }
 
@@ -46,19 +47,24 @@ pub spec fn Lexicon.has_word_at(self, text: [Char], start: Int, end: Int) -> Boo
     and not is_inside_run(text, end)
 }
 
-pub fn Lexicon.new() -> Lexicon {
-  claim every spelling: List<Char> { not result.has(spelling) }
+// Each of `listed` has to be in its standard spelling, and may be repeated.
+pub fn Lexicon.new(listed: [Text]) -> Lexicon {
+  claim every spelling: List<Char> {
+    result.has(spelling) == any word in listed { word.chars.remaining() == spelling }
+  }
 
-  Lexicon {
+  var lexicon = Lexicon {
     children: Map(),
     ends_word: [false],
     paths: proof_only([[]]),
     spellings: proof_only([]),
   }
+
+  for word in listed { lexicon.add(word) }
+  lexicon
 }
 
-// `word` has to be in its standard spelling.
-pub fn Lexicon.add(edit self, word: Str) {
+fn Lexicon.add(edit self, word: Str) {
   require not word.is_empty()
   claim every spelling: List<Char> {
     @has(spelling) == ((old self).has(spelling) or spelling == word.chars.remaining())

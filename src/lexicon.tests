@@ -1,6 +1,5 @@
 fn words_at_start(text: Str) -> List<Text> {
-  var lexicon = Lexicon.new()
-  for word in ["研究生", "研", "生命", "研究生", "T恤"] { lexicon.add(word) }
+  lexicon = Lexicon(["研究生", "研", "生命", "研究生", "T恤"])
   spelling = characters.standard_spelling(text)
   lexicon.word_sizes(spelling.char_list()).map(size => "{spelling.first_chars(size)} {size}")
 }

@@ -3,9 +3,7 @@ import ./model
 import ./plan { Plan }
 
 fn found_in(text: Str, listed: [Text], known: [Text]) -> List<BrokenWord> {
-  var lexicon = Lexicon.new()
-  for word in listed { lexicon.add(word) }
-  broken_words(lexicon, Phrases.empty(), Syllabus(Plan { known }), 1, text)
+  broken_words(Lexicon(listed), Phrases.empty(), Syllabus(Plan { known }), 1, text)
 }
 
 // Of these words, only 研究生 is known.

@@ -7,8 +7,7 @@ import ./plan
 // Returns the marked line and then its notes, in week 1.
 fn marked(text: Str) -> List<Text> {
   syllabus = Syllabus(plan.parse("week:\nwords: 我 买 东 西 研究 生命\nweek:\nwords: 东西 熊猫"))
-  var lexicon = Lexicon.new()
-  for word in syllabus.words.keys() + ["研究生", "命", "西南", "南"] { lexicon.add(word) }
+  lexicon = Lexicon(syllabus.words.keys() + ["研究生", "命", "西南", "南"])
   spans = division.passages(lexicon, Phrases.empty(), text)
     .map(passage => Span.passage(verdict.judge(passage, syllabus, 1)))
   [marked_line(spans)] + notes(spans, syllabus, 1)

@@ -15,6 +15,17 @@ pub data Plan {
 
 pub data Week { title: Text, words: List<Text> = [], text_names: List<Text> = [] }
 
+// Returns every word that the plan lists, in `known:` or any week, with any repeats.
+pub fn Plan.words(self) -> List<Text> {
+  claim every word: Text {
+    result.has(word) == (@known.has(word) or any week in @weeks { week.words.has(word) })
+  }
+
+  var words = copy @known
+  for week in @weeks { words.extend(week.words) }
+  words
+}
+
 // A ruling that a dictionary's entry, such as 看书, is read from its parts.
 pub data Phrase { line_number: Int, parts: List<Text> }
   where parts.size >= 2, parts.all(part => not part.is_empty())

@@ -63,9 +63,7 @@ fn fewest_parts(lexicon: Lexicon, word: [Char]) -> List<Text>? {
 
 // Those with the most lines come first, and ties stay in the order of their first notes.
 pub fn suggestions(course: Course) -> List<Suggestion> {
-  var planned = Lexicon.new()
-  for word, _ in course.syllabus.words { planned.add(word) }
-
+  planned = Lexicon(course.plan.words())
   var found = List<Suggestion>()
   for word, mentions in never_taught_words(course) {
     parts = fewest_parts(planned, word.char_list()) else continue

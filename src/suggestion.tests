@@ -1,6 +1,5 @@
 fn cut(listed: Str, word: Str) -> Text? {
-  var lexicon = Lexicon.new()
-  for part in listed.words() { lexicon.add(part) }
+  lexicon = Lexicon(listed.words().map(part => "{part}"))
   fewest_parts(lexicon, word.char_list()).map(parts => parts.join("+"))
 }
 

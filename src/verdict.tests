@@ -11,15 +11,13 @@ fn judge_text(
   text: Str,
   ruled: [List<Text>] = [],
 ) -> List<Judgment> {
-  var lexicon = Lexicon.new()
-  for word in listed { lexicon.add(word) }
   plan = Plan {
     weeks: [Week { title: "", words: taught }],
     phrases: ruled.map(parts => Phrase { line_number: 1, parts }),
   }
 
   syllabus = Syllabus(plan)
-  passages = division.passages(lexicon, Phrases(plan, Set.of(listed)), text)
+  passages = division.passages(Lexicon(listed), Phrases(plan, Set.of(listed)), text)
   passages.map(passage => judge(passage, syllabus, 1))
 }
 
