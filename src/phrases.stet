@@ -3,7 +3,7 @@
 import ./characters
 import ./piece { Piece, rejoined }
 import ./plan { Mistake, Phrase, PhraseFault, Plan, Problem, spelled }
-import ./syllabus { Syllabus, is_taught_by }
+import ./syllabus { is_taught_by }
 
 pub type Phrases { parts_by_whole: Map<Text, List<Text>> }
   claim every whole, parts in @parts_by_whole { are_parts_of(whole, parts) }
@@ -53,16 +53,17 @@ pub fn Phrases.empty() -> Phrases { Phrases { parts_by_whole: Map() } }
 
 pub fn Phrases.has(self, word: Str) -> Bool { @parts_by_whole.has(word) }
 
-// Says why `phrase` can't join the rulings that were made before it.
-fn Phrases.fault(self, phrase: Phrase, syllabus: Syllabus, dictionary: Set<Text>) -> PhraseFault? {
+// Says why `phrase` can't join the rulings that were made before it. `planned` has the plan's
+// words.
+fn Phrases.fault(self, phrase: Phrase, planned: Set<Text>, dictionary: Set<Text>) -> PhraseFault? {
   whole = phrase.whole()
-  if syllabus.words.has(whole) { return :listed_as_word(whole) }
+  if planned.has(whole) { return :listed_as_word(whole) }
   if @parts_by_whole.get(whole) is some(earlier) and earlier != phrase.parts {
     return :differs_from(earlier)
   }
 
   unlisted = try phrase.parts.first_where(part => {
-    part.char_count() > 1 and not dictionary.has(part) and not syllabus.words.has(part)
+    part.char_count() > 1 and not dictionary.has(part) and not planned.has(part)
   })
 
   :unlisted_part(unlisted)
@@ -98,14 +99,7 @@ pub fn Phrases.new(plan: Plan, dictionary: Set<Text>) -> Phrases {
     every phrase in plan.phrases { result.parts_by_whole.get(phrase.whole()) == phrase.parts }
   }
 
-  syllabus = Syllabus(plan)
-  prove every word: Text {
-    syllabus.words.has(word) == is_taught_by(plan, word, plan.weeks.size)
-  } by {
-    prove syllabus.knows(word, plan.weeks.size) == is_taught_by(plan, word, plan.weeks.size)
-    if syllabus.words.get(word) is some(week) { prove syllabus.knows(word, week) }
-  }
-
+  planned = Set.of(plan.words())
   var phrases = Phrases.empty()
   for at, phrase in plan.phrases {
     invariant every word: Text {
@@ -118,7 +112,7 @@ pub fn Phrases.new(plan: Plan, dictionary: Set<Text>) -> Phrases {
 
     invariant every done in 0..at { not has_to_be_refused(plan, dictionary, done) }
 
-    if phrases.fault(phrase, syllabus, dictionary) is some(fault) {
+    if phrases.fault(phrase, planned, dictionary) is some(fault) {
       problem: Problem = :bad_phrase(phrase.parts.join("+"), fault)
       fail Mistake { line_number: phrase.line_number, problem }
     }
