@@ -14,44 +14,42 @@ import ./phrases { Phrases }
 import ./piece { Piece, rejoined }
 
 // A stretch of a passage that a best division leaves whole, in bytes, and the pieces it's read as.
-// A phrase's parts stay in one candidate, so no division can take some of them without the rest.
-pub data Candidate { start: Size, end: Size, pieces: List<Piece> }
+// A phrase's parts stay in one segment, so no division can take some of them without the rest.
+pub data Segment { start: Size, end: Size, pieces: List<Piece> }
 
-// `candidates` are sorted by where they start, and then by size. Each is part of a best division,
+// `segments` are sorted by where they start, and then by size. Each is part of a best division,
 // and each run of them that goes from one end of the passage to the other is a best division.
-pub type Passage { pub readonly written: Text, pub readonly candidates: List<Candidate> }
-  claim every candidate in @candidates { is_written_in(@written, candidate) }
-  claim are_sorted(@candidates) and are_linked(@candidates, @written.size)
+pub type Passage { pub readonly written: Text, pub readonly segments: List<Segment> }
+  claim every segment in @segments { is_written_in(@written, segment) }
+  claim are_sorted(@segments) and are_linked(@segments, @written.size)
 
-spec fn is_written_in(text: [u8], candidate: Candidate) -> Bool {
-  candidate.start < candidate.end <= text.size
-    and text[candidate.start..candidate.end] == rejoined(candidate.pieces)
-    and every piece in candidate.pieces { piece.written.size > 0 }
+spec fn is_written_in(text: [u8], segment: Segment) -> Bool {
+  segment.start < segment.end <= text.size
+    and text[segment.start..segment.end] == rejoined(segment.pieces)
+    and every piece in segment.pieces { piece.written.size > 0 }
 }
 
-spec fn has_candidate(candidates: [Candidate], start: Int, end: Int) -> Bool {
-  any candidate in candidates { candidate.start == start and candidate.end == end }
+spec fn has_segment(segments: [Segment], start: Int, end: Int) -> Bool {
+  any segment in segments { segment.start == start and segment.end == end }
 }
 
-spec fn Passage.has_piece(self, start: Int, end: Int) -> Bool {
-  has_candidate(@candidates, start, end)
-}
+spec fn Passage.has_piece(self, start: Int, end: Int) -> Bool { has_segment(@segments, start, end) }
 
-// `pieces` are those of candidates that follow one another from byte `start` to byte `end`.
-spec fn is_run(candidates: [Candidate], start: Int, end: Int, pieces: [Piece]) -> Bool {
+// `pieces` are those of segments that follow one another from byte `start` to byte `end`.
+spec fn is_run(segments: [Segment], start: Int, end: Int, pieces: [Piece]) -> Bool {
   decreases pieces.size
 
   if pieces.is_empty() { return start == end }
 
-  any first in candidates {
-    begins(first, start, pieces) and is_run(candidates, first.end, end, pieces[first.pieces.size..])
+  any first in segments {
+    begins(first, start, pieces) and is_run(segments, first.end, end, pieces[first.pieces.size..])
   }
 }
 
-spec fn begins(candidate: Candidate, start: Int, pieces: [Piece]) -> Bool {
-  candidate.start == start
-    and 0 < candidate.pieces.size <= pieces.size
-    and candidate.pieces == pieces[..candidate.pieces.size]
+spec fn begins(segment: Segment, start: Int, pieces: [Piece]) -> Bool {
+  segment.start == start
+    and 0 < segment.pieces.size <= pieces.size
+    and segment.pieces == pieces[..segment.pieces.size]
 }
 
 // Any list of pieces, for claims about all of a passage's divisions.
@@ -59,7 +57,7 @@ pub spec data Reading { pieces: List<Piece> }
 
 // `pieces` is one of the passage's best divisions.
 pub spec fn Passage.divides_into(self, pieces: [Piece]) -> Bool {
-  is_run(@candidates, 0, @written.size, pieces)
+  is_run(@segments, 0, @written.size, pieces)
 }
 
 // Every one of the passage's best divisions has `word` as a whole piece.
@@ -72,7 +70,7 @@ pub spec fn Passage.always_has(self, word: Str) -> Bool {
 }
 
 // Its divisions may still come out the same, once their phrases are read.
-pub fn Passage.is_ambiguous(self) -> Bool { @candidates.size > 1 }
+pub fn Passage.is_ambiguous(self) -> Bool { @segments.size > 1 }
 
 spec fn is_placed(placed: [(Int, Int, Str)], word: Str) -> Bool {
   any it in placed { it.2 == word }
@@ -81,26 +79,26 @@ spec fn is_placed(placed: [(Int, Int, Str)], word: Str) -> Bool {
 // Returns the words of all of the divisions' wanted pieces, by where they start and then by size.
 pub fn Passage.words_where(self, is_wanted: fn(Piece) -> Bool) -> Set<Text> {
   claim every word: Text {
-    result.has(word) == any candidate in @candidates {
-      any piece in candidate.pieces { piece.word == word and is_wanted(piece) }
+    result.has(word) == any segment in @segments {
+      any piece in segment.pieces { piece.word == word and is_wanted(piece) }
     }
   }
 
   var placed = List<(Int, Int, Str)>()
-  for index, candidate in @candidates {
+  for index, segment in @segments {
     invariant every word: Text {
-      is_placed(placed, word) == any done in @candidates[..index] {
+      is_placed(placed, word) == any done in @segments[..index] {
         any piece in done.pieces { piece.word == word and is_wanted(piece) }
       }
     }
 
     spec before = placed
-    var start: Int = candidate.start
-    for at, piece in candidate.pieces {
+    var start: Int = segment.start
+    for at, piece in segment.pieces {
       invariant every word: Text {
         is_placed(placed, word)
           == (is_placed(before, word)
-            or any done in candidate.pieces[..at] { done.word == word and is_wanted(done) })
+            or any done in segment.pieces[..at] { done.word == word and is_wanted(done) })
       }
 
       end = start + piece.written.size
@@ -265,7 +263,7 @@ fn passage_of(
     and best.size == glyphs.size
     and characters.fill(glyphs, text.size)
   proved require are_connected(best) and is_cut(best, first) and is_cut(best, end)
-  claim every candidate in result.candidates { phrases.give(candidate.pieces) }
+  claim every segment in result.segments { phrases.give(segment.pieces) }
   claim result.written.bytes == text.bytes[glyphs[first].start..glyphs[end - 1].end]
   claim every from: Int, to: Int {
     result.has_piece(from - glyphs[first].start, to - glyphs[first].start)
@@ -273,50 +271,50 @@ fn passage_of(
   }
 
   offset = glyphs[first].start
-  var candidates = List<Candidate>()
+  var segments = List<Segment>()
   for at in first..end {
-    // The candidates so far are just the steps from the glyphs that have been passed.
+    // The segments so far are just the steps from the glyphs that have been passed.
     invariant every from: Int, to: Int {
-      has_candidate(candidates, from - offset, to - offset)
+      has_segment(segments, from - offset, to - offset)
         == has_step(glyphs, best, first, at, from, to)
     }
 
-    invariant are_sorted(candidates) and every candidate in candidates {
-      at > first and candidate.start <= glyphs[at - 1].start - offset
+    invariant are_sorted(segments) and every segment in segments {
+      at > first and segment.start <= glyphs[at - 1].start - offset
     }
 
     start = glyphs[at].start
-    spec before = candidates
+    spec before = segments
     for index, step in best[at] {
-      invariant every candidate in candidates {
-        is_written_in(text.bytes[offset..glyphs[end - 1].end], candidate)
+      invariant every segment in segments {
+        is_written_in(text.bytes[offset..glyphs[end - 1].end], segment)
       }
 
       invariant every from: Int, to: Int {
-        has_candidate(candidates, from - offset, to - offset)
-          == (has_candidate(before, from - offset, to - offset)
+        has_segment(segments, from - offset, to - offset)
+          == (has_segment(before, from - offset, to - offset)
             or (from == start
               and any done in best[at][..index] { glyphs[done.next - 1].end == to }))
       }
 
       // None starts after this glyph, so the next one keeps them sorted.
-      invariant are_sorted(candidates)
-        and every candidate in candidates { candidate.start <= start - offset }
+      invariant are_sorted(segments)
+        and every segment in segments { segment.start <= start - offset }
 
       stop = glyphs[step.next - 1].end
       pieces = phrases.read(Piece(text[start..stop]))
-      candidates.push(Candidate { start: start - offset, end: stop - offset, pieces })
+      segments.push(Segment { start: start - offset, end: stop - offset, pieces })
     }
   }
 
-  proof steps_are_linked(glyphs, best, first, end, candidates)
-  Passage { written: text[offset..glyphs[end - 1].end], candidates }
+  proof steps_are_linked(glyphs, best, first, end, segments)
+  Passage { written: text[offset..glyphs[end - 1].end], segments }
 }
 
-// Each candidate has the pieces that the rulings give for what's written there.
+// Each segment has the pieces that the rulings give for what's written there.
 pub spec fn are_read_by(phrases: Phrases, passages: [Passage]) -> Bool {
   every passage in passages {
-    every candidate in passage.candidates { phrases.give(candidate.pieces) }
+    every segment in passage.segments { phrases.give(segment.pieces) }
   }
 }
 
@@ -358,7 +356,7 @@ fn cut(phrases: Phrases, text: Str, glyphs: [Glyph], best: [List<Step>]) -> List
   found
 }
 
-// One of the passages has a candidate that's written at bytes `start..end` of their text.
+// One of the passages has a segment that's written at bytes `start..end` of their text.
 pub spec fn has_piece(passages: [Passage], start: Int, end: Int) -> Bool {
   last = passages.last() else return false
   earlier = passages[..passages.size - 1]
@@ -366,7 +364,7 @@ pub spec fn has_piece(passages: [Passage], start: Int, end: Int) -> Bool {
   has_piece(earlier, start, end) or last.has_piece(start - offset, end - offset)
 }
 
-// The passages' candidates divide the text at `ends`, from glyph `at` on.
+// The passages' segments divide the text at `ends`, from glyph `at` on.
 pub spec fn is_offered(passages: [Passage], glyphs: [Glyph], at: Int, ends: [Int]) -> Bool {
   next = ends.first() else return at == glyphs.size
   0 <= at < next <= glyphs.size
@@ -386,13 +384,13 @@ pub fn passages(lexicon: Lexicon, phrases: Phrases, text: Str) -> List<Passage> 
   claim result.flat_map(passage => passage.written.bytes) == text.bytes
   claim are_read_by(phrases, result)
 
-  // The divisions that can be made from the candidates are exactly the best ones.
+  // The divisions that can be made from the segments are exactly the best ones.
   claim every division: Division {
     is_offered(result, characters.glyphs(text), 0, division.ends)
       == is_best(lexicon, spelled(characters.glyphs(text)), division.ends)
   }
 
-  // Every candidate is in one of them.
+  // Every segment is in one of them.
   claim every start: Int, end: Int {
     if has_piece(result, start, end) {
       any division: Division {
@@ -445,37 +443,37 @@ fn TieBreak.rank(self, piece: Piece) -> Int {
   }
 }
 
-// For each byte where a candidate starts, returns the lowest score of the rest of the passage.
+// For each byte where a segment starts, returns the lowest score of the rest of the passage.
 fn Passage.scores_from(self, score: fn(Piece) -> Int) -> List<Int> {
   claim result.size == @written.size + 1 and result[@written.size] == 0
-  claim every candidate in @candidates {
-    result[candidate.start] <= candidate.pieces.sum(score) + result[candidate.end]
+  claim every segment in @segments {
+    result[segment.start] <= segment.pieces.sum(score) + result[segment.end]
   }
 
   var score_from = List.filled(@written.size + 1, Int.max_value())
   score_from[@written.size] = 0
-  for index, candidate in reverse @candidates {
+  for index, segment in reverse @segments {
     invariant score_from.size == @written.size + 1 and score_from[@written.size] == 0
-    invariant every done in index..@candidates.size {
-      score_from[@candidates[done].start]
-        <= @candidates[done].pieces.sum(score) + score_from[@candidates[done].end]
+    invariant every done in index..@segments.size {
+      score_from[@segments[done].start]
+        <= @segments[done].pieces.sum(score) + score_from[@segments[done].end]
     }
 
-    total = candidate.pieces.sum(score) + score_from[candidate.end]
-    score_from[candidate.start] = min(score_from[candidate.start], total)
+    total = segment.pieces.sum(score) + score_from[segment.end]
+    score_from[segment.start] = min(score_from[segment.start], total)
   }
 
   score_from
 }
 
-// The pieces that a division has still to take from a candidate, which ends at byte `end`.
+// The pieces that a division has still to take from a segment, which ends at byte `end`.
 type Remainder { pieces: [Piece], end: Size }
 
 // Returns the one of the passage's best divisions whose pieces have the lowest total score.
 pub fn Passage.lowest_scoring(self, tie_break: TieBreak, score: fn(Piece) -> Int) -> List<Piece> {
   claim rejoined(result) == @written.bytes
   claim every piece in result {
-    any candidate in @candidates { candidate.pieces.has(piece) }
+    any segment in @segments { segment.pieces.has(piece) }
   }
 
   claim @divides_into(result)
@@ -483,12 +481,12 @@ pub fn Passage.lowest_scoring(self, tie_break: TieBreak, score: fn(Piece) -> Int
     if @divides_into(other.pieces) { result.sum(score) <= other.pieces.sum(score) }
   }
 
-  if @candidates is [only] {
-    proof only_candidate_is_the_division(self)
+  if @segments is [only] {
+    proof only_segment_is_the_division(self)
     return only.pieces
   }
 
-  // Different candidates can begin with the same pieces, so a tie can't be broken where they start.
+  // Different segments can begin with the same pieces, so a tie can't be broken where they start.
   // They're followed side by side, and each is dropped when it differs from the piece that's
   // chosen.
   score_from = @scores_from(score)
@@ -504,7 +502,7 @@ pub fn Passage.lowest_scoring(self, tie_break: TieBreak, score: fn(Piece) -> Int
     // Each open remainder takes the pieces so far on toward a division with the lowest score.
     invariant every it in open {
       it.end <= @written.size
-        and is_run(@candidates, 0, it.end, pieces + it.pieces)
+        and is_run(@segments, 0, it.end, pieces + it.pieces)
         and (pieces + it.pieces).sum(score) + score_from[it.end] == score_from[0]
     }
 
@@ -512,29 +510,29 @@ pub fn Passage.lowest_scoring(self, tie_break: TieBreak, score: fn(Piece) -> Int
       at = finished.end
       if at == @written.size {
         proof run_is_written(self, 0, at, pieces)
-        proof run_has_only_candidates(@candidates, 0, at, pieces)
+        proof run_has_only_segments(@segments, 0, at, pieces)
         return pieces
       }
 
       open.retain(it => not it.pieces.is_empty())
-      while @candidates.get(passed) is some(candidate) and candidate.start <= at {
+      while @segments.get(passed) is some(segment) and segment.start <= at {
         invariant every it in open {
           it.end <= @written.size
-            and is_run(@candidates, 0, it.end, pieces + it.pieces)
+            and is_run(@segments, 0, it.end, pieces + it.pieces)
             and (pieces + it.pieces).sum(score) + score_from[it.end] == score_from[0]
         }
 
         passed += 1
-        if candidate.start == at
-            and candidate.pieces.sum(score) + score_from[candidate.end] == score_from[at] {
-          proof run_extends(@candidates, 0, pieces, candidate)
-          open.push(Remainder { pieces: candidate.pieces, end: candidate.end })
+        if segment.start == at
+            and segment.pieces.sum(score) + score_from[segment.end] == score_from[at] {
+          proof run_extends(@segments, 0, pieces, segment)
+          open.push(Remainder { pieces: segment.pieces, end: segment.end })
         }
       }
     }
 
     chosen = open.min_by(it => tie_break.rank(it.pieces[0]))
-      else panic("a candidate starts wherever another ends")
+      else panic("a segment starts wherever another ends")
     piece = copy chosen.pieces[0]
     open.retain(it => it.pieces[0] == piece)
     for edit it in open { it.pieces = it.pieces[1..] }
@@ -562,8 +560,8 @@ fn Passage.cannot_avoid(self, word: Str) -> Bool {
 pub fn Passage.certain_words(self) -> Set<Text> {
   claim every word: Text { result.has(word) == @always_has(word) }
 
-  if @candidates is [only] {
-    proof only_candidate_is_the_division(self)
+  if @segments is [only] {
+    proof only_segment_is_the_division(self)
     return Set.of(only.pieces.map(piece => piece.word))
   }
 

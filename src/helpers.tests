@@ -3,14 +3,14 @@
 import ./division { Passage }
 import ./model
 
-// Returns each run of candidates from byte `start` to the end of the passage.
+// Returns each run of segments from byte `start` to the end of the passage.
 fn runs_from(passage: Passage, start: Int) -> List<List<Text>> {
   if start == passage.written.size { return [[]] }
 
   var runs = List<List<Text>>()
-  for candidate in passage.candidates.filter(candidate => candidate.start == start) {
-    for rest in runs_from(passage, candidate.end) {
-      runs.push(candidate.pieces.map(piece => piece.word) + rest)
+  for segment in passage.segments.filter(segment => segment.start == start) {
+    for rest in runs_from(passage, segment.end) {
+      runs.push(segment.pieces.map(piece => piece.word) + rest)
     }
   }
 

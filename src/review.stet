@@ -37,8 +37,8 @@ pub fn Usage.record(edit self, passage: Passage, week: WeekNumber) {
     @by_word.get_or_insert(word, Sightings {}).certain.add(week)
   }
 
-  for candidate in passage.candidates {
-    for piece in candidate.pieces {
+  for segment in passage.segments {
+    for piece in segment.pieces {
       if certain.has(piece.word) { continue }
       @by_word.get_or_insert(piece.word, Sightings {}).possible.add(week)
     }

@@ -43,19 +43,18 @@ spec fn can_be_untaught(passage: Passage, syllabus: Syllabus, week: Int) -> Bool
   }
 }
 
-proof fn untaught_candidate_is_in_a_division(passage: Passage, syllabus: Syllabus, week: Int) {
+proof fn untaught_segment_is_in_a_division(passage: Passage, syllabus: Syllabus, week: Int) {
   claim can_be_untaught(passage, syllabus, week)
-    == any candidate in passage.candidates { not are_known(candidate.pieces, syllabus, week) }
+    == any segment in passage.segments { not are_known(segment.pieces, syllabus, week) }
 
-  if passage.candidates.first_where(it => not are_known(it.pieces, syllabus, week))
-        is some(untaught)
+  if passage.segments.first_where(it => not are_known(it.pieces, syllabus, week)) is some(untaught)
       and untaught.pieces.first_where(it => not needs_no_mark(it, syllabus, week)) is some(piece) {
     division.piece_is_in_a_division(passage, untaught, piece)
   } else {
     prove every reading: Reading {
       if passage.divides_into(reading.pieces) { are_known(reading.pieces, syllabus, week) }
     } by {
-      division.run_has_only_candidates(passage.candidates, 0, passage.written.size, reading.pieces)
+      division.run_has_only_segments(passage.segments, 0, passage.written.size, reading.pieces)
     }
   }
 }
@@ -90,17 +89,17 @@ pub fn judge(passage: Passage, syllabus: Syllabus, week: WeekNumber) -> Judgment
 
   // One untaught word in any of the best divisions is enough for a mark, and each is named.
   claim (result.verdict is :known)
-    == every candidate in passage.candidates { are_known(candidate.pieces, syllabus, week) }
-  claim every candidate in passage.candidates {
-    every piece in candidate.pieces {
+    == every segment in passage.segments { are_known(segment.pieces, syllabus, week) }
+  claim every segment in passage.segments {
+    every piece in segment.pieces {
       needs_no_mark(piece, syllabus, week) or result.untaught_words.has(piece.word)
     }
   }
 
   // No other word is named.
   claim every word in result.untaught_words {
-    any candidate in passage.candidates {
-      any piece in candidate.pieces {
+    any segment in passage.segments {
+      any piece in segment.pieces {
         piece.word == word and not needs_no_mark(piece, syllabus, week)
       }
     }
@@ -123,7 +122,7 @@ pub fn judge(passage: Passage, syllabus: Syllabus, week: WeekNumber) -> Judgment
   }
 
   untaught_words = passage.words_where(piece => is_untaught(piece, syllabus, week))
-  proof untaught_candidate_is_in_a_division(passage, syllabus, week)
+  proof untaught_segment_is_in_a_division(passage, syllabus, week)
   easiest = easiest_division(passage, syllabus, week)
   var hardest: List<Piece>? = none
   if passage.is_ambiguous() { hardest = hardest_division(passage, syllabus, week) }

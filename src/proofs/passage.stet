@@ -1,17 +1,17 @@
-// Why each of a passage's candidates is in a division, and why the lowest score is found.
+// Why each of a passage's segments is in a division, and why the lowest score is found.
 part of division
 
-spec fn are_sorted(candidates: [Candidate]) -> Bool {
-  every later in 0..candidates.size {
-    every earlier in 0..later { candidates[earlier].start <= candidates[later].start }
+spec fn are_sorted(segments: [Segment]) -> Bool {
+  every later in 0..segments.size {
+    every earlier in 0..later { segments[earlier].start <= segments[later].start }
   }
 }
 
-// Each candidate starts where another ends and ends where another starts, but for the two edges.
-spec fn are_linked(candidates: [Candidate], size: Int) -> Bool {
-  every candidate in candidates {
-    (candidate.start == 0 or any other in candidates { other.end == candidate.start })
-      and (candidate.end == size or any other in candidates { other.start == candidate.end })
+// Each segment starts where another ends and ends where another starts, but for the two edges.
+spec fn are_linked(segments: [Segment], size: Int) -> Bool {
+  every segment in segments {
+    (segment.start == 0 or any other in segments { other.end == segment.start })
+      and (segment.end == size or any other in segments { other.start == segment.end })
   }
 }
 
@@ -20,23 +20,23 @@ proof fn steps_are_linked(
   best: [List<Step>],
   first: Int,
   end: Int,
-  candidates: [Candidate],
+  segments: [Segment],
 ) {
   require 0 <= first < end <= glyphs.size,
     best.size == glyphs.size,
     characters.fill(glyphs, glyphs.last()?.end else 0)
   require are_connected(best), is_cut(best, first), is_cut(best, end)
   require every from: Int, to: Int {
-    has_candidate(candidates, from - glyphs[first].start, to - glyphs[first].start)
+    has_segment(segments, from - glyphs[first].start, to - glyphs[first].start)
       == has_step(glyphs, best, first, end, from, to)
   }
 
-  claim are_linked(candidates, glyphs[end - 1].end - glyphs[first].start)
+  claim are_linked(segments, glyphs[end - 1].end - glyphs[first].start)
 
   offset = glyphs[first].start
   prove every at in first..end {
     every step in best[at] {
-      has_candidate(candidates, glyphs[at].start - offset, glyphs[step.next - 1].end - offset)
+      has_segment(segments, glyphs[at].start - offset, glyphs[step.next - 1].end - offset)
     }
   } by {
     prove has_step(glyphs, best, first, end, glyphs[at].start, glyphs[step.next - 1].end)
@@ -44,37 +44,37 @@ proof fn steps_are_linked(
 
   prove every at in first + 1..end {
     if not best[at].is_empty() {
-      (any other in candidates { other.start == glyphs[at].start - offset })
-        and any other in candidates { other.end == glyphs[at].start - offset }
+      (any other in segments { other.start == glyphs[at].start - offset })
+        and any other in segments { other.end == glyphs[at].start - offset }
     }
   } by {
-    prove has_candidate(
-      candidates,
+    prove has_segment(
+      segments,
       glyphs[at].start - offset,
       glyphs[best[at][0].next - 1].end - offset,
     )
     prove any from in first..at { leads_to(best[from], at) }
   }
 
-  prove every candidate in candidates {
-    has_step(glyphs, best, first, end, candidate.start + offset, candidate.end + offset)
+  prove every segment in segments {
+    has_step(glyphs, best, first, end, segment.start + offset, segment.end + offset)
   }
 }
 
-// Returns the candidate that a run begins with.
-spec fn first_of_run(candidates: [Candidate], start: Int, end: Int, pieces: [Piece]) -> Candidate? {
-  candidates.first_where(it => {
-    begins(it, start, pieces) and is_run(candidates, it.end, end, pieces[it.pieces.size..])
+// Returns the segment that a run begins with.
+spec fn first_of_run(segments: [Segment], start: Int, end: Int, pieces: [Piece]) -> Segment? {
+  segments.first_where(it => {
+    begins(it, start, pieces) and is_run(segments, it.end, end, pieces[it.pieces.size..])
   })
 }
 
-proof fn run_extends(candidates: [Candidate], start: Int, pieces: [Piece], last: Candidate) {
-  require candidates.has(last), last.pieces.size > 0, is_run(candidates, start, last.start, pieces)
-  claim is_run(candidates, start, last.end, pieces + last.pieces)
+proof fn run_extends(segments: [Segment], start: Int, pieces: [Piece], last: Segment) {
+  require segments.has(last), last.pieces.size > 0, is_run(segments, start, last.start, pieces)
+  claim is_run(segments, start, last.end, pieces + last.pieces)
   decreases pieces.size
 
-  if first_of_run(candidates, start, last.start, pieces) is some(first) {
-    run_extends(candidates, first.end, pieces[first.pieces.size..], last)
+  if first_of_run(segments, start, last.start, pieces) is some(first) {
+    run_extends(segments, first.end, pieces[first.pieces.size..], last)
   }
 }
 
@@ -87,101 +87,96 @@ proof fn score_is_lowest(
 ) {
   require score_from.size == passage.written.size + 1, score_from[passage.written.size] == 0
   require 0 <= at <= passage.written.size
-  require every candidate in passage.candidates {
-    score_from[candidate.start] <= candidate.pieces.sum(score) + score_from[candidate.end]
+  require every segment in passage.segments {
+    score_from[segment.start] <= segment.pieces.sum(score) + score_from[segment.end]
   }
 
-  claim if is_run(passage.candidates, at, passage.written.size, pieces) {
+  claim if is_run(passage.segments, at, passage.written.size, pieces) {
     score_from[at] <= pieces.sum(score)
   }
 
   decreases pieces.size
 
-  if first_of_run(passage.candidates, at, passage.written.size, pieces) is some(first) {
+  if first_of_run(passage.segments, at, passage.written.size, pieces) is some(first) {
     score_is_lowest(passage, score, score_from, first.end, pieces[first.pieces.size..])
   }
 }
 
-// Returns a run of candidates from the start of the passage to byte `at`.
+// Returns a run of segments from the start of the passage to byte `at`.
 spec fn run_to(passage: Passage, at: Int) -> [Piece] {
   decreases at
 
-  last = passage.candidates.first_where(it => it.end == at) else return []
+  last = passage.segments.first_where(it => it.end == at) else return []
   run_to(passage, last.start) + last.pieces
 }
 
 proof fn run_to_is_a_run(passage: Passage, at: Int) {
-  require at == 0 or any it in passage.candidates { it.end == at }
-  claim is_run(passage.candidates, 0, at, run_to(passage, at))
+  require at == 0 or any it in passage.segments { it.end == at }
+  claim is_run(passage.segments, 0, at, run_to(passage, at))
   decreases at
 
-  if passage.candidates.first_where(it => it.end == at) is some(last) {
+  if passage.segments.first_where(it => it.end == at) is some(last) {
     run_to_is_a_run(passage, last.start)
-    run_extends(passage.candidates, 0, run_to(passage, last.start), last)
+    run_extends(passage.segments, 0, run_to(passage, last.start), last)
   }
 }
 
 // Extends a run from the start of the passage to byte `at`, on to the passage's end.
 proof fn extend_to_end(passage: Passage, at: Int, pieces: [Piece], piece: Piece) {
-  require at == passage.written.size or any it in passage.candidates { it.start == at }
-  require is_run(passage.candidates, 0, at, pieces), pieces.has(piece)
+  require at == passage.written.size or any it in passage.segments { it.start == at }
+  require is_run(passage.segments, 0, at, pieces), pieces.has(piece)
   claim any reading: Reading {
     passage.divides_into(reading.pieces) and reading.pieces.has(piece)
   }
 
   decreases passage.written.size - at
 
-  if passage.candidates.first_where(it => it.start == at) is some(next) {
-    run_extends(passage.candidates, 0, pieces, next)
+  if passage.segments.first_where(it => it.start == at) is some(next) {
+    run_extends(passage.segments, 0, pieces, next)
     extend_to_end(passage, next.end, pieces + next.pieces, piece)
   }
 }
 
-pub proof fn piece_is_in_a_division(passage: Passage, candidate: Candidate, piece: Piece) {
-  require passage.candidates.has(candidate), candidate.pieces.has(piece)
+pub proof fn piece_is_in_a_division(passage: Passage, segment: Segment, piece: Piece) {
+  require passage.segments.has(segment), segment.pieces.has(piece)
   claim any reading: Reading {
     passage.divides_into(reading.pieces) and reading.pieces.has(piece)
   }
 
-  // The division is a run up to the candidate, the candidate, and a run on from it.
-  run_to_is_a_run(passage, candidate.start)
-  run_extends(passage.candidates, 0, run_to(passage, candidate.start), candidate)
-  extend_to_end(passage, candidate.end, run_to(passage, candidate.start) + candidate.pieces, piece)
+  // The division is a run up to the segment, the segment, and a run on from it.
+  run_to_is_a_run(passage, segment.start)
+  run_extends(passage.segments, 0, run_to(passage, segment.start), segment)
+  extend_to_end(passage, segment.end, run_to(passage, segment.start) + segment.pieces, piece)
 }
 
-pub proof fn run_has_only_candidates(
-  candidates: [Candidate],
-  start: Int,
-  end: Int,
-  pieces: [Piece],
-) {
-  require is_run(candidates, start, end, pieces)
+pub proof fn run_has_only_segments(segments: [Segment], start: Int, end: Int, pieces: [Piece]) {
+  require is_run(segments, start, end, pieces)
   claim every piece in pieces {
-    any candidate in candidates { candidate.pieces.has(piece) }
+    any segment in segments { segment.pieces.has(piece) }
   }
 
   decreases pieces.size
 
-  if first_of_run(candidates, start, end, pieces) is some(first) {
-    run_has_only_candidates(candidates, first.end, end, pieces[first.pieces.size..])
+  if first_of_run(segments, start, end, pieces) is some(first) {
+    run_has_only_segments(segments, first.end, end, pieces[first.pieces.size..])
   }
 }
 
 proof fn run_is_written(passage: Passage, start: Int, end: Int, pieces: [Piece]) {
-  require 0 <= start <= passage.written.size, is_run(passage.candidates, start, end, pieces)
+  require 0 <= start <= passage.written.size, is_run(passage.segments, start, end, pieces)
   claim start <= end <= passage.written.size
     and rejoined(pieces) == passage.written.bytes[start..end]
   decreases pieces.size
 
-  if first_of_run(passage.candidates, start, end, pieces) is some(first) {
+  if first_of_run(passage.segments, start, end, pieces) is some(first) {
     run_is_written(passage, first.end, end, pieces[first.pieces.size..])
   }
 }
 
-proof fn only_candidate_is_the_division(passage: Passage) {
-  require passage.candidates.size == 1
-  claim passage.divides_into(Reading { pieces: passage.candidates[0].pieces }.pieces)
+proof fn only_segment_is_the_division(passage: Passage) {
+  require passage.segments.size == 1
+  claim passage.divides_into(Reading { pieces: passage.segments[0].pieces }.pieces)
   claim every reading: Reading {
-    passage.divides_into(reading.pieces) == (reading.pieces == passage.candidates[0].pieces)
+    passage.divides_into(reading.pieces) == (reading.pieces == passage.segments[0].pieces)
   }
 }
