@@ -6,7 +6,7 @@ import unicode
 // ignored characters that follow it.
 pub data Glyph { start: Size, end: Size, standard: Char }
 
-pub spec fn spelled(glyphs: [Glyph]) -> [Char] { glyphs.map(glyph => glyph.standard) }
+pub spec fn standard_forms(glyphs: [Glyph]) -> [Char] { glyphs.map(glyph => glyph.standard) }
 
 // The glyphs fill `size` bytes, in order. None is empty, and each starts where the one before ends.
 pub spec fn fill(glyphs: [Glyph], size: Int) -> Bool {

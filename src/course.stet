@@ -76,7 +76,7 @@ spec fn Span.written(self) -> [u8] {
 pub data CheckedLine { spans: List<Span>, reviewed: List<Passage> }
 
 fn standard_glyphs(passage: Passage) -> List<Char> {
-  claim result == characters.spelled(characters.glyphs(passage.written))
+  claim result == characters.standard_forms(characters.glyphs(passage.written))
 
   characters.glyphs(passage.written).map(glyph => glyph.standard)
 }

@@ -18,15 +18,15 @@ pub data Course {
   shows_all_lines: Bool,
 }
 
-// Draws a line from whole phrases, stretches of the sample's text, and punctuation.
-fn draw_line(edit rng: random.Rng, sample: model.Sample, phrases: [Text]) -> Text {
+// Draws a line from whole `snippets`, stretches of the sample's text, and punctuation.
+fn draw_line(edit rng: random.Rng, sample: model.Sample, snippets: [Text]) -> Text {
   var line = ""
   for _ in 0..rng.below(4) {
     if rng.below(4) == 0 {
       start = sample.text.first_chars(rng.below(sample.text.char_count())).size
       line.add(sample.text[start..].first_chars(5))
     } else {
-      line.add(phrases[rng.below(phrases.size)])
+      line.add(snippets[rng.below(snippets.size)])
     }
 
     line.add(["", "，", "，", " ", "?", "[", "]", "|"][rng.below(8)])
@@ -36,11 +36,11 @@ fn draw_line(edit rng: random.Rng, sample: model.Sample, phrases: [Text]) -> Tex
 }
 
 // Draws a text's lines, and breaks half of them in two, often in the middle of a word.
-fn draw_text(edit rng: random.Rng, sample: model.Sample, phrases: [Text]) -> List<Text> {
+fn draw_text(edit rng: random.Rng, sample: model.Sample, snippets: [Text]) -> List<Text> {
   breaks = ["\n", "\n", "\n", " \n", "\t\u{3000}\n", "\n\n", "\n \n", "\n ", "\n\u{a0}"]
   var text = ""
   for _ in 0..1 + rng.below(3) {
-    var line = draw_line(edit rng, sample, phrases)
+    var line = draw_line(edit rng, sample, snippets)
     at = line.first_chars(rng.below(line.char_count() + 1)).size
     if rng.below(2) == 0 { line.insert(at, breaks[rng.below(breaks.size)]) }
     text.add("{line}\n")
@@ -53,13 +53,13 @@ fn draw_text(edit rng: random.Rng, sample: model.Sample, phrases: [Text]) -> Lis
 pub fn draw(edit rng: random.Rng) -> Course {
   sample = model.draw_sample(edit rng)
   var words: List<Text> = sample.words + ["东", "西", "南"]
-  var phrases = copy words, dictionary: List<Text> = ["北京"]
+  var snippets = copy words, dictionary: List<Text> = ["北京"]
 
   // Drawn words seldom tie, so half of the courses get two that do.
   if rng.below(2) == 0 {
     words.push("东西")
     dictionary.push("西南")
-    phrases.append(["东西", "东西南", "东西南"])
+    snippets.append(["东西", "东西南", "东西南"])
   }
 
   var course = Course {
@@ -78,7 +78,7 @@ pub fn draw(edit rng: random.Rng) -> Course {
   }
 
   for edit week in course.weeks {
-    for _ in 0..rng.below(3) { week.texts.push(draw_text(edit rng, sample, phrases)) }
+    for _ in 0..rng.below(3) { week.texts.push(draw_text(edit rng, sample, snippets)) }
   }
 
   course

@@ -8,7 +8,7 @@
 part proofs/division, proofs/passage
 
 import ./best_division { Division, divides, is_best, is_unlisted, may_be_piece, unlisted_count }
-import ./characters { Glyph, is_inside_run, spelled }
+import ./characters { Glyph, is_inside_run, standard_forms }
 import ./lexicon { Lexicon }
 import ./phrases { Phrases }
 import ./piece { Piece, rejoined }
@@ -387,14 +387,14 @@ pub fn passages(lexicon: Lexicon, phrases: Phrases, text: Str) -> List<Passage> 
   // The divisions that can be made from the segments are exactly the best ones.
   claim every division: Division {
     is_offered(result, characters.glyphs(text), 0, division.ends)
-      == is_best(lexicon, spelled(characters.glyphs(text)), division.ends)
+      == is_best(lexicon, standard_forms(characters.glyphs(text)), division.ends)
   }
 
   // Every segment is in one of them.
   claim every start: Int, end: Int {
     if has_piece(result, start, end) {
       any division: Division {
-        is_best(lexicon, spelled(characters.glyphs(text)), division.ends)
+        is_best(lexicon, standard_forms(characters.glyphs(text)), division.ends)
           and uses_piece(characters.glyphs(text), 0, division.ends, start, end)
       }
     }
@@ -405,7 +405,8 @@ pub fn passages(lexicon: Lexicon, phrases: Phrases, text: Str) -> List<Passage> 
     every to in from + 2..=characters.glyphs(text).size {
       seen = characters.glyphs(text)
       if has_piece(result, seen[from].start, seen[to - 1].end) {
-        not is_inside_run(spelled(seen), from) and not is_inside_run(spelled(seen), to)
+        not is_inside_run(standard_forms(seen), from)
+          and not is_inside_run(standard_forms(seen), to)
       }
     }
   }

@@ -109,12 +109,12 @@ pub fn broken_words(
   week: WeekNumber,
   text: Str,
 ) -> List<BrokenWord> {
-  spec spelled = standard_lines(text)
+  spec lines = standard_lines(text)
 
   // No break hides an untaught word without being reported.
-  claim every number in 1..spelled.size {
+  claim every number in 1..lines.size {
     every start: Int, end: Int {
-      if Break(spelled[number - 1], spelled[number])
+      if Break(lines[number - 1], lines[number])
           .hides(lexicon, phrases, syllabus, week, start, end) {
         any broken in result { broken.line_number == number }
       }
@@ -124,17 +124,17 @@ pub fn broken_words(
   // Each one that's reported is its break's word, and they're in order, with no break twice.
   claim every broken in result {
     number = broken.line_number
-    1 <= number < spelled.size
-      and Break(spelled[number - 1], spelled[number]).hidden_word(lexicon, phrases, syllabus, week)
+    1 <= number < lines.size
+      and Break(lines[number - 1], lines[number]).hidden_word(lexicon, phrases, syllabus, week)
         == broken.word
   }
 
   claim every at in 1..result.size { result[at - 1].line_number < result[at].line_number }
 
-  lines = standard_lines(text)
+  spellings = standard_lines(text)
   var found = List<BrokenWord>()
-  for line_number in 1..lines.size {
-    line_break = Break(lines[line_number - 1], lines[line_number])
+  for line_number in 1..spellings.size {
+    line_break = Break(spellings[line_number - 1], spellings[line_number])
     word = line_break.hidden_word(lexicon, phrases, syllabus, week) else continue
     found.push(BrokenWord { line_number, word })
   }

@@ -2,7 +2,7 @@
 
 import ./characters
 import ./piece { Piece, rejoined }
-import ./plan { Mistake, Phrase, PhraseFault, Plan, Problem, spelled }
+import ./plan { Mistake, Phrase, PhraseFault, Plan, Problem, joined_chars }
 import ./syllabus { is_taught_by }
 
 pub type Phrases { parts_by_whole: Map<Text, List<Text>> }
@@ -10,7 +10,7 @@ pub type Phrases { parts_by_whole: Map<Text, List<Text>> }
 
 spec fn are_parts_of(whole: Text, parts: [Text]) -> Bool {
   parts.size > 0
-    and spelled(parts) == whole.chars.remaining()
+    and joined_chars(parts) == whole.chars.remaining()
     and every part in parts { part.chars.remaining().size > 0 and is_shorter(part, whole) }
 }
 
@@ -140,12 +140,12 @@ pub fn Phrases.read(self, take piece: Piece) -> List<Piece> {
   var pieces = List<Piece>(), rest: Str = piece.written
   for at, part in parts {
     invariant rejoined(pieces) + rest.bytes == piece.written.bytes
-    invariant characters.standard_chars(rest) == spelled(parts[at..])
+    invariant characters.standard_chars(rest) == joined_chars(parts[at..])
     invariant at < parts.size or rest.is_empty()
     invariant pieces.map(it => it.word) == @words_of_parts(piece.word, parts[..at])
     invariant every it in pieces { it.written.size > 0 }
 
-    prove spelled(parts[at..]) == part.chars.remaining() + spelled(parts[at + 1..])
+    prove joined_chars(parts[at..]) == part.chars.remaining() + joined_chars(parts[at + 1..])
     (written, after) = characters.cut_after(rest, part.char_count())
     prove characters.standard_chars(written) == part.chars.remaining()
     proof characters.chars_decide_text(Piece(written).word, part)

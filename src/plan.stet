@@ -30,14 +30,14 @@ pub fn Plan.words(self) -> List<Text> {
 pub data Phrase { line_number: Int, parts: List<Text> }
   where parts.size >= 2, parts.all(part => not part.is_empty())
 
-pub spec fn spelled(parts: [Text]) -> [Char] { parts.flat_map(part => part.chars.remaining()) }
+pub spec fn joined_chars(parts: [Text]) -> [Char] { parts.flat_map(part => part.chars.remaining()) }
 
 pub fn Phrase.whole(self) -> Text {
-  claim result.chars.remaining() == spelled(@parts)
+  claim result.chars.remaining() == joined_chars(@parts)
 
   var spelling = List<Char>()
   for at, part in @parts {
-    invariant spelling == spelled(@parts[..at])
+    invariant spelling == joined_chars(@parts[..at])
 
     spelling.append(part.char_list())
   }
