@@ -1,10 +1,11 @@
 // A whole course, with its files read.
 
 import ./characters
-import ./division { Passage }
+import ./division
 import ./instructions { Instructions }
 import ./lexicon { Lexicon }
 import ./line_break { BrokenWord }
+import ./passage { Passage }
 import ./phrases { Phrases }
 import ./piece { rejoined }
 import ./plan { Plan }

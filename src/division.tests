@@ -2,6 +2,7 @@ import random
 import unicode
 import ./helpers
 import ./model
+import ./passage { TieBreak }
 
 // Returns two best divisions of `text`, which differ in each passage that has more than one.
 fn divided(words: Str, text: Str) -> (Text, Text) {

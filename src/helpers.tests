@@ -1,7 +1,7 @@
 // Checks that several modules' tests share.
 
-import ./division { Passage }
 import ./model
+import ./passage { Passage }
 
 // Returns each run of segments from byte `start` to the end of the passage.
 fn runs_from(passage: Passage, start: Int) -> List<List<Text>> {

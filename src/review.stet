@@ -1,6 +1,6 @@
 // Finds taught words that never come up again, or go too long without review.
 
-import ./division { Passage }
+import ./passage { Passage }
 import ./syllabus { WeekNumber }
 
 // The weeks whose texts use a word. A use is only possible if some of a passage's divisions have

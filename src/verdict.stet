@@ -1,6 +1,6 @@
 // Compares a passage's best divisions with what students know.
 
-import ./division { Passage, Reading }
+import ./passage { Passage, Reading, piece_is_in_a_division, run_has_only_segments }
 import ./piece { Piece, rejoined }
 import ./syllabus { Syllabus, WeekNumber }
 
@@ -49,12 +49,12 @@ proof fn untaught_segment_is_in_a_division(passage: Passage, syllabus: Syllabus,
 
   if passage.segments.first_where(it => not are_known(it.pieces, syllabus, week)) is some(untaught)
       and untaught.pieces.first_where(it => not needs_no_mark(it, syllabus, week)) is some(piece) {
-    division.piece_is_in_a_division(passage, untaught, piece)
+    piece_is_in_a_division(passage, untaught, piece)
   } else {
     prove every reading: Reading {
       if passage.divides_into(reading.pieces) { are_known(reading.pieces, syllabus, week) }
     } by {
-      division.run_has_only_segments(passage.segments, 0, passage.written.size, reading.pieces)
+      run_has_only_segments(passage.segments, 0, passage.written.size, reading.pieces)
     }
   }
 }

@@ -1,4 +1,5 @@
 import random
+import ./division
 import ./lexicon { Lexicon }
 import ./model
 import ./phrases { Phrases }

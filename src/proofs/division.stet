@@ -235,3 +235,49 @@ proof fn step_is_in_a_division(glyphs: [Glyph], best: [List<Step>], start: Int, 
     extend_to_start(glyphs, best, at, ends, start, end)
   }
 }
+
+proof fn steps_are_linked(
+  glyphs: [Glyph],
+  best: [List<Step>],
+  first: Int,
+  end: Int,
+  segments: [Segment],
+) {
+  require 0 <= first < end <= glyphs.size,
+    best.size == glyphs.size,
+    characters.fill(glyphs, glyphs.last()?.end else 0)
+  require are_connected(best), is_cut(best, first), is_cut(best, end)
+  require every from: Int, to: Int {
+    has_segment(segments, from - glyphs[first].start, to - glyphs[first].start)
+      == has_step(glyphs, best, first, end, from, to)
+  }
+
+  claim are_linked(segments, glyphs[end - 1].end - glyphs[first].start)
+
+  offset = glyphs[first].start
+  prove every at in first..end {
+    every step in best[at] {
+      has_segment(segments, glyphs[at].start - offset, glyphs[step.next - 1].end - offset)
+    }
+  } by {
+    prove has_step(glyphs, best, first, end, glyphs[at].start, glyphs[step.next - 1].end)
+  }
+
+  prove every at in first + 1..end {
+    if not best[at].is_empty() {
+      (any other in segments { other.start == glyphs[at].start - offset })
+        and any other in segments { other.end == glyphs[at].start - offset }
+    }
+  } by {
+    prove has_segment(
+      segments,
+      glyphs[at].start - offset,
+      glyphs[best[at][0].next - 1].end - offset,
+    )
+    prove any from in first..at { leads_to(best[from], at) }
+  }
+
+  prove every segment in segments {
+    has_step(glyphs, best, first, end, segment.start + offset, segment.end + offset)
+  }
+}

@@ -1,65 +1,5 @@
 // Why each of a passage's segments is in a division, and why the lowest score is found.
-part of division
-
-spec fn are_sorted(segments: [Segment]) -> Bool {
-  every later in 0..segments.size {
-    every earlier in 0..later { segments[earlier].start <= segments[later].start }
-  }
-}
-
-// Each segment starts where another ends and ends where another starts, but for the two edges.
-spec fn are_linked(segments: [Segment], size: Int) -> Bool {
-  every segment in segments {
-    (segment.start == 0 or any other in segments { other.end == segment.start })
-      and (segment.end == size or any other in segments { other.start == segment.end })
-  }
-}
-
-proof fn steps_are_linked(
-  glyphs: [Glyph],
-  best: [List<Step>],
-  first: Int,
-  end: Int,
-  segments: [Segment],
-) {
-  require 0 <= first < end <= glyphs.size,
-    best.size == glyphs.size,
-    characters.fill(glyphs, glyphs.last()?.end else 0)
-  require are_connected(best), is_cut(best, first), is_cut(best, end)
-  require every from: Int, to: Int {
-    has_segment(segments, from - glyphs[first].start, to - glyphs[first].start)
-      == has_step(glyphs, best, first, end, from, to)
-  }
-
-  claim are_linked(segments, glyphs[end - 1].end - glyphs[first].start)
-
-  offset = glyphs[first].start
-  prove every at in first..end {
-    every step in best[at] {
-      has_segment(segments, glyphs[at].start - offset, glyphs[step.next - 1].end - offset)
-    }
-  } by {
-    prove has_step(glyphs, best, first, end, glyphs[at].start, glyphs[step.next - 1].end)
-  }
-
-  prove every at in first + 1..end {
-    if not best[at].is_empty() {
-      (any other in segments { other.start == glyphs[at].start - offset })
-        and any other in segments { other.end == glyphs[at].start - offset }
-    }
-  } by {
-    prove has_segment(
-      segments,
-      glyphs[at].start - offset,
-      glyphs[best[at][0].next - 1].end - offset,
-    )
-    prove any from in first..at { leads_to(best[from], at) }
-  }
-
-  prove every segment in segments {
-    has_step(glyphs, best, first, end, segment.start + offset, segment.end + offset)
-  }
-}
+part of passage
 
 // Returns the segment that a run begins with.
 spec fn first_of_run(segments: [Segment], start: Int, end: Int, pieces: [Piece]) -> Segment? {
