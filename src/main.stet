@@ -9,6 +9,7 @@ import ./dictionary
 import ./phrases { Phrases }
 import ./plan { Plan }
 import ./report
+import ./suggestion
 
 // Finds the words that a Mandarin course uses before it teaches them, and those that it doesn't
 // review. COURSE is a folder that has plan.txt and the texts that it names.
@@ -150,7 +151,7 @@ fn main() -> u8 {
   warn_of_broken_words(loaded)
   settings = report.Settings { max_gap: options.max_gap, shows_all_lines: options.all }
   checked = if options.phrases {
-    report.suggest_phrases(loaded)
+    suggestion.suggest_phrases(loaded)
   } else {
     report.check(loaded, settings)
   }

@@ -4,7 +4,6 @@ import printf
 import ./course { CheckedLine, Course, LessonText, Span }
 import ./marking
 import ./review { Gap, Sightings, Usage }
-import ./suggestion { Suggestion }
 import ./syllabus
 import ./verdict { Verdict }
 
@@ -21,7 +20,7 @@ type Draft {
 }
 
 // A terminal would act on a lesson's control characters, so all but tabs are replaced.
-fn printable_line(line: Str) -> Text {
+pub fn printable_line(line: Str) -> Text {
   line.split('\t').map(part => printf.replace_control_chars(part)).join("\t") + "\n"
 }
 
@@ -118,18 +117,4 @@ pub fn check(course: Course, settings: Settings) -> Report {
   draft.add_line("Passages: {counts[0]} untaught, {counts[1]} uncertain.")
   draft.add_line("Taught words: {counts[2]} never used again, {counts[3]} too long without review.")
   Report { text: draft.text, has_findings: counts.any(count => count > 0) }
-}
-
-// It's a comment in the plan, since only the teacher can say that the word isn't a real one.
-fn suggested_line(suggested: Suggestion) -> Text {
-  count = suggested.mentions.line_count
-  lines = if count == 1 { "1 line" } else { "{count} lines" }
-  printable_line(
-    "# phrase: {suggested.parts.join("+")}  # {lines}, first at {suggested.mentions.first_place}"
-  )
-}
-
-pub fn suggest_phrases(course: Course) -> Report {
-  lines = suggestion.suggestions(course).map(suggested => suggested_line(suggested))
-  Report { text: lines.join(""), has_findings: not lines.is_empty() }
 }

@@ -1,11 +1,13 @@
-// Finds the candidates for phrases: never-taught words that can be cut into the plan's words.
+// Finds and writes what --phrases prints. Its candidates are the never-taught words that can be cut
+// into the plan's words.
 
 import ./course { Course, LessonText }
 import ./lexicon { Lexicon }
+import ./report { Report }
 
 // `line_count` is how many of the report's text lines have a note on the word.
-pub data Mentions { line_count: Int = 0, first_place: Text }
-pub data Suggestion { parts: List<Text>, mentions: Mentions }
+data Mentions { line_count: Int = 0, first_place: Text }
+data Suggestion { parts: List<Text>, mentions: Mentions }
 
 // Returns the words that the report's notes on `line` call never taught, in their order.
 fn never_taught_in(course: Course, text: LessonText, line: Str) -> Set<Text> {
@@ -62,7 +64,7 @@ fn fewest_parts(lexicon: Lexicon, word: [Char]) -> List<Text>? {
 }
 
 // Those with the most lines come first, and ties stay in the order of their first notes.
-pub fn suggestions(course: Course) -> List<Suggestion> {
+fn suggestions(course: Course) -> List<Suggestion> {
   planned = Lexicon(course.plan.words())
   var found = List<Suggestion>()
   for word, mentions in never_taught_words(course) {
@@ -72,4 +74,18 @@ pub fn suggestions(course: Course) -> List<Suggestion> {
 
   found.sort_by(suggestion => -suggestion.mentions.line_count)
   found
+}
+
+// It's a comment in the plan, since only the teacher can say that the word isn't a real one.
+fn suggested_line(suggested: Suggestion) -> Text {
+  Mentions { line_count, first_place } = suggested.mentions
+
+  // This count must have no commas, and `with_noun` would write 1,000.
+  lines = if line_count == 1 { "1 line" } else { "{line_count} lines" }
+  report.printable_line("# phrase: {suggested.parts.join("+")}  # {lines}, first at {first_place}")
+}
+
+pub fn suggest_phrases(course: Course) -> Report {
+  lines = suggestions(course).map(suggested => suggested_line(suggested))
+  Report { text: lines.join(""), has_findings: not lines.is_empty() }
 }
