@@ -14,6 +14,8 @@ import ./verdict { Judgment }
 
 pub data LessonText { week: WeekNumber, name: Text, contents: Text }
 
+pub fn LessonText.place(self, line_number: Int) -> Text { "{@name}:{line_number}" }
+
 pub type Course {
   pub readonly plan: Plan,
   pub readonly texts: List<LessonText>,
@@ -166,6 +168,12 @@ pub fn Course.check_line(self, line: Str, week: WeekNumber) -> CheckedLine {
   }
 
   CheckedLine { spans, reviewed }
+}
+
+// Passes each line to `handle` with its number, as it's checked, so that only one is held at a
+// time.
+pub fn Course.check_lines(self, text: LessonText, handle: fn(Int, CheckedLine)) {
+  for index, line in text.contents.lines() { handle(index + 1, @check_line(line, text.week)) }
 }
 
 pub fn Course.broken_words(self, text: LessonText) -> List<BrokenWord> {

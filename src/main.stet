@@ -123,7 +123,7 @@ fn read_course(options: Options) -> Course {
 fn warn_of_broken_words(loaded: Course) {
   for text in loaded.texts {
     for broken in loaded.broken_words(text) {
-      place = "{text.name}:{broken.line_number}"
+      place = text.place(broken.line_number)
       warn("{place}: {broken.word} may be broken across lines, and isn't known in week {text.week}")
     }
   }

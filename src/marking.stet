@@ -43,11 +43,17 @@ pub fn marked_line(spans: [Span]) -> Text {
   line
 }
 
+// Why a word with a note isn't known yet.
+type Timing = early(WeekNumber) | never_taught
+
+fn timing_of(word: Str, syllabus: Syllabus) -> Timing {
+  if syllabus.words.get(word) is some(taught) { :early(taught) } else { :never_taught }
+}
+
 fn word_note(word: Str, syllabus: Syllabus, week: WeekNumber) -> Text {
-  timing = if syllabus.words.get(word) is some(taught) {
-    "early, taught in week {taught}"
-  } else {
-    "never taught"
+  timing = match timing_of(word, syllabus) {
+    :early(taught) => "early, taught in week {taught}"
+    :never_taught => "never taught"
   }
 
   unfamiliar = syllabus.unfamiliar_characters(word, week).map(character => "{character}")
@@ -81,4 +87,15 @@ fn passage_note(span: Span, syllabus: Syllabus, week: WeekNumber) -> List<Text> 
 // Returns the notes for a line. A passage that the line repeats is explained once.
 pub fn notes(spans: [Span], syllabus: Syllabus, week: WeekNumber) -> List<Text> {
   Set.of(spans.map(span => passage_note(span, syllabus, week))).keys().flat_map(lines => lines)
+}
+
+// Returns the words that a line's notes call never taught, in their order.
+pub fn never_taught_in(spans: [Span], syllabus: Syllabus) -> Set<Text> {
+  var words = Set<Text>()
+  for span in spans {
+    if span is :passage(judgment) { words.add_all(judgment.untaught_words) }
+  }
+
+  words.retain(word => timing_of(word, syllabus) is :never_taught)
+  words
 }

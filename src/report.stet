@@ -31,18 +31,18 @@ fn count_passages(spans: [Span], verdict: Verdict) -> Int {
 }
 
 fn Draft.add_text(edit self, course: Course, text: LessonText) {
-  for index, line in text.contents.lines() {
-    CheckedLine { spans, reviewed } = course.check_line(line, text.week)
+  course.check_lines(text, (line_number, checked) => {
+    CheckedLine { spans, reviewed } = checked
     for passage in reviewed { @usage.record(passage, text.week) }
 
     (untaught, uncertain) = (count_passages(spans, :untaught), count_passages(spans, :uncertain))
     @untaught_count += untaught
     @uncertain_count += uncertain
-    if untaught + uncertain == 0 and not @settings.shows_all_lines { continue }
+    if untaught + uncertain == 0 and not @settings.shows_all_lines { return }
 
-    @add_line("  {text.name}:{index + 1}: {marking.marked_line(spans)}")
+    @add_line("  {text.place(line_number)}: {marking.marked_line(spans)}")
     for note in marking.notes(spans, course.syllabus, text.week) { @add_line("    {note}") }
-  }
+  })
 }
 
 fn Draft.add_week(edit self, course: Course, week: Size, title: Str) {

@@ -1,38 +1,27 @@
 // Finds and writes what --phrases prints. Its candidates are the never-taught words that can be cut
 // into the plan's words.
 
-import ./course { Course, LessonText }
+import ./course { Course }
 import ./lexicon { Lexicon }
+import ./marking
 import ./report { Report }
 
 // `line_count` is how many of the report's text lines have a note on the word.
 data Mentions { line_count: Int = 0, first_place: Text }
 data Suggestion { parts: List<Text>, mentions: Mentions }
 
-// Returns the words that the report's notes on `line` call never taught, in their order.
-fn never_taught_in(course: Course, text: LessonText, line: Str) -> Set<Text> {
-  var words = Set<Text>()
-  for span in course.check_line(line, text.week).spans {
-    if span is :passage(judgment) { words.add_all(judgment.untaught_words) }
-  }
-
-  words.retain(word => not course.syllabus.words.has(word))
-  words
-}
-
 // The words are in the order of their first notes.
 fn never_taught_words(course: Course) -> Map<Text, Mentions> {
   var found = Map<Text, Mentions>()
   for text in course.texts {
-    for index, line in text.contents.lines() {
-      for word in never_taught_in(course, text, line) {
-        edit mentions = found.get_or_insert_by(word, () => {
-          Mentions { first_place: "{text.name}:{index + 1}" }
-        })
+    course.check_lines(text, (line_number, checked) => {
+      for word in marking.never_taught_in(checked.spans, course.syllabus) {
+        edit mentions =
+          found.get_or_insert_by(word, () => { Mentions { first_place: text.place(line_number) } })
 
         mentions.line_count += 1
       }
-    }
+    })
   }
 
   found
