@@ -7,10 +7,10 @@ import ./lexicon { Lexicon }
 import ./line_break { BrokenWord }
 import ./passage { Passage }
 import ./phrases { Phrases }
-import ./piece { rejoined }
 import ./plan { Plan }
+import ./span { Span, are_spans_of }
 import ./syllabus { Syllabus, WeekNumber, is_seen_by, is_taught_by }
-import ./verdict { Judgment }
+import ./verdict
 
 pub data LessonText { week: WeekNumber, name: Text, contents: Text }
 
@@ -62,21 +62,8 @@ pub fn Course.new(
   Course { plan, texts, syllabus, lexicon, phrases, instructions }
 }
 
-fn Course.passages(self, line: Str) -> List<Passage> { division.passages(@lexicon, @phrases, line) }
-
-// A part of a line, as the report shows it.
-pub type Span = instruction(Text) | passage(Judgment)
-
-spec fn Span.written(self) -> [u8] {
-  match self {
-    :instruction(text) => text.bytes
-    :passage(judgment) => rejoined(judgment.division)
-  }
-}
-
-// Marks and notes go by `spans`. Review goes by `reviewed`, which are all of the line's passages,
-// so that an instruction can't change which words are used.
-pub data CheckedLine { spans: List<Span>, reviewed: List<Passage> }
+// Marks and notes go by `spans`. Review goes by `passages`, which include those in instructions.
+pub data CheckedLine { spans: List<Span>, passages: List<Passage> }
 
 fn standard_glyphs(passage: Passage) -> List<Char> {
   claim result == characters.standard_forms(characters.glyphs(passage.written))
@@ -84,79 +71,25 @@ fn standard_glyphs(passage: Passage) -> List<Char> {
   characters.glyphs(passage.written).map(glyph => glyph.standard)
 }
 
-// `spans[index]` is `passages[at]`, in the same place on the line and judged as usual.
-spec fn Course.shows(
-  self,
-  spans: [Span],
-  index: Int,
-  passages: [Passage],
-  at: Int,
-  week: WeekNumber,
-) -> Bool {
-  0 <= index < spans.size
-    and 0 <= at < passages.size
-    and spans[..index].sum(it => it.written().size) == passages[..at].sum(it => it.written.size)
-    and spans[index] is :passage(judgment)
-    and identical(judgment, verdict.judge(passages[at], @syllabus, week))
-}
-
 pub fn Course.check_line(self, line: Str, week: WeekNumber) -> CheckedLine {
-  spec passages = division.passages(@lexicon, @phrases, line)
-  spec spellings = passages.map(passage => standard_glyphs(passage))
   claim result.spans.flat_map(span => span.written()) == line.bytes
 
-  // What's outside braces is exactly the whole line's passages that aren't in an instruction.
-  claim every index, span in result.spans {
-    span is :instruction(_) or any at in 0..passages.size {
-      not @instructions.cover(spellings, at) and @shows(result.spans, index, passages, at, week)
-    }
-  }
+  // Instructions play no part in dividing the line, and only decide which passages are judged.
+  claim result.passages == division.passages(@lexicon, @phrases, line)
+  claim are_spans_of(
+    result.spans,
+    result.passages,
+    @instructions.covered(result.passages.map(passage => standard_glyphs(passage))),
+    @syllabus,
+    week,
+  )
 
-  claim every at in 0..passages.size {
-    @instructions.cover(spellings, at)
-      or any index in 0..result.spans.size { @shows(result.spans, index, passages, at, week) }
-  }
-
-  // Instructions that overlap or touch come out as one.
-  claim every index in 1..result.spans.size {
-    result.spans[index - 1] is :passage(_) or result.spans[index] is :passage(_)
-  }
-
-  // Instructions play no part in review, or in a line that has none.
-  claim result.reviewed == passages
-  claim if every at in 0..passages.size { not @instructions.cover(spellings, at) } {
-    result.spans.size == passages.size and every at, passage in passages {
-      result.spans[at] is :passage(judgment)
-        and identical(judgment, verdict.judge(passage, @syllabus, week))
-    }
-  }
-
-  reviewed = @passages(line)
-  is_covered = @instructions.find(reviewed.map(passage => standard_glyphs(passage)))
+  passages = division.passages(@lexicon, @phrases, line)
+  is_covered = @instructions.find(passages.map(passage => standard_glyphs(passage)))
   var spans = List<Span>()
-  for at, passage in reviewed {
-    invariant spans.flat_map(it => it.written()) == reviewed[..at].flat_map(it => it.written.bytes)
-    invariant spans.sum(it => it.written().size) == reviewed[..at].sum(it => it.written.size)
-    invariant every index, span in spans {
-      span is :instruction(_) or any done in 0..at {
-        not is_covered[done] and @shows(spans, index, reviewed, done, week)
-      }
-    }
-
-    invariant every done in 0..at {
-      is_covered[done] or any index in 0..spans.size { @shows(spans, index, reviewed, done, week) }
-    }
-
-    invariant every index in 1..spans.size {
-      spans[index - 1] is :passage(_) or spans[index] is :passage(_)
-    }
-
-    invariant if every done in 0..at { not is_covered[done] } {
-      spans.size == at and every done in 0..at {
-        spans[done] is :passage(judgment)
-          and identical(judgment, verdict.judge(reviewed[done], @syllabus, week))
-      }
-    }
+  for at, passage in passages {
+    invariant spans.flat_map(it => it.written()) == passages[..at].flat_map(it => it.written.bytes)
+    invariant are_spans_of(spans, passages[..at], is_covered, @syllabus, week)
 
     if not is_covered[at] {
       spans.push(:passage(verdict.judge(passage, @syllabus, week)))
@@ -167,7 +100,7 @@ pub fn Course.check_line(self, line: Str, week: WeekNumber) -> CheckedLine {
     }
   }
 
-  CheckedLine { spans, reviewed }
+  CheckedLine { spans, passages }
 }
 
 // Passes each line to `handle` with its number, as it's checked, so that only one is held at a

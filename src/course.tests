@@ -12,7 +12,7 @@ fn passages_of(words: [(Text, Slot)], text: Str) -> List<Passage> {
     if slot == 0 { plan.known.push(word) } else { plan.weeks[slot - 1].words.push(word) }
   }
 
-  Course(plan, Set.of(["东西"]), Phrases.empty(), []).passages(text)
+  Course(plan, Set.of(["东西"]), Phrases.empty(), []).check_line(text, 1).passages
 }
 
 test "when words are taught doesn't change a text's best divisions" (

@@ -21,6 +21,10 @@ pub spec fn Instructions.cover(self, passages: [List<Char>], at: Int) -> Bool {
   }
 }
 
+pub spec fn Instructions.covered(self, passages: [List<Char>]) -> [Bool] {
+  range_list(0, passages.size).map(at => @cover(passages, at))
+}
+
 // Each of `listed` has to be in its standard spelling.
 pub fn Instructions.new(listed: [Text]) -> Instructions {
   claim every spelling: List<Char> {

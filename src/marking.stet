@@ -1,7 +1,7 @@
 // Shows a line divided into words, with marks on the passages that aren't known and notes on why.
 
-import ./course { Span }
 import ./piece { Piece }
+import ./span { Span }
 import ./syllabus { Syllabus, WeekNumber }
 import ./verdict { Judgment }
 

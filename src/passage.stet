@@ -12,6 +12,7 @@ pub data Segment { start: Size, end: Size, pieces: List<Piece> }
 // `segments` are sorted by where they start, and then by size. Each is part of a best division,
 // and each run of them that goes from one end of the passage to the other is a best division.
 pub type Passage { pub readonly written: Text, pub readonly segments: List<Segment> }
+  claim @written.size > 0
   claim every segment in @segments { is_written_in(@written, segment) }
   claim are_sorted(@segments) and are_linked(@segments, @written.size)
 
@@ -36,6 +37,7 @@ pub spec fn are_linked(segments: [Segment], size: Int) -> Bool {
 }
 
 pub fn Passage.new(written: Str, take segments: List<Segment>) -> Passage {
+  proved require written.size > 0
   proved require every segment in segments { is_written_in(written, segment) }
   proved require are_sorted(segments) and are_linked(segments, written.size)
   claim result.written == written and result.segments == old segments

@@ -1,9 +1,10 @@
 // Checks a course, and writes what the teacher reads.
 
 import printf
-import ./course { CheckedLine, Course, LessonText, Span }
+import ./course { CheckedLine, Course, LessonText }
 import ./marking
 import ./review { Gap, Sightings, Usage }
+import ./span { Span }
 import ./syllabus
 import ./verdict { Verdict }
 
@@ -32,8 +33,8 @@ fn count_passages(spans: [Span], verdict: Verdict) -> Int {
 
 fn Draft.add_text(edit self, course: Course, text: LessonText) {
   course.check_lines(text, (line_number, checked) => {
-    CheckedLine { spans, reviewed } = checked
-    for passage in reviewed { @usage.record(passage, text.week) }
+    CheckedLine { spans, passages } = checked
+    for passage in passages { @usage.record(passage, text.week) }
 
     (untaught, uncertain) = (count_passages(spans, :untaught), count_passages(spans, :uncertain))
     @untaught_count += untaught
