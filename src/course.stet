@@ -57,7 +57,7 @@ pub fn Course.new(
   }
 
   syllabus = Syllabus(plan)
-  lexicon = Lexicon(dictionary.into_list() + plan.words())
+  lexicon = Lexicon(dictionary.into_list() + syllabus.words.keys())
   instructions = Instructions(plan.instructions)
   Course { plan, texts, syllabus, lexicon, phrases, instructions }
 }
@@ -105,7 +105,7 @@ pub fn Course.check_line(self, line: Str, week: WeekNumber) -> CheckedLine {
 
 // Passes each line to `handle` with its number, as it's checked, so that only one is held at a
 // time.
-pub fn Course.check_lines(self, text: LessonText, handle: fn(Int, CheckedLine)) {
+pub fn Course.check_lines(self, text: LessonText, handle: fn(Int, take CheckedLine)) {
   for index, line in text.contents.lines() { handle(index + 1, @check_line(line, text.week)) }
 }
 

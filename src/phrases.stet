@@ -99,7 +99,7 @@ pub fn Phrases.new(plan: Plan, dictionary: Set<Text>) -> Phrases {
     every phrase in plan.phrases { result.parts_by_whole.get(phrase.whole()) == phrase.parts }
   }
 
-  planned = Set.of(plan.words())
+  planned = plan.words()
   var phrases = Phrases.empty()
   for at, phrase in plan.phrases {
     invariant every word: Text {

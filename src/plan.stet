@@ -15,13 +15,13 @@ pub data Plan {
 
 pub data Week { title: Text, words: List<Text> = [], text_names: List<Text> = [] }
 
-// Returns every word that the plan lists, in `known:` or any week, with any repeats.
-pub fn Plan.words(self) -> List<Text> {
+// Returns every word that the plan lists, in `known:` or any week.
+pub fn Plan.words(self) -> Set<Text> {
   claim every word: Text {
     result.has(word) == (@known.has(word) or any week in @weeks { week.words.has(word) })
   }
 
-  var words = copy @known
+  var words = Set.of(@known)
   for week in @weeks { words.extend(week.words) }
   words
 }

@@ -33,7 +33,7 @@ fn count_passages(spans: [Span], verdict: Verdict) -> Int {
 
 fn Draft.add_text(edit self, course: Course, text: LessonText) {
   course.check_lines(text, (line_number, checked) => {
-    CheckedLine { spans, passages } = checked
+    CheckedLine { spans, passages } = take checked
     for passage in passages { @usage.record(passage, text.week) }
 
     (untaught, uncertain) = (count_passages(spans, :untaught), count_passages(spans, :uncertain))

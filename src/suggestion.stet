@@ -54,7 +54,7 @@ fn fewest_parts(lexicon: Lexicon, word: [Char]) -> List<Text>? {
 
 // Those with the most lines come first, and ties stay in the order of their first notes.
 fn suggestions(course: Course) -> List<Suggestion> {
-  planned = Lexicon(course.plan.words())
+  planned = Lexicon(course.syllabus.words.keys())
   var found = List<Suggestion>()
   for word, mentions in never_taught_words(course) {
     parts = fewest_parts(planned, word.char_list()) else continue

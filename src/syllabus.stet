@@ -31,6 +31,10 @@ pub fn Syllabus.new(plan: Plan) -> Syllabus {
     result.knows(word, week) == is_taught_by(plan, word, week)
   }
 
+  claim every word: Text {
+    result.words.has(word) == is_taught_by(plan, word, plan.weeks.size)
+  }
+
   claim every character: Char, week: WeekNumber {
     result.is_familiar(character, week) == is_seen_by(plan, character, week)
   }
