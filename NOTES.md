@@ -26,7 +26,6 @@ These are the ones that neither SPEC.md nor README.md gives.
 
 ### The plan and the texts
 - A `words:` or `known:` line with anything but Chinese words before its `#` is refused. A pattern such as 因为…所以… teaches each of its words.
-- A week's new words count as known in that week's own texts.
 - A word that the plan lists twice is taught in the first of those weeks.
 - A refusal quotes a word, a phrase or an instruction in its standard spelling. A mistake that a line shows by itself is reported ahead of a phrase that clashes with the rest of the plan or has an unlisted part.
 - A text with no Chinese characters gets a warning. One that's outside the course's folder is refused, even if a link inside leads to it. One that a week names twice, by any names, is checked once.
