@@ -114,8 +114,9 @@ fn drop_unreached(edit best: List<List<Step>>) {
   var is_reached = List.filled(best.size + 1, false)
   is_reached[0] = true
   for at in 0..best.size {
-    // A glyph loses its steps only if it's been passed without being reached.
     invariant best.size == old best.size and is_reached.size == best.size + 1
+
+    // A glyph loses its steps only if it's been passed without being reached.
     invariant every from in 0..best.size {
       if from >= at or is_reached[from] {
         best[from] == (old best)[from]
